@@ -1,0 +1,14 @@
+# Notes
+
+## Open questions
+- How many outages make a habit? The spec rules out learning from one. Here, a second within the
+  window counts as a sign of a bad link, but each pair of them widens the peer's allowance only by a
+  bounded step, however long they were.
+
+## Rules that must always hold
+1. A peer's score never falls while its silence lasts.
+2. The same silence counts for more from a punctual peer than from an erratic one.
+3. A tiny delay condemns nobody.
+4. One outage, however long, doesn't leave the detector slow to notice the next.
+5. A peer that has died is noticed, even if it's a newcomer.
+6. What one peer does never changes another's score.
