@@ -1,0 +1,55 @@
+// The statistics: what a list of gaps between heartbeats says about a peer, and how suspicious a
+// silence is in that light. Everything is in whole microseconds, so no rounding can make a score
+// dip.
+
+must not panic
+
+pub type Gap = Duration where it >= 0s
+
+// A delay that's never worth worrying about. It keeps a very regular peer's spread away from zero.
+pub type TinyDelay = Duration where it >= 1ms
+
+// A score is counted in thousandths of a point.
+pub const point = 1000
+
+pub data Rhythm {
+  // The mean gap.
+  usual: Gap,
+  // The longest gap that's ordinary for this peer.
+  longest: Gap,
+} where usual <= longest
+
+// Sets the single longest gap aside, since it may have been an outage, and describes the rest.
+// Setting more aside, as a median or a percentile does, would hide a slow link's occasional stalls.
+pub fn Rhythm.of(gaps: [Gap]) -> Rhythm {
+  require gaps.size >= 2
+
+  var set_aside: Gap = gaps[0], longest: Gap = 0s, total: i128 = 0
+  for at in 1..gaps.size {
+    invariant longest <= set_aside
+    invariant 0 <= total <= (at - 1) * longest.micros()
+
+    kept = min(gaps[at], set_aside)
+    set_aside = max(gaps[at], set_aside)
+    longest = max(longest, kept)
+    total += kept.micros()
+  }
+
+  Rhythm { usual: Int(total / (gaps.size - 1)) * 1us, longest }
+}
+
+// Returns how much further silence earns one point: the peer's own lateness, plus a margin that
+// even a perfectly punctual peer gets.
+pub fn Rhythm.spread(self, tiny_delay: TinyDelay) -> Duration {
+  claim result >= tiny_delay
+
+  @longest - @usual + max(@usual / 2, tiny_delay)
+}
+
+// Returns how many spreads the silence has lasted beyond the longest ordinary gap, in thousandths.
+pub fn Rhythm.score(self, silence: Gap, tiny_delay: TinyDelay) -> Int {
+  if silence <= @longest { return 0 }
+
+  overdue = silence - @longest
+  Int(i128(overdue.micros()) * point / @spread(tiny_delay).micros())
+}
