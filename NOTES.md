@@ -12,3 +12,7 @@
 4. One outage, however long, doesn't leave the detector slow to notice the next.
 5. A peer that has died is noticed, even if it's a newcomer.
 6. What one peer does never changes another's score.
+
+## Other rules
+- A heartbeat whose time is no later than that peer's last one is ignored, and isn't an error.
+- Asking about a time before a peer's last heartbeat gives a silence and a score of zero.

@@ -1,0 +1,52 @@
+const tuning = Tuning { expected_spacing: 1s, tiny_delay: 100ms, window: 20 }
+
+fn Peer.beat(edit self, gap: Duration, times: Int = 1) {
+  for _ in 0..times { @hear(@last_heard + gap, tuning) }
+}
+
+fn peer_beating(gap: Duration, times: Int) -> Peer {
+  var peer = Peer.new(Moment.epoch(), tuning)
+  peer.beat(gap, times)
+  peer
+}
+
+test "a newcomer with fewer than two gaps is taken to have the expected spacing" {
+  expect peer_beating(700ms, each(0, 1)).rhythm == Rhythm { usual: 1s, longest: 2s }
+}
+
+test "a newcomer is allowed a lost heartbeat, at its own pace or the expected one" {
+  expect peer_beating(700ms, 9).rhythm == Rhythm { usual: 700ms, longest: 2s }
+  expect peer_beating(3s, 9).rhythm == Rhythm { usual: 3s, longest: 6s }
+}
+
+test "a peer is judged by its own history from its tenth gap" {
+  var peer = peer_beating(700ms, 9)
+  expect peer.is_newcomer()
+
+  peer.beat(700ms)
+  expect not peer.is_newcomer()
+  expect peer.rhythm == Rhythm { usual: 700ms, longest: 700ms }
+}
+
+test "old gaps slide out of the window" {
+  var peer = peer_beating(1500ms, 20)
+  peer.beat(1s, 18)
+  expect peer.rhythm.longest == 1500ms
+
+  peer.beat(1s)
+  expect peer.rhythm == Rhythm { usual: 1s, longest: 1s }
+  expect peer.gaps.size == 20
+}
+
+test "a duplicate or overtaken heartbeat changes nothing" {
+  before = peer_beating(1s, 12)
+  var peer = copy before
+  peer.beat(each(0s, -1us, -1h))
+  expect peer == before
+}
+
+test "there's no silence before the last heartbeat" {
+  peer = peer_beating(1s, 12)
+  expect peer.silence(Moment.epoch()) == 0s
+  expect peer.score(Moment.epoch(), tuning) == 0
+}
