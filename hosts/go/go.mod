@@ -1,0 +1,3 @@
+module quietpeer
+
+go 1.22

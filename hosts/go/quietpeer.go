@@ -1,0 +1,224 @@
+// Package quietpeer learns the rhythm of each peer's heartbeats, and says how suspicious its
+// silence is. It opens no socket and evicts nobody, and every time that it judges is passed in.
+//
+// Pass times as time.Now returned them. Those carry a monotonic reading, so a jump in the wall
+// clock can't look like an outage. Methods such as UTC and Round strip that reading.
+package quietpeer
+
+// #cgo LDFLAGS: ${SRCDIR}/lib/libquietpeer.a
+// #include "lib/quietpeer.h"
+import "C"
+
+import (
+	_ "embed"
+	"errors"
+	"fmt"
+	"math"
+	"slices"
+	"strings"
+	"sync"
+	"time"
+	"unsafe"
+)
+
+// Go's build cache doesn't look at an archive in LDFLAGS, but does notice when this changes.
+//
+//go:embed lib/libquietpeer.a
+var _ string
+
+var (
+	ErrBadSetting  = errors.New("quietpeer: bad setting")
+	ErrUnknownPeer = errors.New("quietpeer: unknown peer")
+	ErrClosed      = errors.New("quietpeer: the detector is closed")
+	// ErrTimeRange usually means that a time.Time was left at its zero value.
+	ErrTimeRange = errors.New("quietpeer: the time is over 146 years from the present")
+)
+
+// Settings tunes a Detector. Start from DefaultSettings.
+type Settings struct {
+	// ExpectedSpacing is how often peers are meant to send a heartbeat. It only matters for newcomers.
+	ExpectedSpacing time.Duration
+	// TinyDelay is a lateness that never scores more than 1. It's at least a millisecond.
+	TinyDelay time.Duration
+	// Window is how many gaps between heartbeats are kept for each peer. It's at least 10.
+	Window int
+}
+
+// DefaultSettings suits peers that send a heartbeat every second.
+func DefaultSettings() Settings {
+	defaults := C.quietpeer_default_settings()
+	return Settings{
+		ExpectedSpacing: duration(defaults.expected_spacing),
+		TinyDelay:       duration(defaults.tiny_delay),
+		Window:          int(defaults.window),
+	}
+}
+
+// A Suspicion says how worrying one peer's silence is, and what that's based on.
+type Suspicion struct {
+	Peer string
+	// Score is 0 until Silence passes LongestSpacing, and then rises steadily.
+	Score float64
+	// Silence is the time since the peer's last heartbeat.
+	Silence time.Duration
+	// UsualSpacing is the mean time between its heartbeats.
+	UsualSpacing time.Duration
+	// LongestSpacing is the longest time between its heartbeats that counts as ordinary.
+	LongestSpacing time.Duration
+	// Newcomer is true while it has too little history to be judged by that alone.
+	Newcomer bool
+}
+
+// A Detector keeps the recent history of a set of peers. Make one with New. Any number of
+// goroutines may use it at once.
+type Detector struct {
+	origin time.Time // The library is given times as offsets from this.
+	mutex  sync.RWMutex
+	handle *C.quietpeer_Detector // It's nil once closed.
+}
+
+// New returns a Detector that knows no peers. Close it to free its memory.
+func New(settings Settings) (*Detector, error) {
+	result := C.quietpeer_Detector_new(&C.quietpeer_Settings{
+		expected_spacing: C.quietpeer_Duration(settings.ExpectedSpacing.Microseconds()),
+		tiny_delay:       C.quietpeer_Duration(settings.TinyDelay.Microseconds()),
+		window:           C.int64_t(settings.Window),
+	})
+	union := unsafe.Pointer(&result.anon0)
+	if result.kind != C.quietpeer_DetectorOrBadSetting_ok {
+		return nil, fmt.Errorf("%w: %s", ErrBadSetting, settingRules[*(*C.quietpeer_BadSetting)(union)])
+	}
+
+	handle := *(*C.quietpeer_Detector)(union)
+	return &Detector{origin: time.Now(), handle: &handle}, nil
+}
+
+var settingRules = map[C.quietpeer_BadSetting]string{
+	C.quietpeer_BadSetting_expected_spacing_not_positive: "ExpectedSpacing must be at least 1µs",
+	C.quietpeer_BadSetting_tiny_delay_under_1ms:          "TinyDelay must be at least 1ms",
+	C.quietpeer_BadSetting_window_too_small:              fmt.Sprint("Window must be at least ", C.quietpeer_min_window),
+}
+
+// Heartbeat records that a peer's heartbeat arrived. Its first one makes it known. One that's no
+// later than the peer's last is ignored.
+func (d *Detector) Heartbeat(peer string, at time.Time) error {
+	d.mutex.Lock()
+	defer d.mutex.Unlock()
+	moment, err := d.moment(at)
+	if err != nil {
+		return err
+	}
+
+	C.quietpeer_Detector_heartbeat(d.handle, borrow(peer), moment)
+	return nil
+}
+
+// Suspicion reports on one peer, or returns ErrUnknownPeer.
+func (d *Detector) Suspicion(peer string, now time.Time) (Suspicion, error) {
+	d.mutex.RLock()
+	defer d.mutex.RUnlock()
+	moment, err := d.moment(now)
+	if err != nil {
+		return Suspicion{}, err
+	}
+
+	found := C.quietpeer_Detector_suspicion(d.handle, borrow(peer), moment)
+	if !found.is_some {
+		return Suspicion{}, ErrUnknownPeer
+	}
+	return suspicion(peer, found.value), nil
+}
+
+// Suspicions reports on every known peer, in order of name.
+func (d *Detector) Suspicions(now time.Time) ([]Suspicion, error) {
+	reports, err := d.reports(now)
+	if err != nil {
+		return nil, err
+	}
+	defer C.quietpeer_drop_ReportList(&reports)
+
+	all := make([]Suspicion, reports.size)
+	for i, report := range unsafe.Slice(reports.data, reports.size) {
+		name := unsafe.Slice((*byte)(report.name.data), report.name.size)
+		all[i] = suspicion(string(name), report.suspicion)
+	}
+	slices.SortFunc(all, func(a, b Suspicion) int { return strings.Compare(a.Peer, b.Peer) })
+	return all, nil
+}
+
+// reports returns a copy, so that heartbeats needn't wait while it's converted and sorted.
+func (d *Detector) reports(now time.Time) (C.quietpeer_ReportList, error) {
+	d.mutex.RLock()
+	defer d.mutex.RUnlock()
+	moment, err := d.moment(now)
+	if err != nil {
+		return C.quietpeer_ReportList{}, err
+	}
+
+	return C.quietpeer_Detector_reports(d.handle, moment), nil
+}
+
+// Forget drops a peer and its history, or returns ErrUnknownPeer.
+func (d *Detector) Forget(peer string) error {
+	d.mutex.Lock()
+	defer d.mutex.Unlock()
+	if d.handle == nil {
+		return ErrClosed
+	}
+
+	if !C.quietpeer_Detector_forget(d.handle, borrow(peer)) {
+		return ErrUnknownPeer
+	}
+	return nil
+}
+
+// Close frees the Detector's memory. Its other methods then return ErrClosed.
+func (d *Detector) Close() {
+	d.mutex.Lock()
+	defer d.mutex.Unlock()
+	if d.handle != nil {
+		C.quietpeer_drop_Detector(d.handle)
+		d.handle = nil
+	}
+}
+
+// moment converts a time for a call on the open handle. The caller holds the mutex.
+func (d *Detector) moment(t time.Time) (C.quietpeer_Moment, error) {
+	if d.handle == nil {
+		return 0, ErrClosed
+	}
+
+	// Within this range, the time between any two moments fits in a time.Duration.
+	offset := t.Sub(d.origin)
+	if offset.Abs() > math.MaxInt64/2 {
+		return 0, ErrTimeRange
+	}
+
+	// Rounding down on both sides of the origin keeps whole gaps exact.
+	micros := offset / time.Microsecond
+	if offset%time.Microsecond < 0 {
+		micros--
+	}
+	return C.quietpeer_Moment(micros), nil
+}
+
+func suspicion(peer string, from C.quietpeer_Suspicion) Suspicion {
+	return Suspicion{
+		Peer:           peer,
+		Score:          float64(from.score) / 1000,
+		Silence:        duration(from.silence),
+		UsualSpacing:   duration(from.usual_spacing),
+		LongestSpacing: duration(from.longest_spacing),
+		Newcomer:       bool(from.is_newcomer),
+	}
+}
+
+// duration stops at Go's limit of 292 years, which only a newcomer's doubled spacing can pass.
+func duration(micros C.quietpeer_Duration) time.Duration {
+	return min(time.Duration(micros), math.MaxInt64/time.Microsecond) * time.Microsecond
+}
+
+// borrow lends a string's bytes for one call. The library copies what it keeps.
+func borrow(s string) C.quietpeer_Bytes {
+	return C.quietpeer_Bytes{data: (*C.uint8_t)(unsafe.StringData(s)), size: C.size_t(len(s))}
+}

@@ -1,0 +1,167 @@
+package quietpeer
+
+import (
+	"errors"
+	"fmt"
+	"slices"
+	"strings"
+	"sync"
+	"testing"
+	"time"
+)
+
+// The traces begin just before each Detector is made, so they cross its origin.
+var start = time.Now().Add(-5 * time.Second)
+
+func second(n int) time.Time { return start.Add(time.Duration(n) * time.Second) }
+
+func open(t testing.TB) *Detector {
+	detector, err := New(DefaultSettings())
+	if err != nil {
+		t.Fatal(err)
+	}
+	t.Cleanup(detector.Close)
+	return detector
+}
+
+func wantError(t testing.TB, got, want error) {
+	t.Helper()
+	if !errors.Is(got, want) {
+		t.Errorf("got the error %v, want %v", got, want)
+	}
+}
+
+func TestEveryFieldCrossesOver(t *testing.T) {
+	detector := open(t)
+	for n := 14; n <= 20; n += 2 {
+		wantError(t, detector.Heartbeat("birch", second(n)), nil)
+	}
+	for n := 0; n <= 20; n++ {
+		wantError(t, detector.Heartbeat("ash", second(n)), nil)
+	}
+
+	want := []Suspicion{
+		{"ash", 8, 5 * time.Second, time.Second, time.Second, false},
+		{"birch", 0.333, 5 * time.Second, 2 * time.Second, 4 * time.Second, true},
+	}
+	if got, err := detector.Suspicions(second(25)); err != nil || !slices.Equal(got, want) {
+		t.Errorf("got %v, %v, want %v", got, err, want)
+	}
+	if got, err := detector.Suspicion("birch", second(25)); err != nil || got != want[1] {
+		t.Errorf("got %v, %v, want %v", got, err, want[1])
+	}
+}
+
+func TestAnyStringIsAName(t *testing.T) {
+	detector := open(t)
+	names := []string{"", "a", "a\x00b", strings.Repeat("long", 1<<18), "ünï", "\xff\xfe"}
+	for _, name := range names {
+		wantError(t, detector.Heartbeat(name, start), nil)
+	}
+
+	all, err := detector.Suspicions(start)
+	if err != nil || !slices.EqualFunc(all, names, func(s Suspicion, name string) bool { return s.Peer == name }) {
+		t.Fatalf("got %d peers and the error %v, and not the names that went in", len(all), err)
+	}
+
+	for _, name := range names {
+		wantError(t, detector.Forget(name), nil)
+		wantError(t, detector.Forget(name), ErrUnknownPeer)
+		_, err := detector.Suspicion(name, start)
+		wantError(t, err, ErrUnknownPeer)
+	}
+	if all, err := detector.Suspicions(start); err != nil || len(all) != 0 {
+		t.Errorf("got %v, %v, want no peers", all, err)
+	}
+}
+
+func TestABadSettingIsNamed(t *testing.T) {
+	for field, settings := range map[string]Settings{
+		"ExpectedSpacing": {0, time.Second, 100},
+		"TinyDelay":       {time.Second, -time.Second, 100},
+		"Window":          {time.Second, time.Second, 9},
+	} {
+		_, err := New(settings)
+		if !errors.Is(err, ErrBadSetting) || !strings.Contains(err.Error(), field) {
+			t.Errorf("got %v, want an error about %s", err, field)
+		}
+	}
+}
+
+func TestTheRangeOfTimes(t *testing.T) {
+	detector := open(t)
+	wantError(t, detector.Heartbeat("ash", time.Time{}), ErrTimeRange)
+	wantError(t, detector.Heartbeat("ash", start.AddDate(147, 0, 0)), ErrTimeRange)
+
+	early, late := start.AddDate(-146, 0, 0), start.AddDate(146, 0, 0)
+	wantError(t, detector.Heartbeat("ash", early), nil)
+	if got, err := detector.Suspicion("ash", late); err != nil || got.Silence != late.Sub(early) {
+		t.Errorf("got %v, %v, want a silence of 292 years", got, err)
+	}
+}
+
+func TestAClosedDetectorRefusesEveryCall(t *testing.T) {
+	detector := open(t)
+	detector.Close()
+
+	wantError(t, detector.Heartbeat("ash", start), ErrClosed)
+	wantError(t, detector.Forget("ash"), ErrClosed)
+	_, err := detector.Suspicion("ash", start)
+	wantError(t, err, ErrClosed)
+	_, err = detector.Suspicions(start)
+	wantError(t, err, ErrClosed)
+}
+
+func TestGoroutinesShareADetector(t *testing.T) {
+	detector := open(t)
+	var group sync.WaitGroup
+	for worker := range 8 {
+		group.Add(1)
+		go func() {
+			defer group.Done()
+			own := fmt.Sprint("own-", worker)
+			for n := 0; n <= 500; n++ {
+				wantError(t, detector.Heartbeat(own, second(n)), nil)
+				wantError(t, detector.Heartbeat("shared", second(n)), nil)
+				wantError(t, detector.Heartbeat(own+"-guest", second(n)), nil)
+				_, err := detector.Suspicions(second(n))
+				wantError(t, err, nil)
+				wantError(t, detector.Forget(own+"-guest"), nil)
+			}
+		}()
+	}
+	group.Wait()
+
+	all, err := detector.Suspicions(second(505))
+	if err != nil || len(all) != 9 {
+		t.Fatalf("got %v, %v, want 9 peers", all, err)
+	}
+	for _, got := range all {
+		if want := (Suspicion{got.Peer, 8, 5 * time.Second, time.Second, time.Second, false}); got != want {
+			t.Errorf("got %v, want %v", got, want)
+		}
+	}
+}
+
+func TestCloseWhileOthersCall(t *testing.T) {
+	detector := open(t)
+	var busy, done sync.WaitGroup
+	for worker := range 4 {
+		busy.Add(1)
+		done.Add(1)
+		go func() {
+			defer done.Done()
+			busy.Done()
+			var err error
+			for n := 0; err == nil; n++ {
+				if err = detector.Heartbeat(fmt.Sprint(worker), second(n)); err == nil {
+					_, err = detector.Suspicions(second(n))
+				}
+			}
+			wantError(t, err, ErrClosed)
+		}()
+	}
+	busy.Wait()
+	detector.Close()
+	done.Wait()
+}
