@@ -33,7 +33,7 @@ pub fn Peer.is_newcomer(self) -> Bool { @gaps.size < gaps_to_settle }
 pub fn Peer.hear(edit self, at: Moment, tuning: Tuning) {
   if at <= @last_heard { return }
 
-  @gaps.push(at - @last_heard)
+  @gaps.push(@rhythm.cut_down(at - @last_heard, tuning.tiny_delay))
   if @gaps.size > tuning.window { _ = @gaps.remove(0) }
   @rhythm = rhythm_of(@gaps, tuning)
   @last_heard = at

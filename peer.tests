@@ -50,3 +50,40 @@ test "there's no silence before the last heartbeat" {
   expect peer.silence(Moment.epoch()) == 0s
   expect peer.score(Moment.epoch(), tuning) == 0
 }
+
+test "one outage leaves a punctual peer's rhythm as it was" {
+  var peer = peer_beating(1s, 20)
+  peer.beat(each(3s, 1h, 24h * 365))
+  for _ in 0..25 {
+    expect peer.rhythm == Rhythm { usual: 1s, longest: 1s }
+    peer.beat(1s)
+  }
+}
+
+test "a newcomer's outage isn't learned, even if it's the first gap" {
+  var peer = peer_beating(1s, each(0..10))
+  peer.beat(1h)
+  for _ in 0..25 {
+    expect peer.rhythm.usual == 1s and peer.rhythm.longest <= 2s
+    peer.beat(1s)
+  }
+}
+
+test "two outages teach no more than two lost heartbeats would" {
+  var peer = peer_beating(1s, 20)
+  for _ in 0..2 {
+    peer.beat(each(2s, 1h))
+    peer.beat(1s, 5)
+  }
+
+  expect peer.rhythm.longest == 2s
+}
+
+test "a peer that slows down from a second to a minute is learned within ten heartbeats" {
+  var peer = peer_beating(1s, 20)
+  peer.beat(1m, 10)
+  expect peer.rhythm.longest == 1m
+
+  peer.beat(1m, 20)
+  expect peer.rhythm == Rhythm { usual: 1m, longest: 1m }
+}

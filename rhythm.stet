@@ -53,3 +53,10 @@ pub fn Rhythm.score(self, silence: Gap, tiny_delay: TinyDelay) -> Int {
   overdue = silence - @longest
   Int(i128(overdue.micros()) * point / @spread(tiny_delay).micros())
 }
+
+// Returns a gap as it should be remembered. An outage is cut down to the silence that scores two
+// points, so its length teaches nothing. If long gaps keep coming, the limit rises with the rhythm,
+// and so a peer that really has slowed down is learned in a few steps.
+pub fn Rhythm.cut_down(self, gap: Gap, tiny_delay: TinyDelay) -> Gap {
+  min(gap, @longest + @spread(tiny_delay) * 2)
+}
