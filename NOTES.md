@@ -16,3 +16,6 @@
 ## Other rules
 - A heartbeat whose time is no later than that peer's last one is ignored, and isn't an error.
 - Asking about a time before a peer's last heartbeat gives a silence and a score of zero.
+- A run of gaps under half the usual spacing is taken for a backlog, and isn't learned, for as long
+  as the gap before it lasted. So a peer that comes back from an hour's outage at over twice its old
+  pace is judged by the old pace for another hour.

@@ -20,11 +20,18 @@ pub type Peer {
   pub readonly gaps: List<Gap>,
   // Worked out at each heartbeat, so that asking for a score needn't read the window.
   pub readonly rhythm: Rhythm,
+  // Until this time, heartbeats that were held up by an earlier gap may still be arriving.
+  backlog_ends: Moment,
 }
 
 // Returns a peer that has sent just one heartbeat.
 pub fn Peer.new(first_heard: Moment, tuning: Tuning) -> Peer {
-  Peer { last_heard: first_heard, gaps: [], rhythm: rhythm_of([], tuning) }
+  Peer {
+    last_heard: first_heard,
+    gaps: [],
+    rhythm: rhythm_of([], tuning),
+    backlog_ends: first_heard + tuning.expected_spacing,
+  }
 }
 
 pub fn Peer.is_newcomer(self) -> Bool { @gaps.size < gaps_to_settle }
@@ -33,10 +40,27 @@ pub fn Peer.is_newcomer(self) -> Bool { @gaps.size < gaps_to_settle }
 pub fn Peer.hear(edit self, at: Moment, tuning: Tuning) {
   if at <= @last_heard { return }
 
-  @gaps.push(@rhythm.cut_down(at - @last_heard, tuning.tiny_delay))
-  if @gaps.size > tuning.window { _ = @gaps.remove(0) }
-  @rhythm = rhythm_of(@gaps, tuning)
+  gap = at - @last_heard
+  if not @is_backlog(gap, at, tuning) {
+    @gaps.push(@rhythm.cut_down(gap, tuning.tiny_delay))
+    if @gaps.size > tuning.window { _ = @gaps.remove(0) }
+    @rhythm = rhythm_of(@gaps, tuning)
+    @backlog_ends = max(@backlog_ends, at + gap)
+  }
+
   @last_heard = at
+}
+
+// When a link recovers, it may deliver all that it held in a rush. Those gaps would flush the
+// window, and the next normal one would then look like a death. So a run of short gaps is skipped,
+// for as long as the gap before it lasted, which is enough for any backlog that drains at twice the
+// usual pace. A run that goes on longer is a new rhythm, and a lone short gap is just jitter.
+fn Peer.is_backlog(self, gap: Gap, at: Moment, tuning: Tuning) -> Bool {
+  previous = @gaps.last() else return false
+
+  // A newcomer's usual spacing may have come from nothing but the start of this same backlog.
+  pace = if @is_newcomer() { max(@rhythm.usual, tuning.expected_spacing) } else { @rhythm.usual }
+  at <= @backlog_ends and max(gap, previous) < pace / 2
 }
 
 // A caller's threads may read the clock out of turn, so `now` may be before the last heartbeat.

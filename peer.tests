@@ -87,3 +87,48 @@ test "a peer that slows down from a second to a minute is learned within ten hea
   peer.beat(1m, 20)
   expect peer.rhythm == Rhythm { usual: 1m, longest: 1m }
 }
+
+test "the backlog after an outage ends the silence, but doesn't become the rhythm" {
+  var peer = peer_beating(1s, 20)
+  peer.beat(10m)
+  peer.beat(each(1us, 20ms, 400ms), 600)
+  expect peer.silence(peer.last_heard) == 0s
+  expect peer.rhythm.longest == 1s and 940ms < peer.rhythm.usual < 1s
+}
+
+test "a newcomer that begins with a burst is still a newcomer" {
+  peer = peer_beating(1ms, 500)
+  expect peer.is_newcomer()
+  expect peer.rhythm.longest == 2s
+}
+
+test "heartbeats that always come in batches are judged by the gap between batches" {
+  var peer = Peer.new(Moment.epoch(), tuning)
+  for _ in 0..30 {
+    peer.beat(3s)
+    peer.beat(1ms, 50)
+  }
+
+  expect peer.rhythm.longest == 3s
+}
+
+test "a lone short gap counts toward the usual spacing" {
+  var peer = Peer.new(Moment.epoch(), tuning)
+  for _ in 0..20 {
+    peer.beat(1900ms)
+    peer.beat(100ms)
+  }
+
+  expect peer.rhythm.usual == (100ms * 10 + 1900ms * 9) / 19
+}
+
+test "a peer that really speeds up is learned" {
+  var peer = peer_beating(1s, 20)
+  peer.beat(20ms, 100)
+  expect peer.rhythm == Rhythm { usual: 20ms, longest: 20ms }
+}
+
+test "a newcomer that's much faster than expected is learned" {
+  peer = peer_beating(20ms, 100)
+  expect peer.rhythm == Rhythm { usual: 20ms, longest: 20ms }
+}
