@@ -19,3 +19,5 @@
 - A run of gaps under half the usual spacing is taken for a backlog, and isn't learned, for as long
   as the gap before it lasted. So a peer that comes back from an hour's outage at over twice its old
   pace is judged by the old pace for another hour.
+- While an outage is in the window, it's the gap that's set aside, so the peer's worst real gap
+  counts as ordinary. On a jittery link that can make a death somewhat slower to notice.

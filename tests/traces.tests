@@ -1,0 +1,144 @@
+// Plays made-up heartbeat traces through the public interface, as a daemon would.
+
+import quietpeer { Detector, Settings, Suspicion }
+import random
+
+const eviction_score = 5000
+
+// A detector that watches one peer.
+type Watch { detector: Detector, last_heard: Moment, false_alarms: Int = 0 }
+
+fn Watch.new() -> Watch {
+  var detector = Detector.new(Settings {})
+  detector.heartbeat("peer", Moment.epoch())
+  Watch { detector, last_heard: Moment.epoch() }
+}
+
+fn Watch.after(self, silence: Duration) -> Suspicion {
+  @detector.suspicion("peer", @last_heard + silence) else panic("the peer is known")
+}
+
+// Looks at the score just as each heartbeat arrives, when it's at its highest.
+fn Watch.play(edit self, gaps: [Duration]) {
+  for gap in gaps {
+    if @after(gap).score >= eviction_score { @false_alarms += 1 }
+    @last_heard += gap
+    @detector.heartbeat("peer", @last_heard)
+  }
+}
+
+fn watching(gaps: [Duration]) -> Watch {
+  var watch = Watch.new()
+  watch.play(gaps)
+  watch
+}
+
+// Returns how long the peer's death would now take to notice, to a tenth of a second.
+fn Watch.time_to_notice(self) -> Duration {
+  var silence = 0s
+  while @after(silence).score < eviction_score { silence += 100ms }
+  silence
+}
+
+type Link = lan | jittery | lossy | stalling
+
+// Returns the gaps that are seen when a heartbeat is sent each second over a link. They arrive in
+// order, so one that's held up holds up those behind it.
+fn trace_over(link: Link, seconds: Int, seed: Int) -> List<Duration> {
+  var rng = random.new(seed), gaps = List<Duration>(), last = 0s
+  for second in 1..=seconds {
+    if link is :lossy and rng.chance(0.2) { continue }
+
+    delay = match link {
+      :lan | :lossy => rng.below(5) * 1ms
+      :jittery => rng.below(1500) * 1ms
+      :stalling => if second % 30 == 0 { 5s + rng.below(2000) * 1ms } else { rng.below(50) * 1ms }
+    }
+
+    arrival = max(second * 1s + delay, last + 1ms)
+    gaps.push(arrival - last)
+    last = arrival
+  }
+
+  gaps
+}
+
+test "an hour on any link brings no false alarm, once its habits have been seen" {
+  gaps = trace_over(each(Link.all), 3600, each(0..5))
+  var watch = watching(gaps[..100])
+  watch.false_alarms = 0
+  watch.play(gaps[100..])
+  expect watch.false_alarms == 0
+}
+
+test "a fixed timeout as quick as the detector is on a good link would evict the slow ones" {
+  timeout = watching(trace_over(:lan, 3600, 0)).time_to_notice()
+  expect timeout <= 3600ms
+  expect trace_over(each(Link.lossy, Link.stalling), 3600, 0).count(gap => gap > timeout) > 10
+}
+
+test "a death on a bad link is still noticed within a minute" {
+  expect watching(trace_over(each(Link.all), 3600, each(0..5))).time_to_notice() <= 1m
+}
+
+test "the usual spacing shows through jitter" {
+  usual =
+    watching(trace_over(each(Link.lan, Link.jittery), 600, each(0..5))).after(0s).usual_spacing
+  expect 950ms <= usual <= 1050ms
+}
+
+test "the same silence counts for more on a good link" {
+  seed = each(0..5)
+  punctual = watching(trace_over(:lan, 600, seed))
+  erratic = watching(trace_over(each(Link.jittery, Link.lossy, Link.stalling), 600, seed))
+  for silence in [1100ms, 2s, 5s, 1m, 24h] {
+    expect punctual.after(silence).score > erratic.after(silence).score
+  }
+}
+
+test "a tiny delay condemns nobody" {
+  watch = watching(trace_over(each(Link.all), each(0, 1, 5, 20, 600), 0))
+  expect watch.after(1100ms).score <= 200
+}
+
+// An outage takes the place of the gap that's set aside, so the peer's worst real gap may count.
+test "after an outage, only gaps that were seen in good times are ordinary" {
+  gaps = trace_over(each(Link.lan, Link.jittery), 450, each(0..3))
+  var brief = watching(gaps[..300] + [30s]), long = watching(gaps[..300] + [24h * 30])
+
+  for at in 300..gaps.size {
+    expect gaps[..at].any(gap => gap >= long.after(0s).longest_spacing)
+    expect long.time_to_notice() == brief.time_to_notice()
+    brief.play([gaps[at]])
+    long.play([gaps[at]])
+  }
+}
+
+test "the backlog after an outage brings no false alarm" {
+  var watch = watching(trace_over(:lan, 200, 0))
+  watch.play([1h])
+  watch.play(List.filled(3600, each(1us, 5ms, 300ms)))
+  watch.play(trace_over(:lan, 200, 1))
+  expect watch.false_alarms == 1  // The outage itself.
+}
+
+test "a peer that dies after its first heartbeat is noticed" {
+  expect Watch.new().time_to_notice() == 9500ms
+}
+
+test "whatever came before, a score only rises until the next heartbeat" (
+  gaps: List<Duration>,
+  a: Duration,
+  b: Duration,
+) {
+  watch = watching(gaps)
+  expect watch.after(min(a, b)).score <= watch.after(max(a, b)).score
+}
+
+test "whatever came before, a steady peer is in the end judged by its present pace" (
+  gaps_ms: List<u16>,
+) {
+  var watch = watching(gaps_ms.map(ms => Int(ms) * 1ms))
+  watch.play(List.filled(300, 1s))
+  expect watch.time_to_notice() == 3500ms
+}
