@@ -23,6 +23,8 @@ pub type Peer {
   // Until this time, heartbeats that were held up by an earlier gap may still be arriving.
   backlog_ends: Moment,
 }
+  // A settled peer's rhythm is never stale.
+  claim @gaps.size < gaps_to_settle or @rhythm == Rhythm.of(@gaps)
 
 // Returns a peer that has sent just one heartbeat.
 pub fn Peer.new(first_heard: Moment, tuning: Tuning) -> Peer {
@@ -38,6 +40,15 @@ pub fn Peer.is_newcomer(self) -> Bool { @gaps.size < gaps_to_settle }
 
 // A heartbeat that's no later than the last one is a duplicate, or was overtaken, and is ignored.
 pub fn Peer.hear(edit self, at: Moment, tuning: Tuning) {
+  claim @last_heard == max(at, old @last_heard)
+  claim if at <= old @last_heard { identical(self, old self) }
+  claim @gaps.size <= max(tuning.window, old @gaps.size)
+
+  // No one heartbeat, however late, makes a gap ordinary that's longer than all those before it.
+  claim if not (old self).is_newcomer() {
+    any gap in old @gaps { gap >= @rhythm.longest }
+  }
+
   if at <= @last_heard { return }
 
   gap = at - @last_heard

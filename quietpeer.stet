@@ -54,6 +54,18 @@ export fn Detector.new(settings: Settings) -> Detector fails BadSetting {
 
 // Records that a peer's heartbeat arrived. Its first one makes it known.
 export fn Detector.heartbeat(edit self, name: [u8], at: Moment) {
+  claim @peers.get(name) is some(known)
+    and known.last_heard == max(at, (old @peers).get(name)?.last_heard else at)
+  claim if (old @peers).get(name) is some(before) and at <= before.last_heard {
+    identical(@peers.get(name), (old @peers).get(name))
+  }
+
+  claim every other: List<u8> {
+    other == name or identical(@peers.get(other), (old @peers).get(other))
+  }
+
+  claim @tuning == old @tuning
+
   if edit @peers.get(name) is some(known) {
     known.hear(at, @tuning)
   } else {
@@ -63,16 +75,34 @@ export fn Detector.heartbeat(edit self, name: [u8], at: Moment) {
 
 // Returns none if the peer isn't known.
 export fn Detector.suspicion(self, name: [u8], now: Moment) -> Suspicion? {
+  claim (result is none) == not @peers.has(name)
+  claim if result is some(found) and @peers.get(name) is some(known) {
+    found.silence == max(now - known.last_heard, 0s)
+      and found.longest_spacing == known.rhythm.longest
+  }
+
   suspicion_of(try @peers.get(name), now, @tuning)
 }
 
 // Returns a report on each known peer, in no particular order.
 export fn Detector.reports(self, now: Moment) -> List<Report> {
+  claim result.size == @peers.size
+  claim every report in result { @suspicion(report.name, now) == report.suspicion }
+
   @peers.map((name, known) => Report { name, suspicion: suspicion_of(known, now, @tuning) })
 }
 
 // Drops a peer and its history. Returns false if it wasn't known.
-export fn Detector.forget(edit self, name: [u8]) -> Bool { @peers.swap_remove(name) is not none }
+export fn Detector.forget(edit self, name: [u8]) -> Bool {
+  claim result == (old @peers).has(name) and not @peers.has(name)
+  claim every other: List<u8> {
+    other == name or identical(@peers.get(other), (old @peers).get(other))
+  }
+
+  claim @tuning == old @tuning
+
+  @peers.swap_remove(name) is not none
+}
 
 fn suspicion_of(known: Peer, now: Moment, tuning: Tuning) -> Suspicion {
   Suspicion {
@@ -83,3 +113,5 @@ fn suspicion_of(known: Peer, now: Moment, tuning: Tuning) -> Suspicion {
     is_newcomer: known.is_newcomer(),
   }
 }
+
+pub spec fn Detector.tiny_delay(self) -> Duration { @tuning.tiny_delay }

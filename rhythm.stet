@@ -24,9 +24,16 @@ pub data Rhythm {
 pub fn Rhythm.of(gaps: [Gap]) -> Rhythm {
   require gaps.size >= 2
 
+  // `longest` is the second longest gap.
+  claim gaps.count(gap => gap > result.longest) <= 1
+  claim gaps.count(gap => gap >= result.longest) >= 2
+
   var set_aside: Gap = gaps[0], longest: Gap = 0s, total: i128 = 0
   for at in 1..gaps.size {
     invariant longest <= set_aside
+    invariant gaps[..at].count(gap => gap > set_aside) == 0
+    invariant gaps[..at].count(gap => gap >= set_aside) >= 1
+    invariant gaps[..at].count(gap => gap > longest) <= 1
     invariant 0 <= total <= (at - 1) * longest.micros()
 
     kept = min(gaps[at], set_aside)
@@ -48,6 +55,11 @@ pub fn Rhythm.spread(self, tiny_delay: TinyDelay) -> Duration {
 
 // Returns how many spreads the silence has lasted beyond the longest ordinary gap, in thousandths.
 pub fn Rhythm.score(self, silence: Gap, tiny_delay: TinyDelay) -> Int {
+  spec earned = max(silence.micros() - @longest.micros(), 0) * point
+  spec spread = @spread(tiny_delay).micros()
+
+  claim result >= 0 and result * spread <= earned < (result + 1) * spread
+
   if silence <= @longest { return 0 }
 
   overdue = silence - @longest

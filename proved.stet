@@ -1,0 +1,58 @@
+// The rules in NOTES.md that compare calls, or that speak of the harm to avoid.
+
+import ./peer { Peer, Tuning }
+import ./quietpeer { Detector }
+import ./rhythm { Gap, Rhythm, TinyDelay }
+
+pub proof fn a_score_never_falls(detector: Detector, name: [u8], earlier: Moment, later: Moment) {
+  require earlier <= later
+
+  claim if detector.suspicion(name, earlier) is some(first) {
+    detector.suspicion(name, later) is some(second) and first.score <= second.score
+  }
+}
+
+pub proof fn silence_counts_for_more_from_the_punctual(
+  punctual: Rhythm,
+  erratic: Rhythm,
+  silence: Gap,
+  tiny_delay: TinyDelay,
+) {
+  require punctual.longest <= erratic.longest
+  require punctual.longest - punctual.usual <= erratic.longest - erratic.usual
+
+  spec high = punctual.score(silence, tiny_delay)
+  spec low = erratic.score(silence, tiny_delay)
+  spec spread = punctual.spread(tiny_delay)
+
+  claim high >= low
+  claim if erratic.longest - punctual.longest >= spread and high >= 1000 { high >= low + 1000 }
+
+  prove spread <= erratic.spread(tiny_delay)
+  prove low * spread.micros() <= low * erratic.spread(tiny_delay).micros()
+}
+
+pub proof fn a_tiny_delay_condemns_nobody(detector: Detector, name: [u8], now: Moment) {
+  claim if detector.suspicion(name, now) is some(found)
+      and found.silence
+        <= found.usual_spacing + max(detector.tiny_delay(), found.usual_spacing / 2) {
+    found.score <= 1000
+  }
+}
+
+pub proof fn a_death_is_noticed(detector: Detector, name: [u8], now: Moment) {
+  claim if detector.suspicion(name, now) is some(found)
+      and found.silence.micros()
+        >= 6 * found.longest_spacing.micros() + 5 * detector.tiny_delay().micros() {
+    found.score >= 5000
+  }
+}
+
+// This holds for as long as the outage is in the window, and not just on the heartbeat that ends
+// it.
+pub proof fn one_outage_is_never_ordinary(known: Peer, normal: Gap) {
+  require not known.is_newcomer()
+  require known.gaps.count(gap => gap > normal) <= 1
+
+  claim known.rhythm.longest <= normal
+}
