@@ -29,7 +29,6 @@ pub proof fn silence_counts_for_more_from_the_punctual(
   claim if erratic.longest - punctual.longest >= spread and high >= 1000 { high >= low + 1000 }
 
   prove spread <= erratic.spread(tiny_delay)
-  prove low * spread.micros() <= low * erratic.spread(tiny_delay).micros()
 }
 
 pub proof fn a_tiny_delay_condemns_nobody(detector: Detector, name: [u8], now: Moment) {

@@ -30,10 +30,11 @@ pub fn Rhythm.of(gaps: [Gap]) -> Rhythm {
 
   var set_aside: Gap = gaps[0], longest: Gap = 0s, total: i128 = 0
   for at in 1..gaps.size {
-    invariant longest <= set_aside
     invariant gaps[..at].count(gap => gap > set_aside) == 0
     invariant gaps[..at].count(gap => gap >= set_aside) >= 1
     invariant gaps[..at].count(gap => gap > longest) <= 1
+
+    // This is why the mean is never above `longest`.
     invariant 0 <= total <= (at - 1) * longest.micros()
 
     kept = min(gaps[at], set_aside)
