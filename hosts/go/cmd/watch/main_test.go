@@ -1,0 +1,115 @@
+package main
+
+import (
+	"context"
+	"net"
+	"strings"
+	"testing"
+	"time"
+
+	"quietpeer"
+)
+
+func must(t *testing.T, err error) {
+	t.Helper()
+	if err != nil {
+		t.Fatal(err)
+	}
+}
+
+// replay runs on a made-up clock, a second at a time, and returns what was printed.
+func replay(t *testing.T, seconds int, isHeard func(second int) bool) string {
+	detector, err := quietpeer.New(quietpeer.DefaultSettings())
+	must(t, err)
+	defer detector.Close()
+
+	var out strings.Builder
+	members := newMembership(detector, &out)
+	start := time.Now()
+	for second := range seconds {
+		now := start.Add(time.Duration(second) * time.Second)
+		must(t, members.review(now))
+		if isHeard(second) {
+			must(t, members.heard("ash", now))
+		}
+	}
+	return out.String()
+}
+
+const (
+	joined  = "\"ash\" joined\n"
+	evicted = "\"ash\" evicted: score 6.0 after 4s of silence, usual spacing 1s\n"
+	back    = "\"ash\" is back\n"
+)
+
+func TestTraces(t *testing.T) {
+	for _, trace := range []struct {
+		name    string
+		isHeard func(second int) bool
+		want    string
+	}{
+		{"a steady peer stays", func(int) bool { return true }, joined},
+		{"two lost heartbeats are forgiven", func(s int) bool { return s != 50 && s != 51 }, joined},
+		{"a dead peer is evicted once", func(s int) bool { return s < 50 }, joined + evicted},
+		{"a second outage is noticed as fast as the first",
+			func(s int) bool { return s < 50 || 2000 <= s && s < 2005 }, joined + evicted + back + evicted},
+		{"a link that keeps stalling is learned",
+			func(s int) bool { return s%30 < 24 }, joined + evicted + back + evicted + back},
+		{"a peer that's gone for an hour is forgotten",
+			func(s int) bool { return s < 50 || s > 4000 }, joined + evicted + joined},
+	} {
+		t.Run(trace.name, func(t *testing.T) {
+			if got := replay(t, 7200, trace.isHeard); got != trace.want {
+				t.Errorf("got:\n%swant:\n%s", got, trace.want)
+			}
+		})
+	}
+}
+
+// lines passes on each line that the daemon prints.
+type lines chan string
+
+func (l lines) Write(line []byte) (int, error) {
+	l <- string(line)
+	return len(line), nil
+}
+
+func TestOverARealSocket(t *testing.T) {
+	settings := quietpeer.DefaultSettings()
+	settings.ExpectedSpacing = 10 * time.Millisecond
+	detector, err := quietpeer.New(settings)
+	must(t, err)
+	defer detector.Close()
+
+	socket, err := net.ListenPacket("udp", "127.0.0.1:0")
+	must(t, err)
+	defer socket.Close()
+	sender, err := net.Dial("udp", socket.LocalAddr().String())
+	must(t, err)
+	defer sender.Close()
+
+	ctx, stop := context.WithTimeout(context.Background(), 30*time.Second)
+	defer stop()
+	printed, ended := make(lines, 10), make(chan error, 1)
+	go func() { ended <- newMembership(detector, printed).serve(ctx, socket) }()
+
+	await := func(prefix string) {
+		select {
+		case line := <-printed:
+			if !strings.HasPrefix(line, prefix) {
+				t.Fatalf("got %q, want %q", line, prefix)
+			}
+		case err := <-ended:
+			t.Fatalf("the daemon ended with %v before it printed %q", err, prefix)
+		}
+	}
+	for _, greeting := range []string{joined, back} {
+		_, err := sender.Write([]byte("ash\n"))
+		must(t, err)
+		await(greeting)
+		await(`"ash" evicted`)
+	}
+
+	stop()
+	must(t, <-ended)
+}
