@@ -165,3 +165,36 @@ func TestCloseWhileOthersCall(t *testing.T) {
 	detector.Close()
 	done.Wait()
 }
+
+func TestALargeCluster(t *testing.T) {
+	detector := open(t)
+	names := make([]string, 10_000)
+	for i := range names {
+		names[i] = fmt.Sprintf("server-%05d", i)
+	}
+
+	// Every hundredth peer dies ten seconds before the end.
+	for n := 0; n <= 120; n++ {
+		for i, name := range names {
+			if i%100 != 0 || n <= 110 {
+				if err := detector.Heartbeat(name, second(n)); err != nil {
+					t.Fatal(err)
+				}
+			}
+		}
+	}
+
+	all, err := detector.Suspicions(second(121))
+	if err != nil || len(all) != len(names) {
+		t.Fatalf("got %d peers and the error %v", len(all), err)
+	}
+	for i, got := range all {
+		want := Suspicion{names[i], 0, time.Second, time.Second, time.Second, false}
+		if i%100 == 0 {
+			want.Score, want.Silence = 20, 11*time.Second
+		}
+		if got != want {
+			t.Fatalf("got %v, want %v", got, want)
+		}
+	}
+}
