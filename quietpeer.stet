@@ -60,6 +60,10 @@ export fn Detector.heartbeat(edit self, name: [u8], at: Moment) {
     identical(@peers.get(name), (old @peers).get(name))
   }
 
+  claim if (old @peers).get(name) is some(before) and not before.is_newcomer() {
+    @peers.get(name) is some(known) and any gap in before.gaps { gap >= known.rhythm.longest }
+  }
+
   claim every other: List<u8> {
     other == name or identical(@peers.get(other), (old @peers).get(other))
   }
@@ -78,7 +82,10 @@ export fn Detector.suspicion(self, name: [u8], now: Moment) -> Suspicion? {
   claim (result is none) == not @peers.has(name)
   claim if result is some(found) and @peers.get(name) is some(known) {
     found.silence == max(now - known.last_heard, 0s)
+      and found.score == known.rhythm.score(found.silence, @tuning.tiny_delay)
+      and found.usual_spacing == known.rhythm.usual
       and found.longest_spacing == known.rhythm.longest
+      and found.is_newcomer == (known.gaps.size < 10)
   }
 
   suspicion_of(try @peers.get(name), now, @tuning)
