@@ -91,6 +91,7 @@ score to evict at**. With the default settings:
 
 ## What's proved
 
+- Settings are accepted just when they're within their limits, and are kept as they were given.
 - A peer's score never falls as time passes with no heartbeat from it. A duplicate or overtaken
   heartbeat changes nothing, and nor does hearing from or forgetting another peer.
 - For the same silence, a more erratic peer never scores more than a punctual one. More erratic means

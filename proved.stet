@@ -34,7 +34,7 @@ pub proof fn silence_counts_for_more_from_the_punctual(
 pub proof fn a_tiny_delay_condemns_nobody(detector: Detector, name: [u8], now: Moment) {
   claim if detector.suspicion(name, now) is some(found)
       and found.silence
-        <= found.usual_spacing + max(detector.tiny_delay(), found.usual_spacing / 2) {
+        <= found.usual_spacing + max(detector.settings().tiny_delay, found.usual_spacing / 2) {
     found.score <= 1000
   }
 }
@@ -42,7 +42,7 @@ pub proof fn a_tiny_delay_condemns_nobody(detector: Detector, name: [u8], now: M
 pub proof fn a_death_is_noticed(detector: Detector, name: [u8], now: Moment) {
   claim if detector.suspicion(name, now) is some(found)
       and found.silence.micros()
-        >= 6 * found.longest_spacing.micros() + 5 * detector.tiny_delay().micros() {
+        >= 6 * found.longest_spacing.micros() + 5 * detector.settings().tiny_delay.micros() {
     found.score >= 5000
   }
 }

@@ -40,10 +40,15 @@ pub data Report { name: List<u8>, suspicion: Suspicion }
 
 // Names are bytes and not text, because a Go string needn't be UTF-8.
 pub type Detector { tuning: Tuning, peers: Map<List<u8>, Peer> }
+  claim every method { @tuning == old @tuning }
 
 export fn default_settings() -> Settings { Settings {} }
 
 export fn Detector.new(settings: Settings) -> Detector fails BadSetting {
+  claim succeeds
+    == (settings.expected_spacing > 0s and settings.tiny_delay >= 1ms and settings.window >= 10)
+  claim if succeeds { result.settings() == settings and result.peers.is_empty() }
+
   Settings { expected_spacing, tiny_delay, window } = settings
   if expected_spacing <= 0s { fail :expected_spacing_not_positive }
   if tiny_delay < 1ms { fail :tiny_delay_under_1ms }
@@ -67,8 +72,6 @@ export fn Detector.heartbeat(edit self, name: [u8], at: Moment) {
   claim every other: List<u8> {
     other == name or identical(@peers.get(other), (old @peers).get(other))
   }
-
-  claim @tuning == old @tuning
 
   if edit @peers.get(name) is some(known) {
     known.hear(at, @tuning)
@@ -106,8 +109,6 @@ export fn Detector.forget(edit self, name: [u8]) -> Bool {
     other == name or identical(@peers.get(other), (old @peers).get(other))
   }
 
-  claim @tuning == old @tuning
-
   @peers.swap_remove(name) is not none
 }
 
@@ -121,4 +122,11 @@ fn suspicion_of(known: Peer, now: Moment, tuning: Tuning) -> Suspicion {
   }
 }
 
-pub spec fn Detector.tiny_delay(self) -> Duration { @tuning.tiny_delay }
+// The settings that are in use.
+pub spec fn Detector.settings(self) -> Settings {
+  Settings {
+    expected_spacing: @tuning.expected_spacing,
+    tiny_delay: @tuning.tiny_delay,
+    window: @tuning.window,
+  }
+}

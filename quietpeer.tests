@@ -14,6 +14,37 @@ test "the smallest settings are accepted" {
   expect detector.reports(start).is_empty()
 }
 
+test "the defaults are those in the README" {
+  expect default_settings() == Settings { expected_spacing: 1s, tiny_delay: 100ms, window: 100 }
+}
+
+test "a newcomer is given the caller's expected spacing" {
+  expected_spacing = each(1us, 30ms, 24h)
+  var detector = Detector.new(Settings { expected_spacing })
+  detector.heartbeat("ash", start)
+  expect detector.suspicion("ash", start)?.usual_spacing == expected_spacing
+}
+
+test "a lateness of the caller's tiny delay scores one point" {
+  tiny_delay = each(1ms, 30ms, 24h)
+  var detector = Detector.new(Settings { expected_spacing: 1ms, tiny_delay })
+  for beat in 0..=10 { detector.heartbeat("ash", start + beat * 1ms) }
+  expect detector.suspicion("ash", start + 11ms + tiny_delay)?.score == 1000
+}
+
+test "a gap is remembered for just as long as the caller's window" {
+  window = each(10, 37, 250)
+  var detector = Detector.new(Settings { window })
+
+  // Two long gaps end at the start, and count until the first of them leaves.
+  for beat in -2..=0 { detector.heartbeat("ash", start + beat * 3s) }
+  for second in 1..=window - 2 { detector.heartbeat("ash", start + second * 1s) }
+  expect detector.suspicion("ash", start)?.longest_spacing == 3s
+
+  detector.heartbeat("ash", start + (window - 1) * 1s)
+  expect detector.suspicion("ash", start)?.longest_spacing == 1s
+}
+
 test "each peer is reported with its own spacing" {
   var detector = Detector.new(default_settings())
   for second in 0..=20 { detector.heartbeat("ash", start + second * 1s) }

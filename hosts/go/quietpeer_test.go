@@ -15,8 +15,10 @@ var start = time.Now().Add(-5 * time.Second)
 
 func second(n int) time.Time { return start.Add(time.Duration(n) * time.Second) }
 
-func open(t testing.TB) *Detector {
-	detector, err := New(DefaultSettings())
+func open(t testing.TB) *Detector { return openWith(t, DefaultSettings()) }
+
+func openWith(t testing.TB, settings Settings) *Detector {
+	detector, err := New(settings)
 	if err != nil {
 		t.Fatal(err)
 	}
@@ -52,6 +54,56 @@ func TestEveryFieldCrossesOver(t *testing.T) {
 	}
 }
 
+func TestTheDefaultsAreThoseInTheReadme(t *testing.T) {
+	if got, want := DefaultSettings(), (Settings{time.Second, 100 * time.Millisecond, 100}); got != want {
+		t.Errorf("got %v, want %v", got, want)
+	}
+}
+
+// Each setting is tried at its least, and well below and above its default.
+func TestTheCallersSettingsAreUsed(t *testing.T) {
+	for _, settings := range []Settings{
+		{time.Microsecond, time.Millisecond, 10},
+		{1234 * time.Microsecond, 5678 * time.Microsecond, 37},
+		{time.Hour, 24 * time.Hour, 5000},
+	} {
+		t.Run(fmt.Sprint(settings), func(t *testing.T) {
+			detector, last, pace := openWith(t, settings), start, settings.ExpectedSpacing
+			beat := func(gap time.Duration, times int) {
+				for range times {
+					last = last.Add(gap)
+					wantError(t, detector.Heartbeat("ash", last), nil)
+				}
+			}
+			after := func(silence time.Duration) Suspicion {
+				found, err := detector.Suspicion("ash", last.Add(silence))
+				wantError(t, err, nil)
+				return found
+			}
+
+			beat(0, 1)
+			if got := after(0).UsualSpacing; got != pace {
+				t.Errorf("a newcomer's usual spacing is %v, want %v", got, pace)
+			}
+
+			// Two long gaps count until the first of them leaves the window.
+			beat(2*pace, 2)
+			beat(pace, settings.Window-2)
+			if got := after(0).LongestSpacing; got != 2*pace {
+				t.Errorf("with a full window, the longest spacing is %v, want %v", got, 2*pace)
+			}
+			beat(pace, 1)
+			if got := after(0).LongestSpacing; got != pace {
+				t.Errorf("a gap later, the longest spacing is %v, want %v", got, pace)
+			}
+
+			if got := after(pace + settings.TinyDelay).Score; got != 1 {
+				t.Errorf("a tiny delay scores %v, want 1", got)
+			}
+		})
+	}
+}
+
 func TestAnyStringIsAName(t *testing.T) {
 	detector := open(t)
 	names := []string{"", "a", "a\x00b", strings.Repeat("long", 1<<18), "ünï", "\xff\xfe"}
@@ -76,10 +128,12 @@ func TestAnyStringIsAName(t *testing.T) {
 }
 
 func TestABadSettingIsNamed(t *testing.T) {
-	for field, settings := range map[string]Settings{
-		"ExpectedSpacing": {0, time.Second, 100},
-		"TinyDelay":       {time.Second, -time.Second, 100},
-		"Window":          {time.Second, time.Second, 9},
+	for settings, field := range map[Settings]string{
+		{0, time.Second, 100}:                    "ExpectedSpacing",
+		{time.Microsecond - 1, time.Second, 100}: "ExpectedSpacing",
+		{time.Second, -time.Second, 100}:         "TinyDelay",
+		{time.Second, time.Millisecond - 1, 100}: "TinyDelay",
+		{time.Second, time.Second, 9}:            "Window",
 	} {
 		_, err := New(settings)
 		if !errors.Is(err, ErrBadSetting) || !strings.Contains(err.Error(), field) {
