@@ -109,6 +109,8 @@ score to evict at**. With the default settings:
 ## What's only tested
 
 That the usual spacing is the mean, which gaps enter and leave the window, the cutting down of
-outages, backlogs, the spacings given to newcomers, and all of the Go code. So is how well it works:
-tests/traces.tests plays made-up traces of steady, jittery, lossy and stalling links. It hasn't been
-tried on a real cluster's traces.
+outages, backlogs, the spacings given to newcomers, and all of the Go code. tests/model.tests
+compares every answer with a plain model's, under generated settings and heartbeats.
+
+How well it works is only tested too: tests/traces.tests plays made-up traces of steady, jittery,
+lossy and stalling links. It hasn't been tried on a real cluster's traces.

@@ -69,6 +69,26 @@ test "a newcomer's outage isn't learned, even if it's the first gap" {
   }
 }
 
+test "a newcomer's outages are cut down too" {
+  var peer = peer_beating(1s, 3)
+  peer.beat(each(5s, 1h), 2)
+  expect peer.gaps == [1s, 1s, 1s, 5s, 5s]
+  expect peer.rhythm == Rhythm { usual: 2s, longest: 5s }
+}
+
+test "a newcomer is allowed the longest spacing that it has shown" {
+  var peer = peer_beating(1s, 7)
+  peer.beat(4s, 2)
+  expect peer.is_newcomer()
+  expect peer.rhythm == Rhythm { usual: 1375ms, longest: 4s }
+}
+
+test "a fast peer's outage is cut down by the tiny delay" {
+  var peer = peer_beating(20ms, 100)
+  peer.beat(1h)
+  expect peer.gaps.last() == 220ms
+}
+
 test "two outages teach no more than two lost heartbeats would" {
   var peer = peer_beating(1s, 20)
   for _ in 0..2 {

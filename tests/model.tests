@@ -1,0 +1,112 @@
+// Compares the detector with a slow, plain model, which is written from README.md and NOTES.md and
+// shares no code with it. The model counts in microseconds.
+
+import quietpeer { Detector, Settings, Suspicion }
+import random
+
+type ModelPeer {
+  settings: Settings,
+  last_heard: Int,
+  // Every gap that was ever learned. The window is the end of this.
+  learned: List<Int> = [],
+  backlog_ends: Int,
+}
+
+fn ModelPeer.new(settings: Settings, at: Int) -> ModelPeer {
+  ModelPeer { settings, last_heard: at, backlog_ends: at + settings.expected_spacing.micros() }
+}
+
+fn ModelPeer.is_newcomer(self) -> Bool { @learned.size < 10 }
+
+// Returns the usual spacing, the longest spacing and the spread.
+fn ModelPeer.spacings(self) -> (Int, Int, Int) {
+  expected = @settings.expected_spacing.micros()
+  var kept = @learned.last_items(@settings.window).sorted()
+  _ = kept.pop()
+
+  usual = if kept.is_empty() { expected } else { kept.sum() / kept.size }
+  var longest = kept.last() else 0
+  if @is_newcomer() { longest = max(longest, max(2 * usual, 2 * expected)) }
+
+  (usual, longest, longest - usual + max(usual / 2, @settings.tiny_delay.micros()))
+}
+
+fn ModelPeer.hear(edit self, at: Int) {
+  gap = at - @last_heard
+  if gap <= 0 { return }
+  @last_heard = at
+
+  (usual, longest, spread) = @spacings()
+  pace = if @is_newcomer() { max(usual, @settings.expected_spacing.micros()) } else { usual }
+  is_in_a_run = gap < pace / 2 and @learned.last() is some(previous) and previous < pace / 2
+  if is_in_a_run and at <= @backlog_ends { return }
+
+  @learned.push(min(gap, longest + 2 * spread))
+  @backlog_ends = max(@backlog_ends, at + gap)
+}
+
+fn ModelPeer.suspicion(self, now: Int) -> Suspicion {
+  (usual, longest, spread) = @spacings()
+  silence = max(now - @last_heard, 0)
+  Suspicion {
+    score: max(silence - longest, 0) * 1000 / spread,
+    silence: silence * 1us,
+    usual_spacing: usual * 1us,
+    longest_spacing: longest * 1us,
+    is_newcomer: @is_newcomer(),
+  }
+}
+
+type Name = ash | birch
+
+// A detector and its model, which are compared after every call.
+type Pair { settings: Settings, detector: Detector, model: Map<Name, ModelPeer> = Map() }
+
+fn Pair.new(settings: Settings) -> Pair { Pair { settings, detector: Detector.new(settings) } }
+
+fn Pair.beat(edit self, name: Name, gap: Int) {
+  at = (@model.get(name)?.last_heard else 0) + gap
+  @detector.heartbeat(name.name, Moment.epoch() + at * 1us)
+  @model.get_or_insert(name, ModelPeer.new(@settings, at)).hear(at)
+  @compare(at + 7 * gap)
+}
+
+fn Pair.forget(edit self, name: Name) {
+  expect @detector.forget(name.name) == (@model.swap_remove(name) is not none)
+  @compare(0)
+}
+
+fn Pair.compare(self, now: Int) {
+  moment = Moment.epoch() + now * 1us
+  reports = @detector.reports(moment)
+  expect reports.size == @model.size
+
+  for name in Name.all {
+    expected = @model.get(name)?.suspicion(now)
+    expect @detector.suspicion(name.name, moment) == expected
+    expect reports.first_where(report => report.name == name.name.bytes)?.suspicion == expected
+  }
+}
+
+// Gaps in hundredths of the expected spacing: overtaken and duplicate heartbeats, backlogs, both
+// sides of half the pace, jitter, lost heartbeats and outages. Being round, they often tie.
+const hundredths = [-100, 0, 1, 10, 25, 49, 50, 51, 90, 100, 100, 100, 150, 200, 400, 900, 50_000]
+
+test "the detector agrees with a plain model" (seed: Int) {
+  var rng = random.new(seed)
+  for window in [10, 13, 120] {
+    expected_spacing = [100us, 20ms, 1s, 1m][rng.below(4)]
+    tiny_delay = [1ms, 100ms, 3s][rng.below(3)]
+    var pair = Pair.new(Settings { expected_spacing, tiny_delay, window })
+
+    // Runs are mostly short, so that newcomers meet every kind of gap. A few fill the window.
+    for _ in 0..30 {
+      name = Name.all[rng.below(2)]
+      if rng.chance(0.1) { pair.forget(name) }
+
+      gap = expected_spacing.micros() / 100 * hundredths[rng.below(hundredths.size)]
+      times = if rng.chance(0.1) { window } else { 1 + rng.below(3) }
+      for _ in 0..times { pair.beat(name, gap) }
+    }
+  }
+}
