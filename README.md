@@ -92,6 +92,11 @@ score to evict at**. With the default settings:
 ## What's proved
 
 - Settings are accepted just when they're within their limits, and are kept as they were given.
+- From a peer's second gap on, its usual spacing is the mean of its window without the longest gap.
+  A gap that's in the window twice is ordinary, even from a newcomer.
+- A gap is remembered whole if it scored under 2, and otherwise as a silence that scores 2. The oldest
+  gap leaves a full window. No gap is skipped unless it's under half the usual spacing, or for a
+  newcomer, half the expected one.
 - A peer's score never falls as time passes with no heartbeat from it. A duplicate or overtaken
   heartbeat changes nothing, and nor does hearing from or forgetting another peer.
 - For the same silence, a more erratic peer never scores more than a punctual one. More erratic means
@@ -108,9 +113,8 @@ score to evict at**. With the default settings:
 
 ## What's only tested
 
-That the usual spacing is the mean, which gaps enter and leave the window, the cutting down of
-outages, backlogs, the spacings given to newcomers, and all of the Go code. tests/model.tests
-compares every answer with a plain model's, under generated settings and heartbeats.
+Which short gaps are taken for a backlog, and all of the Go code. tests/model.tests compares every
+answer with a plain model's, under generated settings and heartbeats.
 
 How well it works is only tested too: tests/traces.tests plays made-up traces of steady, jittery,
 lossy and stalling links. It hasn't been tried on a real cluster's traces.

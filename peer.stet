@@ -26,8 +26,15 @@ pub type Peer {
   // A settled peer's rhythm is never stale.
   claim @gaps.size < gaps_to_settle or @rhythm == Rhythm.of(@gaps)
 
+// The rules of a Peer that depend on the settings, which its Detector holds.
+pub spec fn Peer.follows(self, tuning: Tuning) -> Bool {
+  @gaps.size <= tuning.window and @rhythm == rhythm_of(@gaps, tuning)
+}
+
 // Returns a peer that has sent just one heartbeat.
 pub fn Peer.new(first_heard: Moment, tuning: Tuning) -> Peer {
+  claim result.last_heard == first_heard and result.gaps.is_empty() and result.follows(tuning)
+
   Peer {
     last_heard: first_heard,
     gaps: [],
@@ -36,13 +43,31 @@ pub fn Peer.new(first_heard: Moment, tuning: Tuning) -> Peer {
   }
 }
 
-pub fn Peer.is_newcomer(self) -> Bool { @gaps.size < gaps_to_settle }
+pub fn Peer.is_newcomer(self) -> Bool {
+  claim result == (@gaps.size < 10)
+
+  @gaps.size < gaps_to_settle
+}
 
 // A heartbeat that's no later than the last one is a duplicate, or was overtaken, and is ignored.
 pub fn Peer.hear(edit self, at: Moment, tuning: Tuning) {
+  proved require @follows(tuning)
+
+  spec since_last = max(at - old @last_heard, 0s)
+  spec remembered = (old @rhythm).cut_down(since_last, tuning.tiny_delay)
+  spec slid = (old @gaps + [remembered]).last_items(tuning.window)
+
+  claim @follows(tuning)
   claim @last_heard == max(at, old @last_heard)
   claim if at <= old @last_heard { identical(self, old self) }
-  claim @gaps.size <= max(tuning.window, old @gaps.size)
+
+  // The gap is cut down, and slides into the window. Only a short one can be left out.
+  claim @gaps == slid or @gaps == old @gaps
+  claim if since_last > 0s
+      and since_last >= (old @rhythm).usual / 2
+      and (since_last >= tuning.expected_spacing / 2 or not (old self).is_newcomer()) {
+    @gaps == slid
+  }
 
   // No one heartbeat, however late, makes a gap ordinary that's longer than all those before it.
   claim if not (old self).is_newcomer() {
@@ -84,6 +109,18 @@ pub fn Peer.score(self, now: Moment, tuning: Tuning) -> Int {
 // A few even gaps don't show that a peer is punctual. So a newcomer is treated as one that's known
 // to lose a heartbeat now and then.
 fn rhythm_of(gaps: [Gap], tuning: Tuning) -> Rhythm {
+  claim result.usual == if gaps.size < 2 { tuning.expected_spacing } else { Rhythm.of(gaps).usual }
+  claim if gaps.size < 10 {
+    result.longest >= max(result.usual, tuning.expected_spacing) * 2
+  }
+
+  // A gap that has come twice is ordinary, even from a newcomer.
+  claim gaps.count(gap => gap > result.longest) <= 1
+
+  // Nothing longer is, but for a newcomer's lost heartbeat.
+  claim gaps.count(gap => gap >= result.longest) >= 2
+    or (gaps.size < 10 and result.longest == max(result.usual, tuning.expected_spacing) * 2)
+
   if gaps.size >= gaps_to_settle { return Rhythm.of(gaps) }
 
   expected = tuning.expected_spacing

@@ -40,6 +40,7 @@ pub data Report { name: List<u8>, suspicion: Suspicion }
 
 // Names are bytes and not text, because a Go string needn't be UTF-8.
 pub type Detector { tuning: Tuning, peers: Map<List<u8>, Peer> }
+  claim every _, known in @peers { known.follows(@tuning) }
   claim every method { @tuning == old @tuning }
 
 export fn default_settings() -> Settings { Settings {} }

@@ -28,11 +28,16 @@ pub fn Rhythm.of(gaps: [Gap]) -> Rhythm {
   claim gaps.count(gap => gap > result.longest) <= 1
   claim gaps.count(gap => gap >= result.longest) >= 2
 
+  // `usual` is the mean of all but the longest gap, rounded down.
+  claim gaps.max() is some(top)
+    and result.usual.micros() == (gaps.sum(gap => gap.micros()) - top.micros()) / (gaps.size - 1)
+
   var set_aside: Gap = gaps[0], longest: Gap = 0s, total: i128 = 0
   for at in 1..gaps.size {
     invariant gaps[..at].count(gap => gap > set_aside) == 0
     invariant gaps[..at].count(gap => gap >= set_aside) >= 1
     invariant gaps[..at].count(gap => gap > longest) <= 1
+    invariant total + set_aside.micros() == gaps[..at].sum(gap => gap.micros())
 
     // This is why the mean is never above `longest`.
     invariant 0 <= total <= (at - 1) * longest.micros()
@@ -71,5 +76,9 @@ pub fn Rhythm.score(self, silence: Gap, tiny_delay: TinyDelay) -> Int {
 // points, so its length teaches nothing. If long gaps keep coming, the limit rises with the rhythm,
 // and so a peer that really has slowed down is learned in a few steps.
 pub fn Rhythm.cut_down(self, gap: Gap, tiny_delay: TinyDelay) -> Gap {
+  // A gap that scores under two points is kept whole, and no gap is remembered as scoring more.
+  claim result <= gap and @score(result, tiny_delay) <= 2 * point
+  claim result == gap or @score(result, tiny_delay) == 2 * point
+
   min(gap, @longest + @spread(tiny_delay) * 2)
 }
