@@ -109,6 +109,7 @@ score to evict at**. With the default settings:
   outage never sets it.
 - Any peer scores at least 5 once it's been silent for six times its longest spacing plus five times
   `TinyDelay`.
+- Asking about all peers reports on each of them once, just as asking about it alone would.
 - The library's Stet code never panics. Running out of memory ends the process, as it does in Go.
 
 ## What's only tested

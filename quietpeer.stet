@@ -100,6 +100,11 @@ export fn Detector.reports(self, now: Moment) -> List<Report> {
   claim result.size == @peers.size
   claim every report in result { @suspicion(report.name, now) == report.suspicion }
 
+  // A dead peer that was left out would never be evicted.
+  claim every name, _ in @peers {
+    any report in result { report.name == name }
+  }
+
   @peers.map((name, known) => Report { name, suspicion: suspicion_of(known, now, @tuning) })
 }
 
