@@ -109,6 +109,12 @@ score to evict at**. With the default settings:
   outage never sets it.
 - Any peer scores at least 5 once it's been silent for six times its longest spacing plus five times
   `TinyDelay`.
+- Say that none of a peer's gaps has been under `a`, which is at most `ExpectedSpacing`, and that
+  none but one outage has been over `b`. Then its death scores 5 within
+  `b + 5 * (b - a + max(a / 2, TinyDelay))`, whenever the outage came and however long it was. For a
+  newcomer, put twice `b` or twice `ExpectedSpacing`, whichever is more, in place of `b`. So a
+  punctual 1s peer still takes 3.5s after an outage, or 9.5s as a newcomer. If a backlog followed
+  the outage, `a` is near zero, and the proved limits are 6.5s and 12.5s.
 - Asking about all peers reports on each of them once, just as asking about it alone would.
 - The library's Stet code never panics. Running out of memory ends the process, as it does in Go.
 

@@ -22,18 +22,37 @@ pub type Peer {
   pub readonly rhythm: Rhythm,
   // Until this time, heartbeats that were held up by an earlier gap may still be arriving.
   backlog_ends: Moment,
+  // Every gap since its first heartbeat, just as it came. It's for claims, and is never stored.
+  pub readonly arrived: ProofOnly<List<Gap>> = proof_only([]),
 }
   // A settled peer's rhythm is never stale.
   claim @gaps.size < gaps_to_settle or @rhythm == Rhythm.of(@gaps)
 
+  // The window never holds more long gaps than really came.
+  claim every normal: Gap {
+    @gaps.count(gap => gap > normal) <= @arrived.count(gap => gap > normal)
+  }
+
 // The rules of a Peer that depend on the settings, which its Detector holds.
 pub spec fn Peer.follows(self, tuning: Tuning) -> Bool {
-  @gaps.size <= tuning.window and @rhythm == rhythm_of(@gaps, tuning)
+  @gaps.size <= tuning.window
+    and @rhythm == rhythm_of(@gaps, tuning)
+    and @is_never_cut_too_short(tuning)
+}
+
+// No gap is remembered as shorter than both the expected spacing and all those that came.
+pub spec fn Peer.is_never_cut_too_short(self, tuning: Tuning) -> Bool {
+  every shortest: Gap {
+    if shortest <= tuning.expected_spacing and every gap in @arrived { gap >= shortest } {
+      every gap in @gaps { gap >= shortest }
+    }
+  }
 }
 
 // Returns a peer that has sent just one heartbeat.
 pub fn Peer.new(first_heard: Moment, tuning: Tuning) -> Peer {
-  claim result.last_heard == first_heard and result.gaps.is_empty() and result.follows(tuning)
+  claim result.last_heard == first_heard and result.follows(tuning)
+  claim result.gaps.is_empty() and result.arrived.is_empty()
 
   Peer {
     last_heard: first_heard,
@@ -60,6 +79,7 @@ pub fn Peer.hear(edit self, at: Moment, tuning: Tuning) {
   claim @follows(tuning)
   claim @last_heard == max(at, old @last_heard)
   claim if at <= old @last_heard { identical(self, old self) }
+  claim if since_last > 0s { @arrived == old @arrived + [since_last] }
 
   // The gap is cut down, and slides into the window. Only a short one can be left out.
   claim @gaps == slid or @gaps == old @gaps
@@ -85,6 +105,7 @@ pub fn Peer.hear(edit self, at: Moment, tuning: Tuning) {
   }
 
   @last_heard = at
+  @arrived = proof_only(@arrived + [gap])
 }
 
 // When a link recovers, it may deliver all that it held in a rush. Those gaps would flush the

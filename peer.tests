@@ -42,7 +42,8 @@ test "a duplicate or overtaken heartbeat changes nothing" {
   before = peer_beating(1s, 12)
   var peer = copy before
   peer.beat(each(0s, -1us, -1h))
-  expect peer == before
+  expect peer.last_heard == before.last_heard and peer.backlog_ends == before.backlog_ends
+  expect peer.gaps == before.gaps and peer.rhythm == before.rhythm
 }
 
 test "there's no silence before the last heartbeat" {

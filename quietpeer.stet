@@ -9,6 +9,7 @@ pub module
 must not panic
 
 import ./peer { Peer, Tuning }
+import ./rhythm { Gap }
 
 export const min_window = peer.gaps_to_settle
 
@@ -64,6 +65,12 @@ export fn Detector.heartbeat(edit self, name: [u8], at: Moment) {
     and known.last_heard == max(at, (old @peers).get(name)?.last_heard else at)
   claim if (old @peers).get(name) is some(before) and at <= before.last_heard {
     identical(@peers.get(name), (old @peers).get(name))
+  }
+
+  // This ties what's claimed of a peer's past gaps to the times that the caller gave.
+  claim @gaps_from(name) == match (old @peers).get(name) {
+    some(before) if at > before.last_heard => before.arrived + [at - before.last_heard]
+    else => (old self).gaps_from(name)
   }
 
   claim if (old @peers).get(name) is some(before) and not before.is_newcomer() {
@@ -135,4 +142,9 @@ pub spec fn Detector.settings(self) -> Settings {
     tiny_delay: @tuning.tiny_delay,
     window: @tuning.window,
   }
+}
+
+// Every gap between a peer's heartbeats since it became known, as the caller gave them.
+internal spec fn Detector.gaps_from(self, name: [u8]) -> [Gap] {
+  if @peers.get(name) is some(known) { known.arrived } else { [] }
 }

@@ -31,6 +31,7 @@ pub fn Rhythm.of(gaps: [Gap]) -> Rhythm {
   // `usual` is the mean of all but the longest gap, rounded down.
   claim gaps.max() is some(top)
     and result.usual.micros() == (gaps.sum(gap => gap.micros()) - top.micros()) / (gaps.size - 1)
+  claim any gap in gaps { gap <= result.usual }
 
   var set_aside: Gap = gaps[0], longest: Gap = 0s, total: i128 = 0
   for at in 1..gaps.size {
