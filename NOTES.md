@@ -4,6 +4,10 @@
 - How many outages make a habit? The spec rules out learning from one. Here, a second within the
   window counts as a sign of a bad link, but each pair of them widens the peer's allowance only by a
   bounded step, however long they were.
+- Does a lost heartbeat count as the first of those two? Here it does, since an outage is cut down
+  to about that length. So a punctual 1s peer that lost one heartbeat scores 5 after 3.5s, but after
+  9.47s once it has also had one outage. If that's too slow for rule 4, outages have to be kept apart
+  from the other gaps, which is a change of design.
 
 ## Rules that must always hold
 1. A peer's score never falls while its silence lasts.
@@ -20,4 +24,5 @@
   as the gap before it lasted. So a peer that comes back from an hour's outage at over twice its old
   pace is judged by the old pace for another hour.
 - While an outage is in the window, it's the gap that's set aside, so the peer's worst real gap
-  counts as ordinary. On a jittery link that can make a death somewhat slower to notice.
+  counts as ordinary. That can make a death take up to 3.4 times as long to score 5, or 5 times for
+  a newcomer, until one of the two gaps leaves the window.

@@ -115,6 +115,9 @@ score to evict at**. With the default settings:
   newcomer, put twice `b` or twice `ExpectedSpacing`, whichever is more, in place of `b`. So a
   punctual 1s peer still takes 3.5s after an outage, or 9.5s as a newcomer. If a backlog followed
   the outage, `a` is near zero, and the proved limits are 6.5s and 12.5s.
+- Whatever came before, an outage makes a peer's next death take at most 3.4 times as long to score
+  5. For a newcomer, or for a heartbeat that isn't late, the limit is 5 times, plus 3µs of rounding.
+  These limits are for one heartbeat, so they multiply as outages repeat within the window.
 - Asking about all peers reports on each of them once, just as asking about it alone would.
 - The library's Stet code never panics. Running out of memory ends the process, as it does in Go.
 

@@ -2,6 +2,8 @@
 
 must not panic
 
+part proofs/peer
+
 import ./rhythm { Gap, Rhythm, TinyDelay }
 
 // A peer is a newcomer until its window has this many gaps.
@@ -94,18 +96,36 @@ pub fn Peer.hear(edit self, at: Moment, tuning: Tuning) {
     any gap in old @gaps { gap >= @rhythm.longest }
   }
 
+  // Nor does it make the next death take much longer to notice.
+  claim is_a_bounded_step(old self, @rhythm, since_last, tuning.tiny_delay)
+
   if at <= @last_heard { return }
 
   gap = at - @last_heard
   if not @is_backlog(gap, at, tuning) {
     @gaps.push(@rhythm.cut_down(gap, tuning.tiny_delay))
     if @gaps.size > tuning.window { _ = @gaps.remove(0) }
+    proof sliding_is_a_bounded_step(old self, gap, @gaps, tuning)
     @rhythm = rhythm_of(@gaps, tuning)
     @backlog_ends = max(@backlog_ends, at + gap)
   }
 
   @last_heard = at
   @arrived = proof_only(@arrived + [gap])
+}
+
+// A gap makes the next death take at most 5 times as long to notice, or 3.4 times if it's a settled
+// peer's outage. The 3 microseconds come from halving an odd spacing.
+pub spec fn is_a_bounded_step(
+  before: Peer,
+  after: Rhythm,
+  gap: Gap,
+  tiny_delay: TinyDelay,
+) -> Bool {
+  was = before.rhythm.time_to_notice(tiny_delay)
+  now = after.time_to_notice(tiny_delay)
+  now <= 5 * was + 3
+    and if before.gaps.size >= 10 and gap >= before.rhythm.longest { 10 * now <= 34 * was }
 }
 
 // When a link recovers, it may deliver all that it held in a rush. Those gaps would flush the

@@ -1,7 +1,7 @@
 // The rules in NOTES.md that compare calls, or that speak of the harm to avoid.
 
 import ./peer { Peer, Tuning }
-import ./quietpeer { Detector, Suspicion }
+import ./quietpeer { Detector }
 import ./rhythm { Gap, Rhythm, TinyDelay }
 
 pub proof fn a_score_never_falls(detector: Detector, name: [u8], earlier: Moment, later: Moment) {
@@ -86,15 +86,29 @@ pub proof fn a_death_is_noticed_in_time_despite_an_outage(
   }
 }
 
-// How long a silence a peer needs in order to score 5, in microseconds.
-pub spec fn time_to_notice(found: Suspicion, detector: Detector) -> Int {
-  usual = found.usual_spacing.micros()
-  longest = found.longest_spacing.micros()
-  longest + 5 * (longest - usual + max(usual / 2, detector.settings().tiny_delay.micros()))
+// Rule 4 as a comparison of before and after. It holds for any history, even one whose window
+// already has a long gap, which the outage then makes ordinary.
+pub fn an_outage_delays_the_next_notice_by_a_bounded_step(
+  edit detector: Detector,
+  name: [u8],
+  at: Moment,
+) {
+  spec was = (old detector).time_to_notice(name)
+
+  // The 3 microseconds come from halving an odd spacing.
+  claim if (old detector).suspicion(name, at) is some(before) {
+    detector.time_to_notice(name) <= 5 * was + 3
+      and if not before.is_newcomer and before.silence >= before.longest_spacing {
+        10 * detector.time_to_notice(name) <= 34 * was
+      }
+  }
+
+  detector.heartbeat(name, at)
 }
 
+// This is what `time_to_notice` means.
 pub proof fn scores_5_after_time_to_notice(detector: Detector, name: [u8], now: Moment) {
   claim if detector.suspicion(name, now) is some(found) {
-    (found.score >= 5000) == (found.silence.micros() >= time_to_notice(found, detector))
+    (found.score >= 5000) == (found.silence.micros() >= detector.time_to_notice(name))
   }
 }

@@ -148,3 +148,7 @@ pub spec fn Detector.settings(self) -> Settings {
 internal spec fn Detector.gaps_from(self, name: [u8]) -> [Gap] {
   if @peers.get(name) is some(known) { known.arrived } else { [] }
 }
+
+internal spec fn Detector.time_to_notice(self, name: [u8]) -> Int {
+  if @peers.get(name) is some(known) { known.rhythm.time_to_notice(@tuning.tiny_delay) } else { 0 }
+}

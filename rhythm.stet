@@ -73,6 +73,12 @@ pub fn Rhythm.score(self, silence: Gap, tiny_delay: TinyDelay) -> Int {
   Int(i128(overdue.micros()) * point / @spread(tiny_delay).micros())
 }
 
+// How long a silence has to last in order to score five points, in microseconds.
+pub spec fn Rhythm.time_to_notice(self, tiny_delay: TinyDelay) -> Int {
+  margin = max(@usual.micros() / 2, tiny_delay.micros())
+  @longest.micros() + 5 * (@longest.micros() - @usual.micros() + margin)
+}
+
 // Returns a gap as it should be remembered. An outage is cut down to the silence that scores two
 // points, so its length teaches nothing. If long gaps keep coming, the limit rises with the rhythm,
 // and so a peer that really has slowed down is learned in a few steps.

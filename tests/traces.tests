@@ -114,6 +114,33 @@ test "after an outage, only gaps that were seen in good times are ordinary" {
   }
 }
 
+// These three come near the limits that are proved, so those can't be much tighter.
+test "an outage makes a lost heartbeat ordinary, until that leaves the window" {
+  var watch = watching(List.filled(200, 1s) + [2s])
+  expect watch.time_to_notice() == 3500ms
+
+  watch.play([each(2s, 1h, 24h * 365)])
+  expect watch.after(9474ms).score < eviction_score <= watch.after(9475ms).score
+
+  watch.play(List.filled(98, 1s))
+  expect watch.time_to_notice() == 9500ms
+  watch.play([1s])
+  expect watch.time_to_notice() == 3500ms
+}
+
+test "a very fast peer's second outage makes its death take over three times as long to notice" {
+  var watch = watching(List.filled(2000, 1ms) + [1h])
+  expect watch.after(500ms).score < eviction_score <= watch.after(501ms).score
+
+  watch.play([1h])
+  expect watch.time_to_notice() == 1700ms
+}
+
+test "a newcomer with nothing but two outages takes five times as long to notice" {
+  expect watching([1h]).time_to_notice() == 9500ms
+  expect watching([1h, 1h]).time_to_notice() == 47500ms
+}
+
 test "the backlog after an outage brings no false alarm" {
   var watch = watching(trace_over(:lan, 200, 0))
   watch.play([1h])

@@ -1,0 +1,58 @@
+// Lemmas for the claims in peer.stet.
+
+part of peer
+
+proof fn sliding_is_a_bounded_step(before: Peer, gap: Gap, slid: [Gap], tuning: Tuning) {
+  spec remembered = before.rhythm.cut_down(gap, tuning.tiny_delay)
+
+  require before.rhythm == rhythm_of(before.gaps, tuning)
+  require slid == before.gaps + [remembered]
+    or (before.gaps.size >= 10 and slid == before.gaps[1..] + [remembered])
+
+  claim is_a_bounded_step(before, rhythm_of(slid, tuning), gap, tuning.tiny_delay)
+
+  rhythm = before.rhythm
+  after = rhythm_of(slid, tuning)
+  limit = rhythm.longest + rhythm.spread(tuning.tiny_delay) * 2
+
+  // Only the gap that was set aside can be above the limit, so the second longest isn't.
+  prove before.gaps.count(each => each > limit) <= 1
+  prove slid.count(each => each > limit) <= 1
+  prove if slid.size >= 2 { Rhythm.of(slid).longest <= limit }
+  prove after.usual <= limit
+  prove after.longest <= limit or (before.gaps.size < 10 and after.longest <= after.usual * 2)
+  prove if before.gaps.size < 10 { rhythm.longest >= rhythm.usual * 2 }
+
+  if before.gaps.size >= 10 and gap >= rhythm.longest {
+    a_long_gap_never_lowers_the_mean(before.gaps, remembered, slid)
+    prove after.usual >= rhythm.usual
+  }
+}
+
+proof fn a_long_gap_never_lowers_the_mean(gaps: [Gap], long: Gap, slid: [Gap]) {
+  require 2 <= gaps.size <= 1 << 48, slid.size <= 1 << 48
+  require slid == gaps + [long] or slid == gaps[1..] + [long]
+  require long >= Rhythm.of(gaps).longest
+
+  claim Rhythm.of(slid).usual >= Rhythm.of(gaps).usual
+
+  usual = Rhythm.of(gaps).usual.micros()
+  if gaps.max() is some(top) and slid.max() is some(new_top) {
+    kept = gaps.sum(gap => gap.micros()) - top.micros()
+    new_kept = slid.sum(gap => gap.micros()) - new_top.micros()
+    prove kept >= usual * (gaps.size - 1)
+    if slid.size > gaps.size {
+      prove top >= Rhythm.of(gaps).longest
+      prove new_top == max(top, long)
+      prove new_kept >= kept + usual
+    } else {
+      prove slid.sum(gap => gap.micros())
+        == gaps.sum(gap => gap.micros()) - gaps[0].micros() + long.micros()
+      prove new_top == long or gaps[1..].has(new_top)
+      prove new_top == long or min(gaps[0], new_top) <= Rhythm.of(gaps).longest
+      prove new_kept >= kept
+    }
+
+    prove new_kept >= usual * (slid.size - 1)
+  }
+}
