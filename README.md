@@ -97,6 +97,9 @@ score to evict at**. With the default settings:
 - A gap is remembered whole if it scored under 2, and otherwise as a silence that scores 2. The oldest
   gap leaves a full window. No gap is skipped unless it's under half the usual spacing, or for a
   newcomer, half the expected one.
+- Call a peer's gaps *plain* if each is less than twice every other, and is from half to four times
+  `ExpectedSpacing`. Then none is cut down or skipped, so its usual spacing is the mean of the last
+  `Window` gaps that arrived, without the longest.
 - A peer's score never falls as time passes with no heartbeat from it. A duplicate or overtaken
   heartbeat changes nothing, and nor does hearing from or forgetting another peer.
 - For the same silence, a more erratic peer never scores more than a punctual one. More erratic means

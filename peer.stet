@@ -40,6 +40,18 @@ pub spec fn Peer.follows(self, tuning: Tuning) -> Bool {
   @gaps.size <= tuning.window
     and @rhythm == rhythm_of(@gaps, tuning)
     and @is_never_cut_too_short(tuning)
+    and if is_plain(@arrived, tuning.expected_spacing) {
+      @gaps == @arrived.last_items(tuning.window)
+    }
+}
+
+// Gaps like these hold nothing that could be taken for an outage or a backlog.
+pub spec fn is_plain(gaps: [Gap], expected_spacing: Duration) -> Bool {
+  opaque
+
+  every gap in gaps {
+    expected_spacing / 2 <= gap <= expected_spacing * 4 and every other in gaps { gap < other * 2 }
+  }
 }
 
 // No gap is remembered as shorter than both the expected spacing and all those that came.

@@ -1,6 +1,6 @@
 // The rules in NOTES.md that compare calls, or that speak of the harm to avoid.
 
-import ./peer { Peer, Tuning }
+import ./peer { Peer, Tuning, is_plain }
 import ./quietpeer { Detector }
 import ./rhythm { Gap, Rhythm, TinyDelay }
 
@@ -29,6 +29,21 @@ pub proof fn silence_counts_for_more_from_the_punctual(
   claim if erratic.longest - punctual.longest >= spread and high >= 1000 { high >= low + 1000 }
 
   prove spread <= erratic.spread(tiny_delay)
+}
+
+pub proof fn the_spacings_are_those_that_arrived(detector: Detector, name: [u8], now: Moment) {
+  spec arrived = detector.gaps_from(name)
+  spec recent = arrived.last_items(detector.settings().window)
+
+  require arrived.size >= 2 and is_plain(arrived, detector.settings().expected_spacing)
+
+  claim detector.suspicion(name, now) is some(found)
+    and recent.max() is some(top)
+    and found.usual_spacing.micros()
+      == (recent.sum(gap => gap.micros()) - top.micros()) / (recent.size - 1)
+    and found.is_newcomer == (arrived.size < 10)
+    and recent.count(gap => gap > found.longest_spacing) <= 1
+    and (found.is_newcomer or recent.count(gap => gap >= found.longest_spacing) >= 2)
 }
 
 pub proof fn a_tiny_delay_condemns_nobody(detector: Detector, name: [u8], now: Moment) {
