@@ -105,6 +105,12 @@ score to evict at**. With the default settings:
 - For the same silence, a more erratic peer never scores more than a punctual one. More erratic means
   that neither its `longest` nor its `longest - usual` is smaller. If its `longest` is greater by the
   punctual peer's spread, it scores at least 1 less, once the punctual one has reached 1.
+- That follows from two peers' heartbeats in these cases, where the punctual one isn't a newcomer:
+  - Both have plain gaps. The punctual one's last `Window` gaps are all from `a` to `b`. The other's
+    average no more than `b`, but two of them are over `b` by `b - a`. If they're over by a further
+    thousandth of `b + TinyDelay`, it scores strictly less whenever the punctual one is above 0.
+  - The punctual one's gaps are all the same, and no longer than `ExpectedSpacing`. The other's are
+    never shorter than that, whatever it loses and however long its outages are.
 - A peer that's past its usual spacing by no more than `TinyDelay`, or by half that spacing, scores
   at most 1.
 - Once a peer is no longer a newcomer, no one heartbeat raises its longest spacing above every gap

@@ -27,6 +27,9 @@ pub proof fn silence_counts_for_more_from_the_punctual(
 
   claim high >= low
   claim if erratic.longest - punctual.longest >= spread and high >= 1000 { high >= low + 1000 }
+  claim if (erratic.longest - punctual.longest).micros() * 1000 >= spread.micros() and high > 0 {
+    high > low
+  }
 
   prove spread <= erratic.spread(tiny_delay)
 }
@@ -44,6 +47,92 @@ pub proof fn the_spacings_are_those_that_arrived(detector: Detector, name: [u8],
     and found.is_newcomer == (arrived.size < 10)
     and recent.count(gap => gap > found.longest_spacing) <= 1
     and (found.is_newcomer or recent.count(gap => gap >= found.longest_spacing) >= 2)
+}
+
+// Rule 2, from two peers' heartbeats to their scores. One peer's recent gaps are all from
+// `shortest` to `longest`. The other's are no slower on average, but two of them are beyond that
+// range by its width, and by `extra` more.
+pub proof fn silence_counts_for_less_from_a_jittery_peer(
+  detector: Detector,
+  punctual: [u8],
+  jittery: [u8],
+  punctual_now: Moment,
+  jittery_now: Moment,
+  shortest: Gap,
+  longest: Gap,
+  extra: Gap,
+) {
+  spec settings = detector.settings()
+  spec even = detector.gaps_from(punctual).last_items(settings.window)
+  spec uneven = detector.gaps_from(jittery).last_items(settings.window)
+  spec late = 2 * longest.micros() - shortest.micros() + extra.micros()
+
+  require even.size >= 10 and is_plain(detector.gaps_from(punctual), settings.expected_spacing)
+  require is_plain(detector.gaps_from(jittery), settings.expected_spacing)
+  require every gap in even { shortest <= gap <= longest }
+  require uneven.sum(gap => gap.micros()) <= uneven.size * longest.micros()
+  require uneven.count(gap => gap.micros() >= late) >= 2
+
+  claim if detector.suspicion(punctual, punctual_now) is some(high)
+      and detector.suspicion(jittery, jittery_now) is some(low)
+      and high.silence == low.silence {
+    high.score >= low.score
+      and if high.score > 0
+          and extra.micros() * 1000 >= longest.micros() + settings.tiny_delay.micros() {
+            high.score > low.score
+          }
+  }
+
+  the_spacings_are_those_that_arrived(detector, punctual, punctual_now)
+  the_spacings_are_those_that_arrived(detector, jittery, jittery_now)
+  if detector.suspicion(punctual, punctual_now) is some(high)
+      and detector.suspicion(jittery, jittery_now) is some(low) {
+    prove shortest <= high.usual_spacing and high.longest_spacing <= longest
+    prove low.usual_spacing <= longest
+    prove low.longest_spacing.micros() >= late
+    silence_counts_for_more_from_the_punctual(
+      Rhythm { usual: high.usual_spacing, longest: high.longest_spacing },
+      Rhythm { usual: low.usual_spacing, longest: low.longest_spacing },
+      high.silence,
+      settings.tiny_delay,
+    )
+  }
+}
+
+// The same for gaps that needn't be plain. The lossy peer's may be of any length above the pace.
+pub proof fn silence_never_counts_for_more_from_a_lossy_peer(
+  detector: Detector,
+  punctual: [u8],
+  lossy: [u8],
+  punctual_now: Moment,
+  lossy_now: Moment,
+  pace: Gap,
+) {
+  require pace <= detector.settings().expected_spacing
+  require every gap in detector.gaps_from(punctual) { gap == pace }
+  require every gap in detector.gaps_from(lossy) { gap >= pace }
+
+  claim if detector.suspicion(punctual, punctual_now) is some(high)
+      and detector.suspicion(lossy, lossy_now) is some(low)
+      and high.silence == low.silence
+      and not high.is_newcomer {
+    high.score >= low.score
+  }
+
+  if detector.suspicion(punctual, punctual_now) is some(high)
+      and detector.suspicion(lossy, lossy_now) is some(low)
+      and not high.is_newcomer {
+    prove detector.gaps_from(punctual).count(gap => gap > pace) == 0
+    prove high.longest_spacing <= pace
+    prove high.usual_spacing >= pace
+    prove low.usual_spacing >= pace
+    silence_counts_for_more_from_the_punctual(
+      Rhythm { usual: high.usual_spacing, longest: high.longest_spacing },
+      Rhythm { usual: low.usual_spacing, longest: low.longest_spacing },
+      high.silence,
+      detector.settings().tiny_delay,
+    )
+  }
 }
 
 pub proof fn a_tiny_delay_condemns_nobody(detector: Detector, name: [u8], now: Moment) {

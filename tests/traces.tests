@@ -96,6 +96,14 @@ test "the same silence counts for more on a good link" {
   }
 }
 
+// These gaps are plain, and meet the other conditions of the proof about a jittery peer.
+test "a peer that's off by 300ms scores less than one that's off by 20ms" {
+  punctual = watching(List.filled(75, 20ms).flat_map(off => [1s - off, 1s + off]))
+  jittery = watching(List.filled(75, 300ms).flat_map(off => [1s - off, 1s + off]))
+  silence = each(1021ms, 1300ms, 5s, 24h)
+  expect punctual.after(silence).score > jittery.after(silence).score
+}
+
 test "a tiny delay condemns nobody" {
   watch = watching(trace_over(each(Link.all), each(0, 1, 5, 20, 600), 0))
   expect watch.after(1100ms).score <= 200
