@@ -52,8 +52,8 @@ for _, s := range all {
 
 - `Suspicion(name, now)` asks about one peer. A peer is known from its first heartbeat, so to catch
   one that joins and never speaks, report its joining as a heartbeat.
-- A peer is kept until you `Forget` it. Wait a while after evicting it, so that a link that keeps
-  stalling can be learned.
+- A peer is kept until you `Forget` it. Wait a while after evicting it, so that a link that stalls
+  often can be learned.
 - Pass times as `time.Now()` gave them, so that a jump in the wall clock does no harm. A heartbeat
   dated in the future hides that peer's silence until then. If your daemon is itself paused, every
   peer looks silent.
@@ -84,7 +84,15 @@ score to evict at**. With the default settings:
 | Erratic, or a newcomer | 1s | 2s | 3.5s | 9.5s |
 
 - **Outages.** A gap is remembered as no longer than the silence that scores 2, and one such gap is
-  set aside. Long gaps that keep coming within the window are learned, a step at a time.
+  set aside. So it can't become ordinary. But it may make the next longest gap ordinary: a punctual
+  1s peer that has lost one heartbeat scores 5 after 3.5s, and after 9.47s once it has also had an
+  outage, until either leaves the window.
+- **Stalls that keep coming** on an otherwise punctual link are learned only if the last two are
+  still in the window when the next begins. That takes a stall in every `Window / 2` gaps, which is
+  50 by default. Even then it goes in steps: a 1s peer scores 5 at its first two stalls if they last
+  6s, or at its first six if they last a minute. **A rarer stall is never learned.** A 1s peer that
+  stalls for 6s once a minute has 55 gaps a minute, and scores 5 at every stall, 1,440 times a day.
+  For such a link, set `Window` to at least twice the most gaps from one stall to the next, here 110.
 - **Backlogs.** A rush of held-up heartbeats ends the silence, but isn't learned as the rhythm.
 - **Newcomers.** Until a peer has 10 gaps, its longest spacing is at least twice its usual or the
   expected one, whichever is more. Until it has 2, its usual spacing is the expected one.

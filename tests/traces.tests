@@ -8,8 +8,8 @@ const eviction_score = 5000
 // A detector that watches one peer.
 type Watch { detector: Detector, last_heard: Moment, false_alarms: Int = 0 }
 
-fn Watch.new() -> Watch {
-  var detector = Detector.new(Settings {})
+fn Watch.new(settings: Settings = Settings {}) -> Watch {
+  var detector = Detector.new(settings)
   detector.heartbeat("peer", Moment.epoch())
   Watch { detector, last_heard: Moment.epoch() }
 }
@@ -69,6 +69,29 @@ test "an hour on any link brings no false alarm, once its habits have been seen"
   watch.false_alarms = 0
   watch.play(gaps[100..])
   expect watch.false_alarms == 0
+}
+
+// Returns how many of a 1s peer's stalls score 5, if one gap in each `period` is a stall.
+fn alarms_at_stalls(stall: Duration, period: Int, stalls: Int, window: Int = 100) -> Int {
+  var watch = Watch.new(Settings { window })
+  for _ in 0..stalls { watch.play(List.filled(period - 1, 1s) + [stall]) }
+  watch.false_alarms
+}
+
+test "a stall is learned only if it comes at least once in each half of the window" {
+  window = each(30, 100, 101, 300)
+  expect alarms_at_stalls(6s, window / 2, 20, window) == 2
+  expect alarms_at_stalls(6s, window / 2 + 1, 20, window) == 20
+}
+
+test "a stall of 6s each minute scores 5 all day, unless the window is 110 gaps" {
+  expect alarms_at_stalls(6s, 55, 1440) == 1440
+  expect alarms_at_stalls(6s, 55, 1440, window: 110) == 2
+}
+
+test "a longer stall takes more steps to learn" {
+  expect alarms_at_stalls(20s, 50, 20) == 4
+  expect alarms_at_stalls(1m, 50, 20) == 6
 }
 
 test "a fixed timeout as quick as the detector is on a good link would evict the slow ones" {
