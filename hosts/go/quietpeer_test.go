@@ -3,11 +3,13 @@ package quietpeer
 import (
 	"errors"
 	"fmt"
+	"math"
 	"slices"
 	"strings"
 	"sync"
 	"testing"
 	"time"
+	"unsafe"
 )
 
 // The traces begin just before each Detector is made, so they cross its origin.
@@ -154,6 +156,38 @@ func TestTheRangeOfTimes(t *testing.T) {
 	}
 }
 
+func TestASpacingTooLongForGoDoesNotWrap(t *testing.T) {
+	detector := openWith(t, Settings{math.MaxInt64, time.Second, 100})
+	wantError(t, detector.Heartbeat("ash", start), nil)
+
+	want := time.Duration(math.MaxInt64).Truncate(time.Microsecond)
+	if got, err := detector.Suspicion("ash", start); err != nil || got.LongestSpacing != want {
+		t.Errorf("got %v, %v, want a longest spacing of %v", got, err, want)
+	}
+}
+
+// afterClockJump returns what time.Now would have given at that instant, if the wall clock had
+// jumped. Go has no call for that, so this takes the monotonic reading back by hand.
+func afterClockJump(t *testing.T, instant time.Time, jump time.Duration) time.Time {
+	jumped := instant.Add(jump)
+	(*struct{ wall, monotonic int64 })(unsafe.Pointer(&jumped)).monotonic -= int64(jump)
+	if jumped.Sub(instant) != 0 || jumped.Round(0).Sub(instant) != jump {
+		t.Fatal("the layout of time.Time has changed")
+	}
+	return jumped
+}
+
+func TestAJumpInTheWallClockIsNoSilence(t *testing.T) {
+	for _, jump := range []time.Duration{time.Hour, -time.Hour} {
+		detector := open(t)
+		wantError(t, detector.Heartbeat("ash", second(0)), nil)
+		got, err := detector.Suspicion("ash", afterClockJump(t, second(1), jump))
+		if err != nil || got.Silence != time.Second {
+			t.Errorf("after a jump of %v, got %v, %v, want a silence of 1s", jump, got, err)
+		}
+	}
+}
+
 func TestAClosedDetectorRefusesEveryCall(t *testing.T) {
 	detector := open(t)
 	detector.Close()
@@ -211,6 +245,35 @@ func TestCloseWhileOthersCall(t *testing.T) {
 				if err = detector.Heartbeat(fmt.Sprint(worker), second(n)); err == nil {
 					_, err = detector.Suspicions(second(n))
 				}
+			}
+			wantError(t, err, ErrClosed)
+		}()
+	}
+	busy.Wait()
+	detector.Close()
+	done.Wait()
+}
+
+// The race detector can't see into the library, and a goroutine that mixes calls is kept in order by
+// the locks of the others. So each goroutine here makes one kind of call, which races with Close
+// unless it takes the lock itself.
+func TestEachCallTakesTheLock(t *testing.T) {
+	detector := open(t)
+	var busy, done sync.WaitGroup
+	for _, call := range []func() error{
+		func() error { return detector.Heartbeat("birch", time.Now()) },
+		func() error { _, err := detector.Suspicion("birch", start); return err },
+		func() error { _, err := detector.Suspicions(start); return err },
+		func() error { return detector.Forget("birch") },
+	} {
+		busy.Add(1)
+		done.Add(1)
+		go func() {
+			defer done.Done()
+			err := call()
+			busy.Done()
+			for err == nil || errors.Is(err, ErrUnknownPeer) {
+				err = call()
 			}
 			wantError(t, err, ErrClosed)
 		}()

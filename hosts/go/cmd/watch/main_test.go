@@ -2,6 +2,7 @@ package main
 
 import (
 	"context"
+	"io"
 	"net"
 	"strings"
 	"testing"
@@ -63,6 +64,34 @@ func TestTraces(t *testing.T) {
 				t.Errorf("got:\n%swant:\n%s", got, trace.want)
 			}
 		})
+	}
+}
+
+func TestJustWhenAPeerIsEvictedAndForgotten(t *testing.T) {
+	detector, err := quietpeer.New(quietpeer.DefaultSettings())
+	must(t, err)
+	defer detector.Close()
+
+	members, last := newMembership(detector, io.Discard), time.Now()
+	for range 20 {
+		last = last.Add(time.Second)
+		must(t, members.heard("ash", last))
+	}
+
+	for _, step := range []struct {
+		silence           time.Duration
+		isMember, isKnown bool
+	}{
+		{3499 * time.Millisecond, true, true},
+		{3500 * time.Millisecond, false, true},
+		{time.Hour - time.Millisecond, false, true},
+		{time.Hour, false, false},
+	} {
+		must(t, members.review(last.Add(step.silence)))
+		_, err := detector.Suspicion("ash", last)
+		if members.isMember["ash"] != step.isMember || (err == nil) != step.isKnown {
+			t.Errorf("got a member: %v, and the error %v, want %+v", members.isMember["ash"], err, step)
+		}
 	}
 }
 
