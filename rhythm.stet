@@ -35,6 +35,7 @@ pub fn Rhythm.of(gaps: [Gap]) -> Rhythm {
 
   var set_aside: Gap = gaps[0], longest: Gap = 0s, total: i128 = 0
   for at in 1..gaps.size {
+    // `set_aside` is the longest gap so far. The proof is much slower without the first line.
     invariant gaps[..at].count(gap => gap > set_aside) == 0
     invariant gaps[..at].count(gap => gap >= set_aside) >= 1
     invariant gaps[..at].count(gap => gap > longest) <= 1
