@@ -87,21 +87,12 @@ pub fn Peer.hear(edit self, at: Moment, tuning: Tuning) {
   proved require @follows(tuning)
 
   spec since_last = max(at - old @last_heard, 0s)
-  spec remembered = (old @rhythm).cut_down(since_last, tuning.tiny_delay)
-  spec slid = (old @gaps + [remembered]).last_items(tuning.window)
 
   claim @follows(tuning)
   claim @last_heard == max(at, old @last_heard)
   claim if at <= old @last_heard { identical(self, old self) }
   claim if since_last > 0s { @arrived == old @arrived + [since_last] }
-
-  // The gap is cut down, and slides into the window. Only a short one can be left out.
-  claim @gaps == slid or @gaps == old @gaps
-  claim if since_last > 0s
-      and since_last >= (old @rhythm).usual / 2
-      and (since_last >= tuning.expected_spacing / 2 or not (old self).is_newcomer()) {
-    @gaps == slid
-  }
+  claim is_next_window(old self, @gaps, since_last, tuning)
 
   // No one heartbeat, however late, makes a gap ordinary that's longer than all those before it.
   claim if not (old self).is_newcomer() {
@@ -124,6 +115,17 @@ pub fn Peer.hear(edit self, at: Moment, tuning: Tuning) {
 
   @last_heard = at
   @arrived = proof_only(@arrived + [gap])
+}
+
+// A gap is cut down, and slides into the window. Only a short one can be left out.
+pub spec fn is_next_window(before: Peer, after: [Gap], gap: Gap, tuning: Tuning) -> Bool {
+  remembered = before.rhythm.cut_down(gap, tuning.tiny_delay)
+  is_short = gap == 0s
+    or gap < before.rhythm.usual / 2
+    or (before.gaps.size < 10 and gap < tuning.expected_spacing / 2)
+
+  after == (before.gaps + [remembered]).last_items(tuning.window)
+    or (is_short and after == before.gaps)
 }
 
 // A gap makes the next death take at most 5 times as long to notice, or 3.4 times if it's a settled

@@ -199,6 +199,8 @@ pub fn an_outage_delays_the_next_notice_by_a_bounded_step(
 ) {
   spec was = (old detector).time_to_notice(name)
 
+  claim detector.suspicion(name, at)?.score == 0
+
   // The 3 microseconds come from halving an odd spacing.
   claim if (old detector).suspicion(name, at) is some(before) {
     detector.time_to_notice(name) <= 5 * was + 3

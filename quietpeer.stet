@@ -8,7 +8,7 @@ pub module
 // A panic would take the caller's daemon down with it.
 must not panic
 
-import ./peer { Peer, Tuning }
+import ./peer { Peer, Tuning, is_next_window }
 import ./rhythm { Gap }
 
 export const min_window = peer.gaps_to_settle
@@ -71,6 +71,11 @@ export fn Detector.heartbeat(edit self, name: [u8], at: Moment) {
   claim @gaps_from(name) == match (old @peers).get(name) {
     some(before) if at > before.last_heard => before.arrived + [at - before.last_heard]
     else => (old self).gaps_from(name)
+  }
+
+  claim if (old @peers).get(name) is some(before) and at > before.last_heard {
+    @peers.get(name) is some(known)
+      and is_next_window(before, known.gaps, at - before.last_heard, @tuning)
   }
 
   claim if (old @peers).get(name) is some(before) and not before.is_newcomer() {
