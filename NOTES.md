@@ -27,5 +27,5 @@
   as the gap before it lasted. So a peer that comes back from an hour's outage at over twice its old
   pace is judged by the old pace for another hour.
 - While an outage is in the window, it's the gap that's set aside, so the peer's worst real gap
-  counts as ordinary. That can make a death take up to 3.4 times as long to score 5, or 5 times for
-  a newcomer, until one of the two gaps leaves the window.
+  counts as ordinary until one of the two leaves. A death just after the outage can take up to 3.4
+  times as long to score 5 as one just before it, or 5 times for a newcomer.

@@ -84,9 +84,9 @@ score to evict at**. With the default settings:
 | Erratic, or a newcomer | 1s | 2s | 3.5s | 9.5s |
 
 - **Outages.** A gap is remembered as no longer than the silence that scores 2, and one such gap is
-  set aside. So it can't become ordinary. But it may make the next longest gap ordinary: a punctual
-  1s peer that has lost one heartbeat scores 5 after 3.5s, and after 9.47s once it has also had an
-  outage, until either leaves the window.
+  set aside. But the gap that it displaces then counts as ordinary. A punctual 1s peer that has lost
+  one heartbeat scores 5 after 3.5s, and after 9.47s once it has also had an outage, until the first
+  of the two leaves the window.
 - **Stalls that keep coming** on an otherwise punctual link are learned only if the last two are
   still in the window when the next begins. That takes a stall in every `Window / 2` gaps, which is
   50 by default. Even then it goes in steps: a 1s peer scores 5 at its first two stalls if they last
@@ -99,49 +99,63 @@ score to evict at**. With the default settings:
 
 ## What's proved
 
+The proofs cover the Stet code, for any settings and any order of calls. They stop where Go begins.
+
+**Settings and the window**
 - Settings are accepted just when they're within their limits, and are kept as they were given.
-- From a peer's second gap on, its usual spacing is the mean of its window without the longest gap.
-  A gap that's in the window twice is ordinary, even from a newcomer.
-- A gap is remembered whole if it scored under 2, and otherwise as a silence that scores 2. The oldest
-  gap leaves a full window. No gap is skipped unless it's under half the usual spacing, or for a
-  newcomer, half the expected one.
+- A gap is remembered whole if it scored under 2, and otherwise as a silence that scores 2. The
+  oldest gap leaves a full window. No gap is skipped unless it's under half the usual spacing, or
+  for a newcomer, half the expected one.
+- Once a peer has 2 gaps, its usual spacing is the mean of its window without the longest gap. Its
+  longest spacing is the window's second longest gap, or a newcomer's allowance if that's more.
 - Call a peer's gaps *plain* if each is less than twice every other, and is from half to four times
-  `ExpectedSpacing`. Then none is cut down or skipped, so its usual spacing is the mean of the last
-  `Window` gaps that arrived, without the longest.
+  `ExpectedSpacing`. Then none is cut down or skipped, so the window is just the last `Window` gaps
+  that arrived.
+
+**Scores**
 - A peer's score never falls as time passes with no heartbeat from it. A duplicate or overtaken
   heartbeat changes nothing, and nor does hearing from or forgetting another peer.
-- For the same silence, a more erratic peer never scores more than a punctual one. More erratic means
-  that neither its `longest` nor its `longest - usual` is smaller. If its `longest` is greater by the
-  punctual peer's spread, it scores at least 1 less, once the punctual one has reached 1.
-- That follows from two peers' heartbeats in these cases, where the punctual one isn't a newcomer:
-  - Both have plain gaps. The punctual one's last `Window` gaps are all from `a` to `b`. The other's
-    average no more than `b`, but two of them are over `b` by `b - a`. If they're over by a further
-    thousandth of `b + TinyDelay`, it scores strictly less whenever the punctual one is above 0.
-  - The punctual one's gaps are all the same, and no longer than `ExpectedSpacing`. The other's are
-    never shorter than that, whatever it loses and however long its outages are.
 - A peer that's past its usual spacing by no more than `TinyDelay`, or by half that spacing, scores
   at most 1.
-- Once a peer is no longer a newcomer, no one heartbeat raises its longest spacing above every gap
-  that was already in its window. That spacing is then the window's second longest gap, so a single
-  outage never sets it.
-- Any peer scores at least 5 once it's been silent for six times its longest spacing plus five times
-  `TinyDelay`.
-- Say that none of a peer's gaps has been under `a`, which is at most `ExpectedSpacing`, and that
-  none but one outage has been over `b`. Then its death scores 5 within
-  `b + 5 * (b - a + max(a / 2, TinyDelay))`, whenever the outage came and however long it was. For a
-  newcomer, put twice `b` or twice `ExpectedSpacing`, whichever is more, in place of `b`. So a
-  punctual 1s peer still takes 3.5s after an outage, or 9.5s as a newcomer. If a backlog followed
-  the outage, `a` is near zero, and the proved limits are 6.5s and 12.5s.
-- Whatever came before, an outage makes a peer's next death take at most 3.4 times as long to score
-  5. For a newcomer, or for a heartbeat that isn't late, the limit is 5 times, plus 3µs of rounding.
-  These limits are for one heartbeat, so they multiply as outages repeat within the window.
 - Asking about all peers reports on each of them once, just as asking about it alone would.
 - The library's Stet code never panics. Running out of memory ends the process, as it does in Go.
 
+**Punctual and erratic peers**
+- For the same silence, a more erratic peer never scores more than a punctual one. More erratic means
+  that neither its `longest` nor its `longest - usual` is smaller. If its `longest` is greater by the
+  punctual peer's spread, it scores at least 1 less, once the punctual one has reached 1.
+- That it never scores more is proved from the two peers' heartbeats in two cases. In both, the
+  punctual one is no longer a newcomer.
+  - Both have plain gaps. The punctual one's last `Window` gaps are all from `a` to `b`. The other's
+    average no more than `b`, but two of them are over `b` by at least `b - a`. If they're over by a
+    further thousandth of `b + TinyDelay`, it scores less whenever the punctual one is above 0.
+  - The punctual one's gaps are all the same, and no longer than `ExpectedSpacing`. The other's are
+    never shorter than those, whatever it loses and however long its outages are.
+
+**Outages and deaths**
+- Any peer scores at least 5 once it's been silent for six times its longest spacing plus five times
+  `TinyDelay`.
+- Once a peer is no longer a newcomer, no one heartbeat raises its longest spacing above every gap
+  that was already in its window, so a single outage never sets it.
+- Say that none of a peer's gaps has been under `a`, which is at most `ExpectedSpacing`, and that
+  none but one outage has been over `b`. Then its death scores 5 within
+  `b + 5 * (b - a + max(a / 2, TinyDelay))`, whenever the outage came and however long it was. For a
+  newcomer, put twice `b` or twice `ExpectedSpacing`, whichever is more, in place of `b`. So with the
+  defaults, a punctual 1s peer takes no more than 3.5s after an outage, or 9.5s as a newcomer. If a
+  backlog followed the outage, `a` is near zero, and the proved limits are 6.5s and 12.5s.
+- Whatever came before, a death just after an outage takes at most 3.4 times as long to score 5 as
+  it would have just before. For a newcomer, or a heartbeat that isn't late, the limit is 5 times,
+  plus 3µs of rounding. These limits are for one heartbeat. Later ones can add to the time.
+
 ## What's only tested
 
-Which short gaps are taken for a backlog, and all of the Go code. tests/model.tests compares every
-answer with a plain model's, under generated settings and heartbeats.
+- Which short gaps are taken for a backlog. tests/model.tests compares every answer with a plain
+  model's, under generated settings and heartbeats.
+- How well it works: how links that are outside the two cases above compare, how few false alarms
+  there are, and which stalls are learned. tests/traces.tests plays made-up traces of steady,
+  jittery, lossy and stalling links. It hasn't been tried on a real cluster's traces.
+- The default settings, and all of the Go code: how it passes settings and times, its locks, and
+  the daemon's decisions.
 
-How well it works is only tested too: tests/traces.tests plays made-up traces of steady, jittery,
-lossy and stalling links. It hasn't been tried on a real cluster's traces.
+No test covers the daemon's flags, or that the Go code frees the library's memory. Memory and speed
+were measured by hand.
