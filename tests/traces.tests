@@ -180,6 +180,26 @@ test "the backlog after an outage brings no false alarm" {
   expect watch.false_alarms == 1  // The outage itself.
 }
 
+test "a newcomer that's faster than expected settles after a long outage" {
+  var watch = Watch.new(Settings { expected_spacing: 10s })
+  watch.play(List.filled(5, 1s) + [24h] + List.filled(600, 1s))
+  expect not watch.after(0s).is_newcomer
+  expect watch.time_to_notice() == 3500ms
+}
+
+test "a peer that's repaired after a crash loop and a long outage is judged by its good pace" {
+  var watch = watching(List.filled(200, 1s) + List.filled(24, 5m) + [48h])
+  watch.play(List.filled(600, 1s))
+  expect watch.after(0s).usual_spacing == 1s
+  expect watch.time_to_notice() == 3500ms
+}
+
+test "an outage that ended hours ago doesn't keep a faster pace from being learned" {
+  var watch = watching(List.filled(200, 1s) + [24h] + List.filled(7200, 1s))
+  watch.play(List.filled(300, 200ms))
+  expect watch.time_to_notice() == 700ms
+}
+
 test "a peer that dies after its first heartbeat is noticed" {
   expect Watch.new().time_to_notice() == 9500ms
 }
