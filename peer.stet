@@ -40,6 +40,7 @@ pub spec fn Peer.follows(self, tuning: Tuning) -> Bool {
   @gaps.size <= tuning.window
     and @rhythm == rhythm_of(@gaps, tuning)
     and @is_never_cut_too_short(tuning)
+    and keeps_up(@arrived, @gaps, @backlog_ends - @last_heard, tuning.window)
     and if is_plain(@arrived, tuning.expected_spacing) {
       @gaps == @arrived.last_items(tuning.window)
     }
@@ -63,10 +64,45 @@ pub spec fn Peer.is_never_cut_too_short(self, tuning: Tuning) -> Bool {
   }
 }
 
+// In a spell with no gap over `normal`, the window can fall five minutes behind, counting the time
+// that's left for a backlog. After that it takes in a gap at least once in each `2 * normal`.
+pub spec fn keeps_up(arrived: [Gap], gaps: [Gap], backlog_left: Duration, window: Int) -> Bool {
+  opaque
+
+  0s <= backlog_left <= 5m and every normal: Gap {
+    gaps_since_over(gaps, normal) >= window
+      or time_since_over(arrived, normal) + backlog_left.micros()
+        <= 5m.micros() + 2 * normal.micros() * gaps_since_over(gaps, normal)
+  }
+}
+
+// How many gaps have come since the last one that was over `normal`.
+pub spec fn gaps_since_over(gaps: [Gap], normal: Gap) -> Int {
+  claim 0 <= result <= gaps.size
+  claim if result == gaps.size {
+    every gap in gaps { gap <= normal }
+  }
+
+  last = gaps.last() else return 0
+  if last > normal { 0 } else { gaps_since_over(gaps[..gaps.size - 1], normal) + 1 }
+}
+
+// How long those gaps lasted, in microseconds.
+pub spec fn time_since_over(gaps: [Gap], normal: Gap) -> Int {
+  last = gaps.last() else return 0
+  if last > normal {
+    0
+  } else {
+    time_since_over(gaps[..gaps.size - 1], normal) + last.micros()
+  }
+}
+
 // Returns a peer that has sent just one heartbeat.
 pub fn Peer.new(first_heard: Moment, tuning: Tuning) -> Peer {
   claim result.last_heard == first_heard and result.follows(tuning)
   claim result.gaps.is_empty() and result.arrived.is_empty()
+
+  proof a_new_peer_keeps_up(first_heard + tuning.expected_spacing - first_heard, tuning.window)
 
   Peer {
     last_heard: first_heard,
@@ -105,6 +141,7 @@ pub fn Peer.hear(edit self, at: Moment, tuning: Tuning) {
   if at <= @last_heard { return }
 
   gap = at - @last_heard
+  proof a_plain_gap_is_kept_whole(self, gap, tuning)
   if not @is_backlog(gap, at, tuning) {
     @gaps.push(@rhythm.cut_down(gap, tuning.tiny_delay))
     if @gaps.size > tuning.window { _ = @gaps.remove(0) }
@@ -112,6 +149,8 @@ pub fn Peer.hear(edit self, at: Moment, tuning: Tuning) {
     @rhythm = rhythm_of(@gaps, tuning)
     @backlog_ends = max(@backlog_ends, at + gap)
   }
+
+  proof hearing_keeps_up(old self, at, @gaps, @backlog_ends, tuning)
 
   @last_heard = at
   @arrived = proof_only(@arrived + [gap])

@@ -1,6 +1,6 @@
 // The rules in NOTES.md that compare calls, or that speak of the harm to avoid.
 
-import ./peer { Peer, Tuning, is_plain }
+import ./peer { Peer, Tuning, is_plain, keeps_up, time_since_over }
 import ./quietpeer { Detector }
 import ./rhythm { Gap, Rhythm, TinyDelay }
 
@@ -188,6 +188,16 @@ pub proof fn a_death_is_noticed_in_time_despite_an_outage(
       <= if found.is_newcomer { 2 * max(normal.micros(), expected) } else { normal.micros() }
     scores_5_after_time_to_notice(detector, name, now)
   }
+}
+
+// Rule 4 in the long run. Nothing that came before a spell of steady heartbeats can outlast it.
+pub proof fn the_past_is_soon_forgotten(detector: Detector, name: [u8], now: Moment, normal: Gap) {
+  require time_since_over(detector.gaps_from(name), normal)
+    > 5m.micros() + 2 * detector.settings().window * normal.micros()
+
+  claim detector.suspicion(name, now) is some(found)
+    and not found.is_newcomer
+    and found.longest_spacing <= normal
 }
 
 // Rule 4 as a comparison of before and after. It holds for any history, even one whose window

@@ -50,3 +50,66 @@ proof fn a_long_gap_never_lowers_the_mean(gaps: [Gap], long: Gap, slid: [Gap]) {
     }
   }
 }
+
+proof fn a_new_peer_keeps_up(backlog_left: Duration, window: Int) {
+  require 0s <= backlog_left <= 5m
+
+  claim keeps_up([], [], backlog_left, window) by { unfold keeps_up([], [], backlog_left, window) }
+}
+
+proof fn hearing_keeps_up(
+  before: Peer,
+  at: Moment,
+  gaps: [Gap],
+  backlog_ends: Moment,
+  tuning: Tuning,
+) {
+  require at > before.last_heard
+
+  spec gap = at - before.last_heard
+  spec remembered = before.rhythm.cut_down(gap, tuning.tiny_delay)
+  spec was_left = before.backlog_ends - before.last_heard
+
+  require keeps_up(before.arrived, before.gaps, was_left, tuning.window)
+  require at <= backlog_ends <= max(before.backlog_ends, at + min(gap, 5m))
+  require (gaps == before.gaps and backlog_ends == before.backlog_ends)
+    or gaps == before.gaps + [remembered]
+    or (before.gaps.size >= tuning.window and gaps == before.gaps[1..] + [remembered])
+
+  claim keeps_up(before.arrived + [gap], gaps, backlog_ends - at, tuning.window) by {
+    unfold keeps_up(before.arrived, before.gaps, was_left, tuning.window)
+    unfold keeps_up(before.arrived + [gap], gaps, backlog_ends - at, tuning.window)
+    prove every normal: Gap {
+      if before.gaps.size > 0 {
+        gaps_since_over(before.gaps[1..], normal)
+          == min(gaps_since_over(before.gaps, normal), before.gaps.size - 1)
+      }
+    } by {
+      if before.gaps.size > 0 { dropping_the_oldest(before.gaps, normal) }
+    }
+  }
+}
+
+proof fn dropping_the_oldest(gaps: [Gap], normal: Gap) {
+  require gaps.size > 0
+
+  claim gaps_since_over(gaps[1..], normal) == min(gaps_since_over(gaps, normal), gaps.size - 1)
+
+  if gaps.size > 1 { dropping_the_oldest(gaps[..gaps.size - 1], normal) }
+}
+
+proof fn a_plain_gap_is_kept_whole(before: Peer, gap: Gap, tuning: Tuning) {
+  require before.follows(tuning)
+
+  claim if is_plain(before.arrived + [gap], tuning.expected_spacing) {
+    before.gaps == before.arrived.last_items(tuning.window)
+      and before.rhythm.cut_down(gap, tuning.tiny_delay) == gap
+      and gap >= before.rhythm.usual / 2
+      and gap >= tuning.expected_spacing / 2
+  }
+
+  if is_plain(before.arrived + [gap], tuning.expected_spacing) {
+    prove is_plain(before.arrived, tuning.expected_spacing)
+    prove every other in before.gaps { gap < other * 2 and other < gap * 2 }
+  }
+}

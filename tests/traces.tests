@@ -220,3 +220,9 @@ test "whatever came before, a steady peer is in the end judged by its present pa
   watch.play(List.filled(300, 1s))
   expect watch.time_to_notice() == 3500ms
 }
+
+test "however long the gaps before, ten steady minutes are all that count" (gaps_ms: List<u32>) {
+  var watch = Watch.new(Settings { expected_spacing: each(1s, 10s, 24h) })
+  watch.play(gaps_ms.map(ms => Int(ms) * 1ms) + List.filled(600, 1s))
+  expect watch.after(3499ms).score < eviction_score <= watch.after(3500ms).score
+}
