@@ -11,6 +11,9 @@
   to about that length. So a punctual 1s peer that lost one heartbeat scores 5 after 3.5s, but after
   9.47s once it has also had one outage. If that's too slow for rule 4, outages have to be kept apart
   from the other gaps, which is a change of design.
+- Is 5 minutes the right limit for a backlog, and should it be a setting? A backlog can't be told from
+  a faster pace, so a longer limit leaves a repaired peer judged by its bad past for longer. With this
+  one, a 1s peer whose hour of backlog drains at ten a second scores 5 twice when that ends.
 
 ## Rules that must always hold
 1. A peer's score never falls while its silence lasts.
@@ -23,9 +26,9 @@
 ## Other rules
 - A heartbeat whose time is no later than that peer's last one is ignored, and isn't an error.
 - Asking about a time before a peer's last heartbeat gives a silence and a score of zero.
-- A run of gaps under half the usual spacing is taken for a backlog, and isn't learned, for as long
-  as the gap before it lasted. So a peer that comes back from an hour's outage at over twice its old
-  pace is judged by the old pace for another hour.
+- A backlog is a run of gaps under half the usual spacing, or for a newcomer, half the expected one
+  if that's more. Ordinary gaps in the middle of it don't end the time that it has to drain. So a peer
+  that comes back from an hour's outage at over twice its old pace isn't learned for 5 minutes.
 - While an outage is in the window, it's the gap that's set aside, so the peer's worst real gap
   counts as ordinary until one of the two leaves. A death just after the outage can take up to 3.4
   times as long to score 5 as one just before it, or 5 times for a newcomer.

@@ -93,7 +93,9 @@ score to evict at**. With the default settings:
   6s, or at its first six if they last a minute. **A rarer stall is never learned.** A 1s peer that
   stalls for 6s once a minute has 55 gaps a minute, and scores 5 at every stall, 1,440 times a day.
   For such a link, set `Window` to at least twice the most gaps from one stall to the next, here 110.
-- **Backlogs.** A rush of held-up heartbeats ends the silence, but isn't learned as the rhythm.
+- **Backlogs.** A rush of held-up heartbeats ends the silence, but isn't learned as the rhythm. It has
+  as long as the outage lasted to drain, but never over 5 minutes. After that it's taken for the
+  peer's new pace, so the peer may score 5 when it goes back to its old one.
 - **Newcomers.** Until a peer has 10 gaps, its longest spacing is at least twice its usual or the
   expected one, whichever is more. Until it has 2, its usual spacing is the expected one.
 
@@ -146,6 +148,9 @@ The proofs cover the Stet code, for any settings and any order of calls. They st
 - Whatever came before, a death just after an outage takes at most 3.4 times as long to score 5 as
   it would have just before. For a newcomer, or a heartbeat that isn't late, the limit is 5 times,
   plus 3µs of rounding. These limits are for one heartbeat. Later ones can add to the time.
+- No outage is held on to for long. Whatever came before, say that a peer has had no gap over `b` for
+  more than `5 minutes + 2 * Window * b`. Then it isn't a newcomer, and its longest spacing is at most
+  `b`. With the defaults, a punctual 1s peer is there within 8.5 minutes.
 
 ## What's only tested
 

@@ -9,6 +9,10 @@ import ./rhythm { Gap, Rhythm, TinyDelay }
 // A peer is a newcomer until its window has this many gaps.
 pub const gaps_to_settle = 10
 
+// A backlog looks just like a faster pace, and while it's skipped the peer is judged by its past.
+// So however long an outage was, its backlog only gets this long to drain.
+const longest_backlog = 5m
+
 // The settings, once they've been checked.
 pub data Tuning {
   expected_spacing: Duration where it > 0s,
@@ -102,13 +106,16 @@ pub fn Peer.new(first_heard: Moment, tuning: Tuning) -> Peer {
   claim result.last_heard == first_heard and result.follows(tuning)
   claim result.gaps.is_empty() and result.arrived.is_empty()
 
-  proof a_new_peer_keeps_up(first_heard + tuning.expected_spacing - first_heard, tuning.window)
+  proof a_new_peer_keeps_up(
+    first_heard + min(tuning.expected_spacing, longest_backlog) - first_heard,
+    tuning.window,
+  )
 
   Peer {
     last_heard: first_heard,
     gaps: [],
     rhythm: rhythm_of([], tuning),
-    backlog_ends: first_heard + tuning.expected_spacing,
+    backlog_ends: first_heard + min(tuning.expected_spacing, longest_backlog),
   }
 }
 
@@ -147,7 +154,7 @@ pub fn Peer.hear(edit self, at: Moment, tuning: Tuning) {
     if @gaps.size > tuning.window { _ = @gaps.remove(0) }
     proof sliding_is_a_bounded_step(old self, gap, @gaps, tuning)
     @rhythm = rhythm_of(@gaps, tuning)
-    @backlog_ends = max(@backlog_ends, at + gap)
+    @backlog_ends = max(@backlog_ends, at + min(gap, longest_backlog))
   }
 
   proof hearing_keeps_up(old self, at, @gaps, @backlog_ends, tuning)
@@ -183,8 +190,8 @@ pub spec fn is_a_bounded_step(
 
 // When a link recovers, it may deliver all that it held in a rush. Those gaps would flush the
 // window, and the next normal one would then look like a death. So a run of short gaps is skipped,
-// for as long as the gap before it lasted, which is enough for any backlog that drains at twice the
-// usual pace. A run that goes on longer is a new rhythm, and a lone short gap is just jitter.
+// for as long as the gap that held it up lasted, or `longest_backlog` if that's less. A run that
+// goes on longer is a new rhythm, and a lone short gap is just jitter.
 fn Peer.is_backlog(self, gap: Gap, at: Moment, tuning: Tuning) -> Bool {
   previous = @gaps.last() else return false
 

@@ -4,6 +4,8 @@
 import quietpeer { Detector, Settings, Suspicion }
 import random
 
+const five_minutes = 300_000_000
+
 type ModelPeer {
   settings: Settings,
   last_heard: Int,
@@ -13,7 +15,11 @@ type ModelPeer {
 }
 
 fn ModelPeer.new(settings: Settings, at: Int) -> ModelPeer {
-  ModelPeer { settings, last_heard: at, backlog_ends: at + settings.expected_spacing.micros() }
+  ModelPeer {
+    settings,
+    last_heard: at,
+    backlog_ends: at + min(settings.expected_spacing.micros(), five_minutes),
+  }
 }
 
 fn ModelPeer.is_newcomer(self) -> Bool { @learned.size < 10 }
@@ -42,7 +48,7 @@ fn ModelPeer.hear(edit self, at: Int) {
   if is_in_a_run and at <= @backlog_ends { return }
 
   @learned.push(min(gap, longest + 2 * spread))
-  @backlog_ends = max(@backlog_ends, at + gap)
+  @backlog_ends = max(@backlog_ends, at + min(gap, five_minutes))
 }
 
 fn ModelPeer.suspicion(self, now: Int) -> Suspicion {

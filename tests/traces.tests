@@ -180,6 +180,17 @@ test "the backlog after an outage brings no false alarm" {
   expect watch.false_alarms == 1  // The outage itself.
 }
 
+test "a backlog has five minutes to drain, and is then taken for the peer's pace" {
+  var watch = watching(List.filled(200, 1s) + [1h] + List.filled(3000, 100ms))
+  expect watch.after(0s).longest_spacing == 1s
+
+  watch.play(List.filled(200, 100ms))
+  expect watch.after(0s).longest_spacing == 100ms
+
+  watch.play(List.filled(200, 1s))
+  expect watch.false_alarms == 3  // The outage, and the first two gaps at the old pace.
+}
+
 test "a newcomer that's faster than expected settles after a long outage" {
   var watch = Watch.new(Settings { expected_spacing: 10s })
   watch.play(List.filled(5, 1s) + [24h] + List.filled(600, 1s))
