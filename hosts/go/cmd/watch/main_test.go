@@ -142,3 +142,44 @@ func TestOverARealSocket(t *testing.T) {
 	stop()
 	must(t, <-ended)
 }
+
+// slowOutput freezes the daemon at each line that it prints, as a full pipe would.
+type slowOutput struct {
+	strings.Builder
+	meanwhile func()
+}
+
+func (s *slowOutput) Write(line []byte) (int, error) {
+	s.meanwhile()
+	time.Sleep(time.Second)
+	return s.Builder.Write(line)
+}
+
+func TestAPauseEvictsNobodyWhoseHeartbeatIsWaiting(t *testing.T) {
+	settings := quietpeer.DefaultSettings()
+	settings.ExpectedSpacing = 10 * time.Millisecond
+	detector, err := quietpeer.New(settings)
+	must(t, err)
+	defer detector.Close()
+
+	socket, err := net.ListenPacket("udp", "127.0.0.1:0")
+	must(t, err)
+	defer socket.Close()
+	sender, err := net.Dial("udp", socket.LocalAddr().String())
+	must(t, err)
+	defer sender.Close()
+	beat := func() {
+		_, err := sender.Write([]byte("ash"))
+		must(t, err)
+	}
+
+	// The daemon stops after the review that follows its pause.
+	ctx, stop := context.WithTimeout(context.Background(), 30*time.Second)
+	defer stop()
+	out := &slowOutput{meanwhile: func() { beat(); stop() }}
+	beat()
+	must(t, newMembership(detector, out).serve(ctx, socket))
+	if out.String() != joined {
+		t.Errorf("got:\n%swant:\n%s", out, joined)
+	}
+}
