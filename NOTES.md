@@ -32,3 +32,5 @@
 - While an outage is in the window, it's the gap that's set aside, so the peer's worst real gap
   counts as ordinary until one of the two leaves. A death just after the outage can take up to 3.4
   times as long to score 5 as one just before it, or 5 times for a newcomer.
+- After a pause of its own, `watch` reads the heartbeats that are waiting before it counts the pause
+  as silence. A peer can still be evicted if all of its heartbeats were dropped by a full socket.

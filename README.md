@@ -55,8 +55,9 @@ for _, s := range all {
 - A peer is kept until you `Forget` it. Wait a while after evicting it, so that a link that stalls
   often can be learned.
 - Pass times as `time.Now()` gave them, so that a jump in the wall clock does no harm. A heartbeat
-  dated in the future hides that peer's silence until then. If your daemon is itself paused, every
-  peer looks silent.
+  dated in the future hides that peer's silence until then.
+- If your daemon is itself paused, every peer looks silent until you've passed on the heartbeats that
+  came meanwhile. So ask about the time up to which you've read them, as `watch` does.
 
 | Setting | Default | Meaning |
 |-|-|-|

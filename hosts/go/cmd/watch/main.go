@@ -78,7 +78,8 @@ func (m *membership) review(now time.Time) error {
 func (m *membership) serve(ctx context.Context, socket net.PacketConn) error {
 	datagram := make([]byte, 1<<16)
 	for ctx.Err() == nil {
-		if err := socket.SetReadDeadline(time.Now().Add(reviewEvery)); err != nil {
+		deadline := time.Now().Add(reviewEvery)
+		if err := socket.SetReadDeadline(deadline); err != nil {
 			return err
 		}
 
@@ -94,7 +95,9 @@ func (m *membership) serve(ctx context.Context, socket net.PacketConn) error {
 			}
 		}
 
-		if err := m.review(time.Now()); err != nil {
+		// If the daemon was paused, it's now well past the deadline, and the heartbeats that came
+		// meanwhile are still unread. So peers are only judged up to the deadline.
+		if err := m.review(deadline); err != nil {
 			return err
 		}
 	}
