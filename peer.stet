@@ -106,11 +106,6 @@ pub fn Peer.new(first_heard: Moment, tuning: Tuning) -> Peer {
   claim result.last_heard == first_heard and result.follows(tuning)
   claim result.gaps.is_empty() and result.arrived.is_empty()
 
-  proof a_new_peer_keeps_up(
-    first_heard + min(tuning.expected_spacing, longest_backlog) - first_heard,
-    tuning.window,
-  )
-
   Peer {
     last_heard: first_heard,
     gaps: [],

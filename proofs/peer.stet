@@ -51,12 +51,6 @@ proof fn a_long_gap_never_lowers_the_mean(gaps: [Gap], long: Gap, slid: [Gap]) {
   }
 }
 
-proof fn a_new_peer_keeps_up(backlog_left: Duration, window: Int) {
-  require 0s <= backlog_left <= 5m
-
-  claim keeps_up([], [], backlog_left, window) by { unfold keeps_up([], [], backlog_left, window) }
-}
-
 proof fn hearing_keeps_up(
   before: Peer,
   at: Moment,
@@ -77,8 +71,6 @@ proof fn hearing_keeps_up(
     or (before.gaps.size >= tuning.window and gaps == before.gaps[1..] + [remembered])
 
   claim keeps_up(before.arrived + [gap], gaps, backlog_ends - at, tuning.window) by {
-    unfold keeps_up(before.arrived, before.gaps, was_left, tuning.window)
-    unfold keeps_up(before.arrived + [gap], gaps, backlog_ends - at, tuning.window)
     prove every normal: Gap {
       if before.gaps.size > 0 {
         gaps_since_over(before.gaps[1..], normal)
