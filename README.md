@@ -97,6 +97,8 @@ score to evict at**. With the default settings:
 - **Backlogs.** A rush of held-up heartbeats ends the silence, but isn't learned as the rhythm. It has
   as long as the outage lasted to drain, but never over 5 minutes. After that it's taken for the
   peer's new pace, so the peer may score 5 when it goes back to its old one.
+- **Duplicates.** A second copy of a heartbeat that arrives later counts as another heartbeat. If each
+  of a 1s peer's comes twice, its usual spacing is about 0.5s, and it scores 5 after 4.8s.
 - **Newcomers.** Until a peer has 10 gaps, its longest spacing is at least twice its usual or the
   expected one, whichever is more. Until it has 2, its usual spacing is the expected one.
 
@@ -116,8 +118,8 @@ The proofs cover the Stet code, for any settings and any order of calls. They st
   that arrived.
 
 **Scores**
-- A peer's score never falls as time passes with no heartbeat from it. A duplicate or overtaken
-  heartbeat changes nothing, and nor does hearing from or forgetting another peer.
+- A peer's score never falls as time passes with no heartbeat from it. A heartbeat whose time is no
+  later than its last one changes nothing, and nor does hearing from or forgetting another peer.
 - A peer that's past its usual spacing by no more than `TinyDelay`, or by half that spacing, scores
   at most 1.
 - Asking about all peers reports on each of them once, just as asking about it alone would.
@@ -159,7 +161,8 @@ The proofs cover the Stet code, for any settings and any order of calls. They st
   model's, under generated settings and heartbeats.
 - How well it works: how links that are outside the two cases above compare, how few false alarms
   there are, and which stalls are learned. tests/traces.tests plays made-up traces of steady,
-  jittery, lossy and stalling links. It hasn't been tried on a real cluster's traces.
+  jittery, lossy and stalling links. It hasn't been tried on a real cluster's traces. One erratic
+  link is known to score more than a punctual one: it stalls, and then takes over a window to catch up.
 - The default settings, and all of the Go code: how it passes settings and times, its locks, and
   the daemon's decisions.
 

@@ -127,6 +127,18 @@ test "a peer that's off by 300ms scores less than one that's off by 20ms" {
   expect punctual.after(silence).score > jittery.after(silence).score
 }
 
+// This is an open question in NOTES.md.
+test "a link that takes over a window to catch up after each stall is taken for a quick one" {
+  gaps = List.filled(20, 1m).flat_map(stall => [stall] + List.filled(118, 500ms))
+  expect watching(gaps).after(1750ms).score == eviction_score
+}
+
+test "a copy of each heartbeat that arrives later halves the usual spacing" {
+  watch = watching(List.filled(100, 1ms).flat_map(lag => [1s - lag, lag]))
+  expect watch.after(0s).usual_spacing.ms() == 494
+  expect watch.time_to_notice() == 4800ms
+}
+
 test "a tiny delay condemns nobody" {
   watch = watching(trace_over(each(Link.all), each(0, 1, 5, 20, 600), 0))
   expect watch.after(1100ms).score <= 200
