@@ -1,6 +1,6 @@
 // The rules in NOTES.md that compare calls, or that speak of the harm to avoid.
 
-import ./peer { Peer, Tuning, is_plain, keeps_up, time_since_over }
+import ./peer { Peer, Tuning, is_plain, time_since_over }
 import ./quietpeer { Detector }
 import ./rhythm { Gap, Rhythm, TinyDelay }
 
