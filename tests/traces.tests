@@ -89,6 +89,36 @@ test "a stall of 6s each minute scores 5 all day, unless the window is 110 gaps"
   expect alarms_at_stalls(6s, 55, 1440, window: 110) == 2
 }
 
+// A minute of a 1s peer that stalls for 6s. The five heartbeats that it held up are lost, or
+// rushed.
+const lost = [6s] + List.filled(54, 1s)
+const rushed = [6s] + List.filled(5, 1ms) + [995ms] + List.filled(53, 1s)
+
+// Plays a cycle again and again after 200 gaps of 1s, and returns those in which the peer scored 5.
+fn cycles_with_an_alarm(
+  cycle: [Duration],
+  times: Int,
+  settings: Settings = Settings {},
+) -> List<Int> {
+  var watch = Watch.new(settings), alarmed = List<Int>()
+  watch.play(List.filled(200, 1s))
+  for number in 1..=times {
+    before = watch.false_alarms
+    watch.play(cycle)
+    if watch.false_alarms > before { alarmed.push(number) }
+  }
+
+  alarmed
+}
+
+test "by default, a stall of 6s each minute scores 5 only the first two times" {
+  expect cycles_with_an_alarm(each(lost, rushed), 1440) == [1, 2]
+}
+
+test "a window of 110 is too short for that stall if the held-up heartbeats come in a rush" {
+  expect cycles_with_an_alarm(rushed, 1440, Settings { window: 110 }).size == 1440
+}
+
 test "a longer stall takes more steps to learn" {
   expect alarms_at_stalls(20s, 50, 20) == 4
   expect alarms_at_stalls(1m, 50, 20) == 6
