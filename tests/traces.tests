@@ -119,6 +119,29 @@ test "a window of 110 is too short for that stall if the held-up heartbeats come
   expect cycles_with_an_alarm(rushed, 1440, Settings { window: 110 }).size == 1440
 }
 
+// Returns the gaps from one stall to the next, in which a 1s peer sends `period` heartbeats. Any
+// number of those that were held up arrive in a rush, and the rest are lost.
+fn draw_cycle(period: Int, edit rng: random.Rng) -> List<Duration> {
+  stall = 4 + rng.below(min(period - 4, 57))
+  held = [0, rng.below(stall), stall - 1][rng.below(3)]
+  lag = 1us + rng.below(10_000) * 1us
+  [stall * 1s] + List.filled(held, lag) + [1s - held * lag] + List.filled(period - stall - 1, 1s)
+}
+
+test "by default, any stall that comes at least every 75s is learned within six" (seed: Int) {
+  var rng = random.new(seed)
+  cycle = draw_cycle(5 + rng.below(71), edit rng)
+  expect cycles_with_an_alarm(cycle, 12).all(number => number <= 6)
+}
+
+// This is README's advice.
+test "a window of twice the heartbeats from stall to stall learns either kind" (seed: Int) {
+  var rng = random.new(seed)
+  period = 5 + rng.below(150)
+  alarmed = cycles_with_an_alarm(draw_cycle(period, edit rng), 12, Settings { window: 2 * period })
+  expect alarmed.all(number => number <= 6)
+}
+
 test "a longer stall takes more steps to learn" {
   expect alarms_at_stalls(20s, 50, 20) == 4
   expect alarms_at_stalls(1m, 50, 20) == 6
