@@ -4,12 +4,10 @@
 - How many outages make a habit? The spec rules out learning from one. Here, a second within the
   window counts as a sign of a bad link, but each pair of them widens the peer's allowance only by a
   bounded step, however long they were. That only helps a link that stalls at least once in each
-  half of the window. With the defaults, a 1s peer that stalls for 6s once a minute is evicted every
-  time. Should the default window be longer? It's still 100, since a longer one makes each heartbeat
-  cost more, and keeps a pair of real outages for longer.
+  half of the window.
 - Does a lost heartbeat count as the first of those two? Here it does, since an outage is cut down
   to about that length. So a punctual 1s peer that lost one heartbeat scores 5 after 3.5s, but after
-  9.47s once it has also had one outage. If that's too slow for rule 4, outages have to be kept apart
+  9.48s once it has also had one outage. If that's too slow for rule 4, outages have to be kept apart
   from the other gaps, which is a change of design.
 - Is 5 minutes the right limit for a backlog, and should it be a setting? A backlog can't be told from
   a faster pace, so a longer limit leaves a repaired peer judged by its bad past for longer. With this

@@ -63,10 +63,10 @@ for _, s := range all {
 |-|-|-|
 | `ExpectedSpacing` | 1s | How often peers are meant to send. It's only for newcomers. If peers differ, give the slowest. |
 | `TinyDelay` | 100ms | A lateness that never scores more than 1. At least 1ms. |
-| `Window` | 100 | How many gaps are kept for each peer. At least 10. A heartbeat's cost grows with it. |
+| `Window` | 150 | How many gaps are kept for each peer. At least 10. A heartbeat's cost grows with it. |
 
-With the defaults and 10,000 peers, a heartbeat took about 0.2 µs, asking about all of them 3 ms,
-and each peer under 2 KB.
+With the defaults and 10,000 peers, a heartbeat took about 0.65 µs, asking about all of them 2 ms,
+and each peer about 2.2 KB.
 
 ## The score
 
@@ -86,14 +86,16 @@ score to evict at**. With the default settings:
 
 - **Outages.** A gap is remembered as no longer than the silence that scores 2, and one such gap is
   set aside. But the gap that it displaces then counts as ordinary. A punctual 1s peer that has lost
-  one heartbeat scores 5 after 3.5s, and after 9.47s once it has also had an outage, until the first
+  one heartbeat scores 5 after 3.5s, and after 9.48s once it has also had an outage, until the first
   of the two leaves the window.
 - **Stalls that keep coming** on an otherwise punctual link are learned only if the last two are
   still in the window when the next begins. That takes a stall in every `Window / 2` gaps, which is
-  50 by default. Even then it goes in steps: a 1s peer scores 5 at its first two stalls if they last
-  6s, or at its first six if they last a minute. **A rarer stall is never learned.** A 1s peer that
-  stalls for 6s once a minute has 55 gaps a minute, and scores 5 at every stall, 1,440 times a day.
-  For such a link, set `Window` to at least twice the most gaps from one stall to the next, here 110.
+  75 by default. Even then it goes in steps: a 1s peer scores 5 at its first two stalls if they last
+  6s, as when it stalls once a minute, or at its first six if they last a minute. **A rarer stall is
+  never learned,** and scores 5 every time. For such a link, set `Window` to at least twice the most
+  heartbeats that the peer *sends* from the start of one stall to the start of the next. That's enough
+  whether the held-up ones are lost or arrive in a rush. For a 1s peer that stalls every two minutes,
+  it's 240.
 - **Backlogs.** A rush of held-up heartbeats ends the silence, but isn't learned as the rhythm. It has
   as long as the outage lasted to drain, but never over 5 minutes. After that it's taken for the
   peer's new pace, so the peer may score 5 when it goes back to its old one.
@@ -153,7 +155,7 @@ The proofs cover the Stet code, for any settings and any order of calls. They st
   plus 3µs of rounding. These limits are for one heartbeat. Later ones can add to the time.
 - No outage is held on to for long. Whatever came before, say that a peer has had no gap over `b` for
   more than `5 minutes + 2 * Window * b`. Then it isn't a newcomer, and its longest spacing is at most
-  `b`. With the defaults, a punctual 1s peer is there within 8.5 minutes.
+  `b`. With the defaults, a punctual 1s peer is there in just over 10 minutes.
 
 ## What's only tested
 

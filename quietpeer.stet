@@ -19,7 +19,7 @@ pub data Settings {
   // A peer that's late by no more than this never scores more than one point.
   tiny_delay: Duration = 100ms,
   // How many gaps between heartbeats are kept for each peer.
-  window: Int = 100,
+  window: Int = 150,
 }
 
 pub type BadSetting = expected_spacing_not_positive | tiny_delay_under_1ms | window_too_small

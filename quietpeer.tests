@@ -15,7 +15,7 @@ test "the smallest settings are accepted" {
 }
 
 test "the defaults are those in the README" {
-  expect default_settings() == Settings { expected_spacing: 1s, tiny_delay: 100ms, window: 100 }
+  expect default_settings() == Settings { expected_spacing: 1s, tiny_delay: 100ms, window: 150 }
 }
 
 test "a newcomer is given the caller's expected spacing" {

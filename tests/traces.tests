@@ -27,8 +27,8 @@ fn Watch.play(edit self, gaps: [Duration]) {
   }
 }
 
-fn watching(gaps: [Duration]) -> Watch {
-  var watch = Watch.new()
+fn watching(gaps: [Duration], settings: Settings = Settings {}) -> Watch {
+  var watch = Watch.new(settings)
   watch.play(gaps)
   watch
 }
@@ -72,20 +72,20 @@ test "an hour on any link brings no false alarm, once its habits have been seen"
 }
 
 // Returns how many of a 1s peer's stalls score 5, if one gap in each `period` is a stall.
-fn alarms_at_stalls(stall: Duration, period: Int, stalls: Int, window: Int = 100) -> Int {
+fn alarms_at_stalls(stall: Duration, period: Int, stalls: Int, window: Int) -> Int {
   var watch = Watch.new(Settings { window })
   for _ in 0..stalls { watch.play(List.filled(period - 1, 1s) + [stall]) }
   watch.false_alarms
 }
 
 test "a stall is learned only if it comes at least once in each half of the window" {
-  window = each(30, 100, 101, 300)
+  window = each(30, 100, 101, 150, 300)
   expect alarms_at_stalls(6s, window / 2, 20, window) == 2
   expect alarms_at_stalls(6s, window / 2 + 1, 20, window) == 20
 }
 
-test "a stall of 6s each minute scores 5 all day, unless the window is 110 gaps" {
-  expect alarms_at_stalls(6s, 55, 1440) == 1440
+test "a stall of 6s each minute that loses its heartbeats needs a window of 110 gaps" {
+  expect alarms_at_stalls(6s, 55, 1440, window: 100) == 1440
   expect alarms_at_stalls(6s, 55, 1440, window: 110) == 2
 }
 
@@ -143,8 +143,9 @@ test "a window of twice the heartbeats from stall to stall learns either kind" (
 }
 
 test "a longer stall takes more steps to learn" {
-  expect alarms_at_stalls(20s, 50, 20) == 4
-  expect alarms_at_stalls(1m, 50, 20) == 6
+  window = each(100, 150)
+  expect alarms_at_stalls(20s, window / 2, 20, window) == 4
+  expect alarms_at_stalls(1m, window / 2, 20, window) == 6
 }
 
 test "a fixed timeout as quick as the detector is on a good link would evict the slow ones" {
@@ -182,13 +183,16 @@ test "a peer that's off by 300ms scores less than one that's off by 20ms" {
 
 // This is an open question in NOTES.md.
 test "a link that takes over a window to catch up after each stall is taken for a quick one" {
-  gaps = List.filled(20, 1m).flat_map(stall => [stall] + List.filled(118, 500ms))
-  expect watching(gaps).after(1750ms).score == eviction_score
+  (window, length) = each((100, 60), (150, 90))
+  gaps =
+    List.filled(20, length * 1s).flat_map(stall => [stall] + List.filled(2 * length - 2, 500ms))
+  expect watching(gaps, Settings { window }).after(1750ms).score == eviction_score
 }
 
 test "a copy of each heartbeat that arrives later halves the usual spacing" {
-  watch = watching(List.filled(100, 1ms).flat_map(lag => [1s - lag, lag]))
-  expect watch.after(0s).usual_spacing.ms() == 494
+  (window, usual_ms) = each((100, 494), (150, 496))
+  watch = watching(List.filled(100, 1ms).flat_map(lag => [1s - lag, lag]), Settings { window })
+  expect watch.after(0s).usual_spacing.ms() == usual_ms
   expect watch.time_to_notice() == 4800ms
 }
 
@@ -212,13 +216,14 @@ test "after an outage, only gaps that were seen in good times are ordinary" {
 
 // These three come near the limits that are proved, so those can't be much tighter.
 test "an outage makes a lost heartbeat ordinary, until that leaves the window" {
-  var watch = watching(List.filled(200, 1s) + [2s])
+  (window, noticed) = each((100, 9475ms), (150, 9484ms))
+  var watch = watching(List.filled(200, 1s) + [2s], Settings { window })
   expect watch.time_to_notice() == 3500ms
 
   watch.play([each(2s, 1h, 24h * 365)])
-  expect watch.after(9474ms).score < eviction_score <= watch.after(9475ms).score
+  expect watch.after(noticed - 1ms).score < eviction_score <= watch.after(noticed).score
 
-  watch.play(List.filled(98, 1s))
+  watch.play(List.filled(window - 2, 1s))
   expect watch.time_to_notice() == 9500ms
   watch.play([1s])
   expect watch.time_to_notice() == 3500ms
@@ -237,6 +242,11 @@ test "a newcomer with nothing but two outages takes five times as long to notice
   expect watching([1h, 1h]).time_to_notice() == 47500ms
 }
 
+test "after an hour's outage, a punctual peer still scores exactly 5 after 3.5s" {
+  watch = watching(List.filled(200, 1s) + [1h] + List.filled(10, 1s))
+  expect watch.after(3500ms).score == eviction_score
+}
+
 test "the backlog after an outage brings no false alarm" {
   var watch = watching(trace_over(:lan, 200, 0))
   watch.play([1h])
@@ -246,10 +256,11 @@ test "the backlog after an outage brings no false alarm" {
 }
 
 test "a backlog has five minutes to drain, and is then taken for the peer's pace" {
-  var watch = watching(List.filled(200, 1s) + [1h] + List.filled(3000, 100ms))
+  window = each(100, 150)
+  var watch = watching(List.filled(200, 1s) + [1h] + List.filled(3000, 100ms), Settings { window })
   expect watch.after(0s).longest_spacing == 1s
 
-  watch.play(List.filled(200, 100ms))
+  watch.play(List.filled(2 * window, 100ms))
   expect watch.after(0s).longest_spacing == 100ms
 
   watch.play(List.filled(200, 1s))
@@ -292,8 +303,9 @@ test "whatever came before, a score only rises until the next heartbeat" (
 test "whatever came before, a steady peer is in the end judged by its present pace" (
   gaps_ms: List<u16>,
 ) {
-  var watch = watching(gaps_ms.map(ms => Int(ms) * 1ms))
-  watch.play(List.filled(300, 1s))
+  window = each(100, 150)
+  var watch = watching(gaps_ms.map(ms => Int(ms) * 1ms), Settings { window })
+  watch.play(List.filled(3 * window, 1s))
   expect watch.time_to_notice() == 3500ms
 }
 

@@ -57,7 +57,7 @@ func TestEveryFieldCrossesOver(t *testing.T) {
 }
 
 func TestTheDefaultsAreThoseInTheReadme(t *testing.T) {
-	if got, want := DefaultSettings(), (Settings{time.Second, 100 * time.Millisecond, 100}); got != want {
+	if got, want := DefaultSettings(), (Settings{time.Second, 100 * time.Millisecond, 150}); got != want {
 		t.Errorf("got %v, want %v", got, want)
 	}
 }
