@@ -1,22 +1,7 @@
 # Notes
 
 ## Open questions
-- How many outages make a habit? The spec rules out learning from one. Here, a second within the
-  window counts as a sign of a bad link, but each pair of them widens the peer's allowance only by a
-  bounded step, however long they were. That only helps a link that stalls at least once in each
-  half of the window.
-- Does a lost heartbeat count as the first of those two? Here it does, since an outage is cut down
-  to about that length. So a punctual 1s peer that lost one heartbeat scores 5 after 3.5s, but after
-  9.48s once it has also had one outage. If that's too slow for rule 4, outages have to be kept apart
-  from the other gaps, which is a change of design.
-- Is 5 minutes the right limit for a backlog, and should it be a setting? A backlog can't be told from
-  a faster pace, so a longer limit leaves a repaired peer judged by its bad past for longer. With this
-  one, a 1s peer whose hour of backlog drains at ten a second scores 5 twice when that ends.
-- Does rule 2 reach back beyond the window? Here it doesn't. Take a 1s peer that keeps stalling for a
-  minute and then catching up at two a second. That fills the window with even gaps, so it scores 5
-  after 1.75s, where a punctual peer takes 3.5s. Only a longer window would show it to be erratic.
-- Should a heartbeat that's dated in the future be refused? Here it's believed, since the library has
-  no clock. One that's an hour ahead hides the peer's death for that hour, unless it's forgotten.
+None.
 
 ## Rules that must always hold
 1. A peer's score never falls while its silence lasts.
@@ -27,6 +12,11 @@
 6. What one peer does never changes another's score.
 
 ## Other rules
+- Two long gaps within the window are a habit, and a lost heartbeat may be the first of them. Each
+  pair widens the peer's allowance only by a bounded step, however long they were.
+- A backlog has 5 minutes at most, and that isn't a setting.
+- Whether a peer is punctual or erratic (rule 2) is judged by its window alone.
+- A heartbeat that's dated in the future is believed, since the clock is the caller's.
 - A heartbeat whose time is no later than that peer's last one is ignored, and isn't an error.
 - Asking about a time before a peer's last heartbeat gives a silence and a score of zero.
 - A backlog is a run of gaps under half the usual spacing, or for a newcomer, half the expected one

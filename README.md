@@ -54,8 +54,9 @@ for _, s := range all {
   one that joins and never speaks, report its joining as a heartbeat.
 - A peer is kept until you `Forget` it. Wait a while after evicting it, so that a link that stalls
   often can be learned.
-- Pass times as `time.Now()` gave them, so that a jump in the wall clock does no harm. A heartbeat
-  dated in the future hides that peer's silence until then.
+- Pass times as `time.Now()` gave them, so that a jump in the wall clock does no harm. The clock is
+  yours, so a heartbeat that's dated in the future is believed. It hides that peer's silence until
+  then, unless you `Forget` the peer.
 - If your daemon is itself paused, every peer looks silent until you've passed on the heartbeats that
   came meanwhile. So ask about the time up to which you've read them, as `watch` does.
 
@@ -85,7 +86,8 @@ score to evict at**. With the default settings:
 | Erratic, or a newcomer | 1s | 2s | 3.5s | 9.5s |
 
 - **Outages.** A gap is remembered as no longer than the silence that scores 2, and one such gap is
-  set aside. But the gap that it displaces then counts as ordinary. A punctual 1s peer that has lost
+  set aside. But the gap that it displaces then counts as ordinary. So two long gaps within the
+  window are a habit, and a lost heartbeat may be the first of them. A punctual 1s peer that has lost
   one heartbeat scores 5 after 3.5s, and after 9.48s once it has also had an outage, until the first
   of the two leaves the window.
 - **Stalls that keep coming** on an otherwise punctual link are learned only if the last two are
@@ -97,8 +99,12 @@ score to evict at**. With the default settings:
   whether the held-up ones are lost or arrive in a rush. For a 1s peer that stalls every two minutes,
   it's 240.
 - **Backlogs.** A rush of held-up heartbeats ends the silence, but isn't learned as the rhythm. It has
-  as long as the outage lasted to drain, but never over 5 minutes. After that it's taken for the
-  peer's new pace, so the peer may score 5 when it goes back to its old one.
+  as long as the outage lasted to drain, but never over 5 minutes, which isn't a setting. After that
+  it's taken for the peer's new pace, so the peer may score 5 when it goes back to its old one.
+- **A slow catch-up.** Whether a peer is punctual or erratic is judged by its window alone, so a link
+  that takes longer than that to catch up needs a longer window. A 1s peer that keeps stalling for 90s
+  and catching up at two a second looks punctual, and scores 5 after 1.75s. It sends 180 heartbeats
+  from one stall to the next, so it needs a `Window` of 360, like any link whose stalls are that rare.
 - **Duplicates.** A second copy of a heartbeat that arrives later counts as another heartbeat. If each
   of a 1s peer's comes twice, its usual spacing is about 0.5s, and it scores 5 after 4.8s.
 - **Newcomers.** Until a peer has 10 gaps, its longest spacing is at least twice its usual or the
@@ -164,7 +170,7 @@ The proofs cover the Stet code, for any settings and any order of calls. They st
 - How well it works: how links that are outside the two cases above compare, how few false alarms
   there are, and which stalls are learned. tests/traces.tests plays made-up traces of steady,
   jittery, lossy and stalling links. It hasn't been tried on a real cluster's traces. One erratic
-  link is known to score more than a punctual one: it stalls, and then takes over a window to catch up.
+  link is known to score more than a punctual one: the one with a slow catch-up, above.
 - The default settings, and all of the Go code: how it passes settings and times, its locks, and
   the daemon's decisions.
 

@@ -181,12 +181,23 @@ test "a peer that's off by 300ms scores less than one that's off by 20ms" {
   expect punctual.after(silence).score > jittery.after(silence).score
 }
 
-// This is an open question in NOTES.md.
 test "a link that takes over a window to catch up after each stall is taken for a quick one" {
   (window, length) = each((100, 60), (150, 90))
   gaps =
     List.filled(20, length * 1s).flat_map(stall => [stall] + List.filled(2 * length - 2, 500ms))
   expect watching(gaps, Settings { window }).after(1750ms).score == eviction_score
+}
+
+test "a window that holds two stalls and their catching up shows the link to be erratic" {
+  gaps = List.filled(20, 90s).flat_map(stall => [stall] + List.filled(178, 500ms))
+  expect watching(gaps, Settings { window: 360 }).after(90s).score == 0
+}
+
+test "a heartbeat that's dated in the future hides a death until then" {
+  var watch = watching(List.filled(200, 1s))
+  watch.detector.heartbeat("peer", watch.last_heard + 1h)
+  expect watch.after(1h).silence == 0s
+  expect watch.after(1h + 3500ms).score == eviction_score
 }
 
 test "a copy of each heartbeat that arrives later halves the usual spacing" {
