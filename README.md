@@ -172,6 +172,6 @@ The proofs cover the Stet code, for any settings and any order of calls. They st
   jittery, lossy and stalling links. It hasn't been tried on a real cluster's traces. One erratic
   link is known to score more than a punctual one: the one with a slow catch-up, above.
 - The default settings, and all of the Go code: how it passes settings and times, its locks, that
-  it frees the library's memory, and the daemon's decisions.
+  it frees the library's memory, and the daemon's flags and decisions.
 
-No test covers the daemon's flags. Speed and the memory for each peer were measured by hand.
+Speed and the memory for each peer were measured by hand.

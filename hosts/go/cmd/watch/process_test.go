@@ -1,0 +1,114 @@
+//go:build unix
+
+// These tests run the whole program, in a process of its own and in real time.
+
+package main
+
+import (
+	"bufio"
+	"net"
+	"os"
+	"os/exec"
+	"strings"
+	"sync"
+	"testing"
+	"time"
+)
+
+func TestMain(m *testing.M) {
+	if os.Getenv("QUIETPEER_BE_WATCH") != "" {
+		main()
+		return
+	}
+	os.Exit(m.Run())
+}
+
+type printedLine struct {
+	text string
+	at   time.Time
+}
+
+// daemon is a running watch.
+type daemon struct {
+	process *os.Process
+	address net.Addr
+	sender  net.PacketConn
+	mutex   sync.Mutex
+	lines   []printedLine
+}
+
+// startWatch returns once the daemon is listening, which it finds out with a peer named probe.
+func startWatch(t *testing.T, flags ...string) *daemon {
+	sender, err := net.ListenPacket("udp", "127.0.0.1:0")
+	must(t, err)
+	t.Cleanup(func() { sender.Close() })
+	free, err := net.ListenPacket("udp", "127.0.0.1:0")
+	must(t, err)
+	must(t, free.Close())
+
+	command := exec.Command(os.Args[0], append(flags, "-listen", free.LocalAddr().String())...)
+	command.Env = append(os.Environ(), "QUIETPEER_BE_WATCH=1", "GORACE=halt_on_error=1")
+	command.Stderr = os.Stderr
+	out, err := command.StdoutPipe()
+	must(t, err)
+	must(t, command.Start())
+	t.Cleanup(func() {
+		defer time.AfterFunc(10*time.Second, func() { command.Process.Kill() }).Stop()
+		command.Process.Signal(os.Interrupt)
+		must(t, command.Wait())
+	})
+
+	d := &daemon{process: command.Process, address: free.LocalAddr(), sender: sender}
+	go func() {
+		for scanner := bufio.NewScanner(out); scanner.Scan(); {
+			d.mutex.Lock()
+			d.lines = append(d.lines, printedLine{scanner.Text(), time.Now()})
+			d.mutex.Unlock()
+		}
+	}()
+
+	for range 1000 {
+		d.beat(t, "probe")
+		time.Sleep(20 * time.Millisecond)
+		if len(d.printed(`"probe" joined`)) > 0 {
+			return d
+		}
+	}
+	t.Fatal("the daemon didn't start")
+	return nil
+}
+
+func (d *daemon) beat(t *testing.T, peer string) {
+	_, err := d.sender.WriteTo([]byte(peer), d.address)
+	must(t, err)
+}
+
+// printed returns the lines so far that contain a text.
+func (d *daemon) printed(text string) (found []printedLine) {
+	d.mutex.Lock()
+	defer d.mutex.Unlock()
+	for _, line := range d.lines {
+		if strings.Contains(line.text, text) {
+			found = append(found, line)
+		}
+	}
+	return found
+}
+
+func TestTheSpacingFlagIsObeyed(t *testing.T) {
+	t.Parallel()
+	quick, plain := startWatch(t, "-spacing", "100ms"), startWatch(t)
+	sent := time.Now()
+	quick.beat(t, "ash")
+	plain.beat(t, "ash")
+	time.Sleep(5 * time.Second)
+
+	if got := quick.printed(`"ash" evicted`); len(got) != 1 {
+		t.Errorf("with the flag, got %v, want one eviction", got)
+	} else if took := got[0].at.Sub(sent); took < 1200*time.Millisecond || took > 2*time.Second {
+		t.Errorf("with the flag, ash was evicted after %v, want 1.2s to 2s", took)
+	}
+	if got := plain.printed(`"ash"`); len(got) != 1 || got[0].text != `"ash" joined` {
+		t.Errorf("without the flag, got %v, want ash to join and stay", got)
+	}
+}
