@@ -6,11 +6,13 @@ package main
 
 import (
 	"bufio"
+	"fmt"
 	"net"
 	"os"
 	"os/exec"
 	"strings"
 	"sync"
+	"syscall"
 	"testing"
 	"time"
 )
@@ -110,5 +112,46 @@ func TestTheSpacingFlagIsObeyed(t *testing.T) {
 	}
 	if got := plain.printed(`"ash"`); len(got) != 1 || got[0].text != `"ash" joined` {
 		t.Errorf("without the flag, got %v, want ash to join and stay", got)
+	}
+}
+
+// A thousand peers beat once a second, one in each millisecond, which soon fills a socket.
+func TestAStopEvictsOnlyTheDeadFromALargeCluster(t *testing.T) {
+	t.Parallel()
+	for _, pause := range []time.Duration{3 * time.Second, 10 * time.Second} {
+		t.Run(pause.String(), func(t *testing.T) {
+			t.Parallel()
+			const dead, stopAt = "peer-500", 14 * time.Second
+			d := startWatch(t)
+			start := time.Now()
+			var resumed time.Time
+			for ms := range int((stopAt + pause + 6*time.Second).Milliseconds()) {
+				due := time.Duration(ms) * time.Millisecond
+				time.Sleep(time.Until(start.Add(due)))
+				switch due {
+				case stopAt:
+					must(t, d.process.Signal(syscall.SIGSTOP))
+				case stopAt + pause:
+					must(t, d.process.Signal(syscall.SIGCONT))
+					resumed = time.Now()
+				}
+				if peer := fmt.Sprint("peer-", ms%1000); peer != dead || due < stopAt {
+					d.beat(t, peer)
+				}
+			}
+
+			var evictions []printedLine
+			for _, line := range d.printed("evicted") {
+				if !strings.Contains(line.text, "probe") {
+					evictions = append(evictions, line)
+				}
+			}
+			if len(evictions) != 1 || !strings.Contains(evictions[0].text, dead) {
+				t.Fatalf("got %d evictions, want %s alone: %v", len(evictions), dead, evictions[:min(len(evictions), 2)])
+			}
+			if took := evictions[0].at.Sub(resumed); took > 4*time.Second {
+				t.Errorf("%s was evicted %v after the pause, want 4s at most", dead, took)
+			}
+		})
 	}
 }
