@@ -32,10 +32,11 @@ type membership struct {
 	detector *quietpeer.Detector
 	isMember map[string]bool // It's false for an evicted peer that's still remembered.
 	out      io.Writer
+	now      func() time.Time
 }
 
 func newMembership(detector *quietpeer.Detector, out io.Writer) *membership {
-	return &membership{detector: detector, isMember: map[string]bool{}, out: out}
+	return &membership{detector: detector, isMember: map[string]bool{}, out: out, now: time.Now}
 }
 
 func (m *membership) heard(peer string, at time.Time) error {
@@ -78,7 +79,7 @@ func (m *membership) review(now time.Time) error {
 func (m *membership) serve(ctx context.Context, socket net.PacketConn) error {
 	datagram := make([]byte, 1<<16)
 	for ctx.Err() == nil {
-		deadline := time.Now().Add(reviewEvery)
+		deadline := m.now().Add(reviewEvery)
 		if err := socket.SetReadDeadline(deadline); err != nil {
 			return err
 		}
@@ -90,7 +91,7 @@ func (m *membership) serve(ctx context.Context, socket net.PacketConn) error {
 			} else if err != nil {
 				return err
 			}
-			if err := m.heard(strings.TrimSpace(string(datagram[:size])), time.Now()); err != nil {
+			if err := m.heard(strings.TrimSpace(string(datagram[:size])), m.now()); err != nil {
 				return err
 			}
 		}

@@ -125,8 +125,8 @@ func TestAStopEvictsOnlyTheDeadFromALargeCluster(t *testing.T) {
 			d := startWatch(t)
 			start := time.Now()
 			var resumed time.Time
-			for ms := range int((stopAt + pause + 6*time.Second).Milliseconds()) {
-				due := time.Duration(ms) * time.Millisecond
+			for beat := range int((stopAt + pause + 6*time.Second).Milliseconds()) {
+				due := time.Duration(beat) * time.Millisecond
 				time.Sleep(time.Until(start.Add(due)))
 				switch due {
 				case stopAt:
@@ -135,7 +135,7 @@ func TestAStopEvictsOnlyTheDeadFromALargeCluster(t *testing.T) {
 					must(t, d.process.Signal(syscall.SIGCONT))
 					resumed = time.Now()
 				}
-				if peer := fmt.Sprint("peer-", ms%1000); peer != dead || due < stopAt {
+				if peer := fmt.Sprint("peer-", beat%1000); peer != dead || due < stopAt {
 					d.beat(t, peer)
 				}
 			}

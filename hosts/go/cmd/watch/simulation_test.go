@@ -1,0 +1,252 @@
+package main
+
+import (
+	"context"
+	"fmt"
+	"math/rand"
+	"net"
+	"os"
+	"strings"
+	"testing"
+	"time"
+
+	"quietpeer"
+)
+
+const ms = time.Millisecond
+
+// A place is where a pause finds the daemon. One in its own code, or in its output, comes between
+// two readings of the clock.
+type place int
+
+const (
+	inARead place = iota
+	beforeTheClock
+	afterTheClock
+	places
+)
+
+// A pause begins when the daemon is next at its place, once it has been awake for long enough.
+type pause struct {
+	awake, length time.Duration
+	place         place
+}
+
+// cluster is the daemon's clock, socket and output, in made-up time. Its peers are numbered, and
+// their heartbeats are spread evenly over the spacing.
+type cluster struct {
+	peers   int
+	spacing time.Duration
+	isSent  func(peer int, at time.Duration) bool
+	room    int // How many heartbeats the socket holds. It drops any more.
+	pauses  []pause
+	after   time.Duration // How long to go on for after the last pause.
+
+	net.PacketConn
+	start                  time.Time
+	clock, deadline, woken time.Duration
+	beats                  int // How many have been due so far.
+	waiting                []int
+	paused                 [][2]time.Duration
+	evictions              map[int][]time.Duration
+	stop                   func()
+}
+
+func (c *cluster) run(t *testing.T) {
+	settings := quietpeer.DefaultSettings()
+	settings.ExpectedSpacing = c.spacing
+	detector, err := quietpeer.New(settings)
+	must(t, err)
+	defer detector.Close()
+
+	ctx, stop := context.WithCancel(context.Background())
+	defer stop()
+	c.start, c.evictions, c.stop = time.Now(), map[int][]time.Duration{}, stop
+	members := newMembership(detector, c)
+	members.now = c.now
+	must(t, members.serve(ctx, c))
+}
+
+func (c *cluster) nextBeat() time.Duration {
+	return time.Duration(c.beats) * c.spacing / time.Duration(c.peers)
+}
+
+// passTo moves the clock on, or to the end of a pause that's due at this place by then.
+func (c *cluster) passTo(until time.Duration, here place) {
+	if len(c.pauses) > 0 && c.pauses[0].place == here && c.woken+c.pauses[0].awake <= until {
+		began := max(c.clock, c.woken+c.pauses[0].awake)
+		until = began + c.pauses[0].length
+		c.paused, c.pauses, c.woken = append(c.paused, [2]time.Duration{began, until}), c.pauses[1:], until
+	}
+
+	for c.clock = until; c.nextBeat() <= c.clock; c.beats++ {
+		if peer := c.beats % c.peers; len(c.waiting) < c.room && c.isSent(peer, c.nextBeat()) {
+			c.waiting = append(c.waiting, peer)
+		}
+	}
+	if len(c.pauses) == 0 && c.clock > c.woken+c.after {
+		c.stop()
+	}
+}
+
+func (c *cluster) now() time.Time {
+	c.passTo(c.clock+time.Microsecond, beforeTheClock)
+	defer c.passTo(c.clock, afterTheClock)
+	return c.start.Add(c.clock)
+}
+
+func (c *cluster) SetReadDeadline(deadline time.Time) error {
+	c.deadline = deadline.Sub(c.start)
+	return nil
+}
+
+func (c *cluster) ReadFrom(datagram []byte) (int, net.Addr, error) {
+	for c.clock < c.deadline {
+		if len(c.waiting) > 0 {
+			size := copy(datagram, fmt.Sprint(c.waiting[0]))
+			c.waiting = c.waiting[1:]
+			c.passTo(c.clock, inARead)
+			return size, nil, nil
+		}
+		c.passTo(min(c.nextBeat(), c.deadline), inARead)
+	}
+	return 0, nil, os.ErrDeadlineExceeded
+}
+
+func (c *cluster) Write(line []byte) (int, error) {
+	if strings.Contains(string(line), "evicted") {
+		var peer int
+		if _, err := fmt.Sscanf(string(line), `"%d"`, &peer); err != nil {
+			panic(err)
+		}
+		c.evictions[peer] = append(c.evictions[peer], c.clock)
+	}
+	return len(line), nil
+}
+
+// awake returns how long the daemon was running for, between two times.
+func (c *cluster) awake(from, to time.Duration) time.Duration {
+	total := to - from
+	for _, span := range c.paused {
+		total -= max(min(span[1], to)-max(span[0], from), 0)
+	}
+	return total
+}
+
+// wantOnlyDeaths runs the cluster. Each peer that dies must be evicted once, by when the daemon has
+// been awake for the time that a death takes to notice, and half a second more. No other may be.
+func (c *cluster) wantOnlyDeaths(t *testing.T, deaths map[int]time.Duration, notice time.Duration) {
+	t.Helper()
+	c.isSent = func(peer int, at time.Duration) bool {
+		death, dies := deaths[peer]
+		return !dies || at < death
+	}
+	c.run(t)
+
+	for peer := range c.peers {
+		got := c.evictions[peer]
+		death, dies := deaths[peer]
+		if !dies && len(got) > 0 {
+			t.Fatalf("%d kept its rhythm, and was evicted at %v", peer, got)
+		}
+		if dies && (len(got) != 1 || got[0] < death || c.awake(death, got[0]) > notice+500*ms) {
+			t.Fatalf("%d died at %v, and was evicted at %v", peer, death, got)
+		}
+	}
+}
+
+func oneOf[T any](random *rand.Rand, choices ...T) T { return choices[random.Intn(len(choices))] }
+
+func TestWhateverThePausesJustTheDeadAreEvictedAndInTime(t *testing.T) {
+	for seed := range int64(200) {
+		t.Run(fmt.Sprint("seed ", seed), func(t *testing.T) {
+			random := rand.New(rand.NewSource(seed))
+			under := func(limit time.Duration) time.Duration { return time.Duration(random.Int63n(int64(limit))) }
+			c := &cluster{peers: 12, spacing: oneOf(random, 100*ms, time.Second, 3*time.Second), room: oneOf(random, 1, 4, 12, 1000)}
+
+			// The pauses begin while the peers are newcomers, or after they've settled.
+			margin := max(c.spacing/2, 100*ms)
+			awake, notice := 14*c.spacing+under(c.spacing), c.spacing+5*margin
+			if random.Intn(4) == 0 {
+				awake, notice = c.spacing+under(9*c.spacing), 7*c.spacing+5*margin
+			}
+
+			// A peer can only be told from a dead one if the socket has room for it, or else the daemon
+			// stays awake for a whole spacing.
+			leastAwake := ms
+			if c.room < c.peers {
+				leastAwake += c.spacing
+			}
+
+			// Peers die just before a pause, as it begins, during it or just after it.
+			first, end, deaths := awake, time.Duration(0), map[int]time.Duration{}
+			for range oneOf(random, 1, 2, 5, 40) {
+				length := 160*ms + under(oneOf(random, 100*ms, c.spacing, 10*c.spacing, 2000*c.spacing))
+				c.pauses = append(c.pauses, pause{awake, length, place(random.Intn(int(places)))})
+				began := end + awake
+				end, awake = began+length, leastAwake+under(oneOf(random, 10*ms, c.spacing, 5*c.spacing))
+				if len(deaths) < 6 && random.Intn(len(c.pauses)) < 2 {
+					death := oneOf(random, began-under(3*c.spacing), began, began+under(length), end+under(c.spacing))
+					deaths[random.Intn(c.peers)] = max(death, first-3*c.spacing, c.spacing)
+				}
+			}
+
+			c.after = 2*notice + time.Second
+			c.wantOnlyDeaths(t, deaths, notice)
+		})
+	}
+}
+
+func TestPausesThatKeepComingDoNotPutOffAnEviction(t *testing.T) {
+	for _, awake := range []time.Duration{5 * ms, 90 * ms, 500 * ms, 2 * time.Second} {
+		for place := range places {
+			c := &cluster{peers: 3, spacing: time.Second, room: 3, pauses: []pause{{14 * time.Second, time.Second, place}}}
+			for range 10 * time.Second / awake {
+				c.pauses = append(c.pauses, pause{awake, 3 * time.Second, place})
+			}
+			c.wantOnlyDeaths(t, map[int]time.Duration{0: 14 * time.Second}, 3500*ms)
+		}
+	}
+}
+
+// If a pause were learned as a long gap, the outage would be the second, and so make a habit.
+func TestAPauseAndAnOutageDoNotSlowTheNextNotice(t *testing.T) {
+	const outage, back, death = 30 * time.Second, 60 * time.Second, 70 * time.Second
+	for _, room := range []int{1, 1000} {
+		c := &cluster{
+			peers: 10, spacing: time.Second, room: room, after: time.Minute,
+			isSent: func(_ int, at time.Duration) bool { return at < outage || back <= at && at < death },
+			pauses: []pause{{14 * time.Second, 3300 * ms, inARead}},
+		}
+		c.run(t)
+		for peer := range c.peers {
+			if got := c.evictions[peer]; len(got) != 2 || got[0] < outage || got[1] > death+3600*ms {
+				t.Fatalf("with room for %d, %d was evicted at %v", room, peer, got)
+			}
+		}
+	}
+}
+
+// The link stalls for 6s each minute, so it's evicted twice even if the daemon is never paused.
+func TestPausesDoNotKeepAStallingLinkFromBeingLearned(t *testing.T) {
+	often := []pause{}
+	for range 200 {
+		often = append(often, pause{2700 * ms, 200 * ms, inARead})
+	}
+
+	for name, pauses := range map[string][]pause{
+		"one hides a whole stall": {{290 * time.Second, 12 * time.Second, inARead}},
+		"some cut every stall":    often,
+	} {
+		c := &cluster{
+			peers: 10, spacing: time.Second, room: 1, pauses: pauses, after: 4 * time.Minute,
+			isSent: func(_ int, at time.Duration) bool { return at%time.Minute < 55*time.Second },
+		}
+		c.run(t)
+		for peer := range c.peers {
+			if got := c.evictions[peer]; len(got) > 2 || len(got) > 0 && got[len(got)-1] > 121*time.Second {
+				t.Errorf("when %s, %d was evicted at %v", name, peer, got)
+			}
+		}
+	}
+}
