@@ -1,15 +1,21 @@
 # Notes
 
 ## Open questions
-None.
+- Which of rules 7 and 5 should give way when they clash? If pauses keep coming, `watch` never runs for
+  a whole spacing between them, and its socket overflows, then every heartbeat of a live peer may be
+  dropped, and it looks just like a dead one. Here it's evicted, since pauses mustn't put off an
+  eviction for ever.
 
 ## Rules that must always hold
 1. A peer's score never falls while its silence lasts.
 2. The same silence counts for more from a punctual peer than from an erratic one.
 3. A tiny delay condemns nobody.
 4. One outage, however long, doesn't leave the detector slow to notice the next.
-5. A peer that has died is noticed, even if it's a newcomer.
+5. A peer that has died is noticed, even if it's a newcomer. `watch` evicts it, pause or no pause, and
+   no more than half a second later than if its silence had begun when the pause ended. Pauses that
+   keep coming don't put that off for ever.
 6. What one peer does never changes another's score.
+7. The daemon's own pause never gets a peer evicted that kept its rhythm.
 
 ## Other rules
 - Two long gaps within the window are a habit, and a lost heartbeat may be the first of them. Each
@@ -26,5 +32,6 @@ None.
 - While an outage is in the window, it's the gap that's set aside, so the peer's worst real gap
   counts as ordinary until one of the two leaves. A death just after the outage can take up to 3.4
   times as long to score 5 as one just before it, or 5 times for a newcomer.
-- After a pause of its own, `watch` reads the heartbeats that are waiting before it counts the pause
-  as silence. A peer can still be evicted if all of its heartbeats were dropped by a full socket.
+- `watch` leaves its own pauses out of the silence that it prints, and out of the hour for which it
+  remembers an evicted peer.
+- The gaps that a pause hides don't count toward a newcomer's 10.

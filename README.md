@@ -57,8 +57,7 @@ for _, s := range all {
 - Pass times as `time.Now()` gave them, so that a jump in the wall clock does no harm. The clock is
   yours, so a heartbeat that's dated in the future is believed. It hides that peer's silence until
   then, unless you `Forget` the peer.
-- If your daemon is itself paused, every peer looks silent until you've passed on the heartbeats that
-  came meanwhile. So ask about the time up to which you've read them, as `watch` does.
+- The library can't know that your daemon was paused. See [If your daemon is paused](#if-your-daemon-is-paused).
 
 | Setting | Default | Meaning |
 |-|-|-|
@@ -109,6 +108,34 @@ score to evict at**. With the default settings:
   of a 1s peer's comes twice, its usual spacing is about 0.5s, and it scores 5 after 4.8s.
 - **Newcomers.** Until a peer has 10 gaps, its longest spacing is at least twice its usual or the
   expected one, whichever is more. Until it has 2, its usual spacing is the expected one.
+
+## If your daemon is paused
+
+A stop signal, a frozen machine or blocked output makes every peer look silent. Reading what's waiting
+doesn't cure that, since a full socket drops heartbeats. So keep the pause from the detector, as
+`watch` does in [pause.go](hosts/go/cmd/watch/pause.go), which you can copy.
+
+1. **Notice it.** Read with a short deadline, and check the clock before you use any time. If it's
+   well past when you should have run, you were paused.
+2. **Leave it out of each peer's silence.** Keep a clock for each peer that stands still during a
+   pause, and use that for its heartbeats and its `Suspicion`. Don't start the silence again, or hold
+   off evictions for a while, since pauses that keep coming would then keep the dead for ever.
+3. **Don't let it be learned.** The gap across a pause isn't the peer's real one, and nor are those
+   that follow a heartbeat which was waiting. Two such gaps can make a punctual peer's death take 9.5s
+   to notice. So report each as no longer than the peer's `LongestSpacing`, unless you heard it stay
+   silent for longer without a break. If it's short, or a guess about a newcomer, leave it out: set
+   the peer's clock back to its last heartbeat.
+
+`watch` then keeps a peer that keeps its rhythm, however long the pause is. It evicts a dead one once
+it has listened to the usual length of silence, which is 3.5s for a punctual 1s peer. There are limits:
+
+- If pauses keep coming, the socket overflows, and `watch` never runs for a whole spacing between
+  them, then all of a live peer's heartbeats may be dropped. It can't be told from a dead one, and is
+  evicted.
+- A pause of under 0.15s may go unseen. It's then learned as jitter, so two of them can take a punctual
+  1s peer from 3.5s to about 4.4s.
+- A peer that's already known to have long gaps is taken to have had one in each long pause. So it
+  keeps its allowance for as long as two of those pauses are in its window.
 
 ## What's proved
 
@@ -172,6 +199,7 @@ The proofs cover the Stet code, for any settings and any order of calls. They st
   jittery, lossy and stalling links. It hasn't been tried on a real cluster's traces. One erratic
   link is known to score more than a punctual one: the one with a slow catch-up, above.
 - The default settings, and all of the Go code: how it passes settings and times, its locks, that
-  it frees the library's memory, and the daemon's flags and decisions.
+  it frees the library's memory, and the daemon's flags and decisions. Its pauses are tested on a
+  made-up clock, and by stopping the real program while 1,000 peers beat.
 
 Speed and the memory for each peer were measured by hand.

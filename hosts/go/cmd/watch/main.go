@@ -23,24 +23,31 @@ import (
 const (
 	reviewEvery = 100 * time.Millisecond
 	evictAt     = 5.0
+	// If the daemon runs later than this, it has been paused. Anything less is just jitter.
+	mostLate = 50 * time.Millisecond
 	// An evicted peer's history is kept for a while, so that a link that keeps stalling is learned.
 	forgetAfter = time.Hour
 )
 
 // membership makes the decisions that the library leaves to its caller.
 type membership struct {
-	detector *quietpeer.Detector
+	listener listener
 	isMember map[string]bool // It's false for an evicted peer that's still remembered.
 	out      io.Writer
 	now      func() time.Time
 }
 
 func newMembership(detector *quietpeer.Detector, out io.Writer) *membership {
-	return &membership{detector: detector, isMember: map[string]bool{}, out: out, now: time.Now}
+	return &membership{
+		listener: listener{detector: detector, clocks: map[string]*peerClock{}},
+		isMember: map[string]bool{},
+		out:      out,
+		now:      time.Now,
+	}
 }
 
 func (m *membership) heard(peer string, at time.Time) error {
-	if err := m.detector.Heartbeat(peer, at); err != nil {
+	if err := m.listener.heartbeat(peer, at); err != nil {
 		return err
 	}
 
@@ -54,7 +61,7 @@ func (m *membership) heard(peer string, at time.Time) error {
 }
 
 func (m *membership) review(now time.Time) error {
-	all, err := m.detector.Suspicions(now)
+	all, err := m.listener.suspicions(now)
 	if err != nil {
 		return err
 	}
@@ -67,7 +74,7 @@ func (m *membership) review(now time.Time) error {
 				s.Peer, s.Score, s.Silence.Round(time.Millisecond), s.UsualSpacing.Round(time.Millisecond))
 		case !m.isMember[s.Peer] && s.Silence >= forgetAfter:
 			delete(m.isMember, s.Peer)
-			if err := m.detector.Forget(s.Peer); err != nil {
+			if err := m.listener.forget(s.Peer); err != nil {
 				return err
 			}
 		}
@@ -75,30 +82,44 @@ func (m *membership) review(now time.Time) error {
 	return nil
 }
 
+// checkClock returns the time, and records a pause if that's well past when it was due. It's the
+// only way that serve reads the clock, so wherever a pause comes, it's known before a time is used.
+func (m *membership) checkClock(due time.Time) time.Time {
+	now := m.now()
+	if now.Sub(due) > mostLate {
+		m.listener.paused(due, now)
+	}
+	return now
+}
+
 // serve reads heartbeats and reviews the peers until the context ends.
 func (m *membership) serve(ctx context.Context, socket net.PacketConn) error {
 	datagram := make([]byte, 1<<16)
+	now := m.now()
 	for ctx.Err() == nil {
-		deadline := m.now().Add(reviewEvery)
+		now = m.checkClock(now)
+		deadline := now.Add(reviewEvery)
 		if err := socket.SetReadDeadline(deadline); err != nil {
 			return err
 		}
 
-		for {
+		for now.Before(deadline) {
+			// There's no telling when a pause began within a read, so it's dated from the deadline. Any
+			// earlier, and pauses that kept coming could put off an eviction for ever.
 			size, _, err := socket.ReadFrom(datagram)
+			now = m.checkClock(deadline)
 			if errors.Is(err, os.ErrDeadlineExceeded) {
 				break
 			} else if err != nil {
 				return err
 			}
-			if err := m.heard(strings.TrimSpace(string(datagram[:size])), m.now()); err != nil {
+			if err := m.heard(strings.TrimSpace(string(datagram[:size])), now); err != nil {
 				return err
 			}
+			now = m.checkClock(now)
 		}
 
-		// If the daemon was paused, it's now well past the deadline, and the heartbeats that came
-		// meanwhile are still unread. So peers are only judged up to the deadline.
-		if err := m.review(deadline); err != nil {
+		if err := m.review(now); err != nil {
 			return err
 		}
 	}

@@ -209,6 +209,26 @@ func TestPausesThatKeepComingDoNotPutOffAnEviction(t *testing.T) {
 	}
 }
 
+func TestPausesDoNotMakeAPunctualPeerLookErratic(t *testing.T) {
+	const death = 3 * time.Minute
+	c := &cluster{
+		peers: 100, spacing: time.Second, room: 10, after: 2 * time.Minute,
+		isSent: func(_ int, at time.Duration) bool { return at < death },
+		pauses: []pause{{14 * time.Second, 3 * time.Second, inARead}},
+	}
+	for range 20 {
+		c.pauses = append(c.pauses, pause{2510 * ms, 1370 * ms, inARead})
+	}
+
+	c.run(t)
+	for peer := range c.peers {
+		lastBeat := death - time.Second + time.Duration(peer)*10*ms
+		if got := c.evictions[peer]; len(got) != 1 || (got[0]-lastBeat-3550*ms).Abs() > 51*ms {
+			t.Fatalf("%d last beat at %v, and was evicted at %v, want 3.5s to 3.6s later", peer, lastBeat, got)
+		}
+	}
+}
+
 // If a pause were learned as a long gap, the outage would be the second, and so make a habit.
 func TestAPauseAndAnOutageDoNotSlowTheNextNotice(t *testing.T) {
 	const outage, back, death = 30 * time.Second, 60 * time.Second, 70 * time.Second
