@@ -39,6 +39,7 @@ type cluster struct {
 	spacing time.Duration
 	isSent  func(peer int, at time.Duration) bool
 	room    int // How many heartbeats the socket holds. It drops any more.
+	maxRoom int // How many it can be made to hold, if that's more.
 	pauses  []pause
 	after   time.Duration // How long to go on for after the last pause.
 
@@ -97,6 +98,14 @@ func (c *cluster) now() time.Time {
 
 func (c *cluster) SetReadDeadline(deadline time.Time) error {
 	c.deadline = deadline.Sub(c.start)
+	return nil
+}
+
+// As on Linux, the size is doubled, and a small datagram takes 832 bytes of it.
+func (c *cluster) SetReadBuffer(bytes int) error {
+	if c.maxRoom > 0 {
+		c.room = min(2*bytes/832, c.maxRoom)
+	}
 	return nil
 }
 
@@ -205,6 +214,20 @@ func TestPausesThatKeepComingDoNotPutOffAnEviction(t *testing.T) {
 				c.pauses = append(c.pauses, pause{awake, 3 * time.Second, place})
 			}
 			c.wantOnlyDeaths(t, map[int]time.Duration{0: 14 * time.Second}, 3500*ms)
+		}
+	}
+}
+
+// These pauses keep step with the heartbeats, so a full socket would always drop the same peers'.
+func TestPausesInStepWithALargeClusterEvictOnlyTheDead(t *testing.T) {
+	for _, each := range []pause{{500 * ms, 500 * ms, inARead}, {300 * ms, 2700 * ms, inARead}, {860 * ms, 140 * ms, inARead}} {
+		for _, peers := range []int{1000, 3000} {
+			c := &cluster{peers: peers, spacing: time.Second, room: 256, maxRoom: 10_000, after: 4 * time.Second}
+			c.pauses = []pause{{11 * time.Second, each.length, inARead}}
+			for range 14 {
+				c.pauses = append(c.pauses, each)
+			}
+			c.wantOnlyDeaths(t, map[int]time.Duration{500: 11 * time.Second}, 3500*ms)
 		}
 	}
 }
