@@ -2,9 +2,9 @@
 
 ## Open questions
 - Which of rules 7 and 5 should give way when they clash? If pauses keep coming, `watch` never runs for
-  a whole spacing between them, and its socket overflows, then every heartbeat of a live peer may be
-  dropped, and it looks just like a dead one. Here it's evicted, since pauses mustn't put off an
-  eviction for ever.
+  a whole spacing between them, and its socket can't hold one spacing's worth of heartbeats (it asks
+  for room, but the system has a limit), then all of a live peer's may be dropped. That peer looks just
+  like a dead one. Here it's evicted, since pauses mustn't put off an eviction for ever.
 
 ## Rules that must always hold
 1. A peer's score never falls while its silence lasts.

@@ -125,13 +125,15 @@ doesn't cure that, since a full socket drops heartbeats. So keep the pause from 
    to notice. So report each as no longer than the peer's `LongestSpacing`, unless you heard it stay
    silent for longer without a break. If it's short, or a guess about a newcomer, leave it out: set
    the peer's clock back to its last heartbeat.
+4. **Make room in your socket** for a heartbeat from every peer, so that pauses which keep coming can't
+   drop the same peers' each time. `watch` asks for 1 KB a peer, and at least 1 MB.
 
 `watch` then keeps a peer that keeps its rhythm, however long the pause is. It evicts a dead one once
 it has listened to the usual length of silence, which is 3.5s for a punctual 1s peer. There are limits:
 
-- If pauses keep coming, the socket overflows, and `watch` never runs for a whole spacing between
-  them, then all of a live peer's heartbeats may be dropped. It can't be told from a dead one, and is
-  evicted.
+- The system may give less room than that, so on Linux see that `net.core.rmem_max` allows it. It only
+  matters if pauses keep coming, and `watch` never runs for a whole spacing between them. Then a live
+  peer whose heartbeats are all dropped can't be told from a dead one, and is evicted.
 - A pause of under 0.15s may go unseen. It's then learned as jitter, so two of them can take a punctual
   1s peer from 3.5s to about 4.4s.
 - A peer that's already known to have long gaps is taken to have had one in each long pause. So it

@@ -92,11 +92,22 @@ func (m *membership) checkClock(due time.Time) time.Time {
 	return now
 }
 
+// makeRoom asks for a socket that holds a heartbeat from every peer. Otherwise pauses that keep
+// coming could drop the same peers' heartbeats each time, and those would look just like the dead.
+func (m *membership) makeRoom(socket net.PacketConn) {
+	if buffered, ok := socket.(interface{ SetReadBuffer(bytes int) error }); ok {
+		// A heartbeat takes about 1 KB there, and the usual default is under 1 MB. If the system won't
+		// give this much, the daemon does what it can with what it has.
+		_ = buffered.SetReadBuffer(max(len(m.isMember)<<10, 1<<20))
+	}
+}
+
 // serve reads heartbeats and reviews the peers until the context ends.
 func (m *membership) serve(ctx context.Context, socket net.PacketConn) error {
 	datagram := make([]byte, 1<<16)
 	now := m.now()
 	for ctx.Err() == nil {
+		m.makeRoom(socket)
 		now = m.checkClock(now)
 		deadline := now.Add(reviewEvery)
 		if err := socket.SetReadDeadline(deadline); err != nil {
