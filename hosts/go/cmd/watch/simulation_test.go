@@ -167,6 +167,7 @@ func (c *cluster) wantOnlyDeaths(t *testing.T, deaths map[int]time.Duration, not
 func oneOf[T any](random *rand.Rand, choices ...T) T { return choices[random.Intn(len(choices))] }
 
 func TestWhateverThePausesJustTheDeadAreEvictedAndInTime(t *testing.T) {
+	t.Parallel()
 	for seed := range int64(200) {
 		t.Run(fmt.Sprint("seed ", seed), func(t *testing.T) {
 			random := rand.New(rand.NewSource(seed))
@@ -220,6 +221,7 @@ func TestPausesThatKeepComingDoNotPutOffAnEviction(t *testing.T) {
 
 // These pauses keep step with the heartbeats, so a full socket would always drop the same peers'.
 func TestPausesInStepWithALargeClusterEvictOnlyTheDead(t *testing.T) {
+	t.Parallel()
 	for _, each := range []pause{{500 * ms, 500 * ms, inARead}, {300 * ms, 2700 * ms, inARead}, {860 * ms, 140 * ms, inARead}} {
 		for _, peers := range []int{1000, 3000} {
 			c := &cluster{peers: peers, spacing: time.Second, room: 256, maxRoom: 10_000, after: 4 * time.Second}
