@@ -34,4 +34,4 @@
   times as long to score 5 as one just before it, or 5 times for a newcomer.
 - `watch` leaves its own pauses out of the silence that it prints, and out of the hour for which it
   remembers an evicted peer.
-- The gaps that a pause hides don't count toward a newcomer's 10.
+- A gap that a pause cuts doesn't count toward a newcomer's 10, unless it got the peer evicted.

@@ -57,7 +57,7 @@ for _, s := range all {
 - Pass times as `time.Now()` gave them, so that a jump in the wall clock does no harm. The clock is
   yours, so a heartbeat that's dated in the future is believed. It hides that peer's silence until
   then, unless you `Forget` the peer.
-- The library can't know that your daemon was paused. See [If your daemon is paused](#if-your-daemon-is-paused).
+- The library can't know that your daemon was paused. [See below](#if-your-daemon-is-paused) for what to do.
 
 | Setting | Default | Meaning |
 |-|-|-|
@@ -95,8 +95,8 @@ score to evict at**. With the default settings:
   6s, as when it stalls once a minute, or at its first six if they last a minute. **A rarer stall is
   never learned,** and scores 5 every time. For such a link, set `Window` to at least twice the most
   heartbeats that the peer *sends* from the start of one stall to the start of the next. That's enough
-  whether the held-up ones are lost or arrive in a rush. For a 1s peer that stalls every two minutes,
-  it's 240.
+  whether the held-up ones are lost or arrive in a rush. For a 1s peer, that's 120 if it stalls once a
+  minute, which the default covers, and 240 if it stalls every two minutes.
 - **Backlogs.** A rush of held-up heartbeats ends the silence, but isn't learned as the rhythm. It has
   as long as the outage lasted to drain, but never over 5 minutes, which isn't a setting. After that
   it's taken for the peer's new pace, so the peer may score 5 when it goes back to its old one.
@@ -122,9 +122,9 @@ doesn't cure that, since a full socket drops heartbeats. So keep the pause from 
    off evictions for a while, since pauses that keep coming would then keep the dead for ever.
 3. **Don't let it be learned.** The gap across a pause isn't the peer's real one, and nor are those
    that follow a heartbeat which was waiting. Two such gaps can make a punctual peer's death take 9.5s
-   to notice. So report each as no longer than the peer's `LongestSpacing`, unless you heard it stay
-   silent for longer without a break. If it's short, or a guess about a newcomer, leave it out: set
-   the peer's clock back to its last heartbeat.
+   to notice. So unless it got the peer evicted, report such a gap as no longer than the peer's
+   `LongestSpacing`. If it's shorter than usual, or the peer is a newcomer, leave it out: set the
+   peer's clock back to its last heartbeat.
 4. **Make room in your socket** for a heartbeat from every peer, so that pauses which keep coming can't
    drop the same peers' each time. `watch` asks for 1 KB a peer, and at least 1 MB.
 

@@ -17,63 +17,57 @@ type listener struct {
 	caughtUp time.Time
 }
 
-// peerClock stands still during a pause. Pauses cut a peer's silence into spells.
+// peerClock stands still during a pause.
 type peerClock struct {
-	heard      time.Time     // When its last heartbeat was read.
-	told       time.Time     // The time that the detector was given for that.
-	spellBegan time.Time     // That heartbeat, or the end of a later pause.
-	earlier    time.Duration // The sum of the spells before this one,
-	longest    time.Duration // and the longest of them.
+	heard  time.Time     // When the peer's last heartbeat was read.
+	told   time.Time     // The time that the detector was given for that.
+	paused time.Duration // How long the daemon has been paused for since.
 }
 
-func (c *peerClock) at(now time.Time) time.Time {
-	return c.told.Add(c.earlier + now.Sub(c.spellBegan))
-}
+func (c *peerClock) at(now time.Time) time.Time { return c.told.Add(now.Sub(c.heard) - c.paused) }
 
 func (l *listener) paused(from, to time.Time) {
 	for _, clock := range l.clocks {
-		spell := from.Sub(clock.spellBegan)
-		clock.spellBegan, clock.earlier, clock.longest = to, clock.earlier+spell, max(clock.longest, spell)
+		clock.paused += to.Sub(from)
 	}
 	l.caughtUp = to.Add(reviewEvery)
 }
 
 func (l *listener) heartbeat(peer string, at time.Time) error {
 	clock := l.clocks[peer]
-	switch {
-	case clock == nil:
-		clock = &peerClock{told: at}
-		l.clocks[peer] = clock
-	case clock.heard.Before(l.caughtUp):
-		rhythm, err := l.detector.Suspicion(peer, clock.told)
+	if clock == nil {
+		l.clocks[peer] = &peerClock{heard: at, told: at}
+		return l.detector.Heartbeat(peer, at)
+	}
+
+	told := clock.at(at)
+	if clock.heard.Before(l.caughtUp) {
+		before, err := l.detector.Suspicion(peer, told)
 		if err != nil {
 			return err
 		}
-		clock.told = clock.told.Add(clock.gapAcrossPause(at, rhythm))
-	default:
-		clock.told = clock.at(at)
+		told = clock.told.Add(gapToLearn(at.Sub(clock.heard), before))
 	}
 
-	*clock = peerClock{heard: at, told: clock.told, spellBegan: at}
-	return l.detector.Heartbeat(peer, clock.told)
+	*clock = peerClock{heard: at, told: told}
+	return l.detector.Heartbeat(peer, told)
 }
 
-// gapAcrossPause returns what to learn from a gap whose true length a pause has hidden. If that's
-// nothing it returns zero, which the detector ignores.
-func (c *peerClock) gapAcrossPause(at time.Time, rhythm quietpeer.Suspicion) time.Duration {
-	// The peer was surely silent for one whole spell, but for a round in which a pause began unseen.
-	gap := max(c.longest, at.Sub(c.spellBegan)) - reviewEvery
-
-	// The pause may have hidden one of its usual stalls, without which those would be unlearned. This
-	// guess can't make a longer gap ordinary. A newcomer's longest spacing is itself just a guess.
-	if !rhythm.Newcomer {
-		gap = max(gap, min(at.Sub(c.heard), rhythm.LongestSpacing))
+// gapToLearn stands in for a gap whose true length a pause has hidden. The detector ignores a zero.
+func gapToLearn(elapsed time.Duration, before quietpeer.Suspicion) time.Duration {
+	// A silence that was real enough to evict for has to be learned, or it would do so every time.
+	if before.Score >= evictAt {
+		return before.Silence
 	}
 
-	if gap <= rhythm.UsualSpacing {
+	// A newcomer's longest spacing is only an allowance, and a short gap comes from reading late.
+	if before.Newcomer || elapsed <= before.UsualSpacing {
 		return 0
 	}
-	return gap
+
+	// The pause may have hidden one of the peer's usual stalls, without which those would be
+	// unlearned. This guess can't make a longer gap ordinary.
+	return min(elapsed, before.LongestSpacing)
 }
 
 func (l *listener) suspicions(now time.Time) ([]quietpeer.Suspicion, error) {

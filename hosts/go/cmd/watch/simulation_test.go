@@ -219,6 +219,14 @@ func TestPausesThatKeepComingDoNotPutOffAnEviction(t *testing.T) {
 	}
 }
 
+func TestSeveralPausesInOneSilenceAreAllLeftOut(t *testing.T) {
+	c := &cluster{peers: 10, spacing: time.Second, room: 1, after: 4 * time.Second}
+	for _, awake := range []time.Duration{14 * time.Second, 50 * ms, 150 * ms, 250 * ms} {
+		c.pauses = append(c.pauses, pause{awake, 10 * time.Second, inARead})
+	}
+	c.wantOnlyDeaths(t, map[int]time.Duration{5: 14 * time.Second}, 3500*ms)
+}
+
 // These pauses keep step with the heartbeats, so a full socket would always drop the same peers'.
 func TestPausesInStepWithALargeClusterEvictOnlyTheDead(t *testing.T) {
 	t.Parallel()
@@ -274,14 +282,16 @@ func TestAPauseAndAnOutageDoNotSlowTheNextNotice(t *testing.T) {
 
 // The link stalls for 6s each minute, so it's evicted twice even if the daemon is never paused.
 func TestPausesDoNotKeepAStallingLinkFromBeingLearned(t *testing.T) {
-	often := []pause{}
-	for range 200 {
+	var often, always []pause
+	for range 400 {
 		often = append(often, pause{2700 * ms, 200 * ms, inARead})
+		always = append(always, pause{730 * ms, 200 * ms, inARead})
 	}
 
 	for name, pauses := range map[string][]pause{
 		"one hides a whole stall": {{290 * time.Second, 12 * time.Second, inARead}},
 		"some cut every stall":    often,
+		"some cut every gap":      append([]pause{{14 * time.Second, 200 * ms, inARead}}, always...),
 	} {
 		c := &cluster{
 			peers: 10, spacing: time.Second, room: 1, pauses: pauses, after: 4 * time.Minute,
