@@ -113,7 +113,7 @@ score to evict at**. With the default settings:
 
 A stop signal, a frozen machine or blocked output makes every peer look silent. Reading what's waiting
 doesn't cure that, since a full socket drops heartbeats. So keep the pause from the detector, as
-`watch` does in [pause.go](hosts/go/cmd/watch/pause.go), which you can copy.
+`watch` does in [pause.go](hosts/go/cmd/watch/pause.go) and [main.go](hosts/go/cmd/watch/main.go).
 
 1. **Notice it.** Read with a short deadline, and check the clock before you use any time. If it's
    well past when you should have run, you were paused.
@@ -131,7 +131,7 @@ doesn't cure that, since a full socket drops heartbeats. So keep the pause from 
 `watch` then keeps a peer that keeps its rhythm, however long the pause is. It evicts a dead one once
 it has listened to the usual length of silence, which is 3.5s for a punctual 1s peer. There are limits:
 
-- The system may give less room than that, so on Linux see that `net.core.rmem_max` allows it. It only
+- The socket may get less room than `watch` asks for, so on Linux check `net.core.rmem_max`. That only
   matters if pauses keep coming, and `watch` never runs for a whole spacing between them. Then a live
   peer whose heartbeats are all dropped can't be told from a dead one, and is evicted.
 - A pause of under 0.15s may go unseen. It's then learned as jitter, so two of them can take a punctual
