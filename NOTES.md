@@ -1,37 +1,53 @@
 # Notes
 
 ## Open questions
-- Which of rules 7 and 5 should give way when they clash? If pauses keep coming, `watch` never runs for
-  a whole spacing between them, and its socket can't hold one spacing's worth of heartbeats (it asks
-  for room, but the system has a limit), then all of a live peer's may be dropped. That peer looks just
-  like a dead one. Here it's evicted, since pauses mustn't put off an eviction for ever.
+- How much of a stall should `watch` remember when its own pause cuts it? The socket may have dropped
+  heartbeats during the pause, so the gap's true length is unknown. To keep rules 8 to 10, it remembers
+  only the longest stretch that it listened to without a break, and nothing if the whole gap, pause
+  included, is long enough to have been an outage. The cost is that if pauses cut every one of a link's
+  stalls, its allowance may stay too low, and it's then evicted as it would be without run numbers.
 
 ## Rules that must always hold
 1. A peer's score never falls while its silence lasts.
-2. The same silence counts for more from a punctual peer than from an erratic one.
+2. The same silence counts for more from a punctual peer than from an erratic one. A greater stall
+   allowance counts as more erratic.
 3. A tiny delay condemns nobody.
 4. One outage, however long, doesn't leave the detector slow to notice the next.
 5. A peer that has died is noticed, even if it's a newcomer. `watch` evicts it, pause or no pause, and
    no more than half a second later than if its silence had begun when the pause ended. Pauses that
    keep coming don't put that off for ever.
 6. What one peer does never changes another's score.
-7. The daemon's own pause never gets a peer evicted that kept its rhythm.
+7. The daemon's own pause never gets a peer evicted that kept its rhythm. But where repeated pauses
+   make a live peer look just like a dead one, rule 5 wins, and it's evicted.
+8. Between heartbeats with run numbers, restarts and outages are never learned, however many there
+   are: neither raises a peer's usual spacing, longest spacing or stall allowance.
+9. The stall allowance is never more than the second longest stall that the peer has really had, so
+   one alone never sets it.
+10. The daemon's own pause is never taken for a stall or an outage, never hides a restart, and never
+    makes the spread wider on account of a stall allowance.
 
 ## Other rules
 - Two long gaps within the window are a habit, and a lost heartbeat may be the first of them. Each
-  pair widens the peer's allowance only by a bounded step, however long they were.
+  pair raises the peer's longest spacing only by a bounded step, however long they were.
+- Where a heartbeat and the one before it both have a run number, the gap is the first that fits of a
+  restart (the numbers differ), an outage (over both `LongestStall` and four times `ExpectedSpacing`), a
+  stall (it scores 2 or more with no allowance) and an ordinary gap. Any other gap is ordinary.
+- A peer keeps its latest 16 stalls, and the second longest is its stall allowance. Those that ended
+  over `StallMemory` earlier are dropped at each heartbeat that isn't ignored, with a number or without.
 - A backlog has 5 minutes at most, and that isn't a setting.
-- Whether a peer is punctual or erratic (rule 2) is judged by its window alone.
+- Whether a peer is punctual or erratic (rule 2) is judged by its window and its stall allowance alone.
 - A heartbeat that's dated in the future is believed, since the clock is the caller's.
-- A heartbeat whose time is no later than that peer's last one is ignored, and isn't an error.
+- A heartbeat whose time is no later than that peer's last one is ignored, whatever its run number,
+  and isn't an error.
 - Asking about a time before a peer's last heartbeat gives a silence and a score of zero.
 - A backlog is a run of gaps under half the usual spacing, or for a newcomer, half the expected one
   if that's more. Ordinary gaps in the middle of it don't end the time that it has to drain. So a peer
   that comes back from an hour's outage at over twice its old pace isn't learned for 5 minutes.
 - A peer may begin with a backlog, which has the expected spacing to drain, or 5 minutes if that's less.
-- While an outage is in the window, it's the gap that's set aside, so the peer's worst real gap
-  counts as ordinary until one of the two leaves. A death just after the outage can take up to 3.4
-  times as long to score 5 as one just before it, or 5 times for a newcomer.
-- `watch` leaves its own pauses out of the silence that it prints, and out of the hour for which it
-  remembers an evicted peer.
-- A gap that a pause cuts doesn't count toward a newcomer's 10, unless it got the peer evicted.
+- Without run numbers, an outage enters the window. There it's the gap that's set aside, so the peer's
+  worst real gap counts as ordinary until one of the two leaves. A death just after the outage can take
+  up to 3.4 times as long to score 5 as one just before it, or 5 times for a newcomer.
+- `watch` leaves its own pauses out of the silence that it prints, out of a stall's age, and out of the
+  hour for which it remembers an evicted peer.
+- A gap that a pause cuts doesn't count toward a newcomer's 10, unless it got the peer evicted, or
+  holds a stall that `watch` listened to, or the peer began or ceased to give a run number.
