@@ -20,17 +20,29 @@ pub data Tuning {
   window: Int where it >= gaps_to_settle,
 }
 
+pub type GapKind = restart | ordinary
+
 pub type Peer {
   pub readonly last_heard: Moment,
+  // The run number of its last heartbeat, if that had one.
+  pub readonly run: u64?,
+  pub readonly restarts: Int = 0,
   // The oldest is first.
   pub readonly gaps: List<Gap>,
   // Worked out at each heartbeat, so that asking for a score needn't read the window.
   pub readonly rhythm: Rhythm,
   // Until this time, heartbeats that were held up by an earlier gap may still be arriving.
   backlog_ends: Moment,
-  // Every gap since its first heartbeat, just as it came. It's for claims, and is never stored.
+  // The rest are for claims, and are never stored.
+  // Every gap since its first heartbeat, just as it came, but for restarts.
   pub readonly arrived: ProofOnly<List<Gap>> = proof_only([]),
+  pub readonly has_given_a_number: ProofOnly<Bool>,
 }
+  claim @has_given_a_number or (@run is none and @restarts == 0)
+
+  // The count can't overflow, since each restart takes time.
+  claim 0 <= @restarts <= @last_heard.micros() + (1 << 59)
+
   // A settled peer's rhythm is never stale.
   claim @gaps.size < gaps_to_settle or @rhythm == Rhythm.of(@gaps)
 
@@ -44,7 +56,8 @@ pub spec fn Peer.follows(self, tuning: Tuning) -> Bool {
   @gaps.size <= tuning.window
     and @rhythm == rhythm_of(@gaps, tuning)
     and @is_never_cut_too_short(tuning)
-    and keeps_up(@arrived, @gaps, @backlog_ends - @last_heard, tuning.window)
+    and (@has_given_a_number
+      or keeps_up(@arrived, @gaps, @backlog_ends - @last_heard, tuning.window))
     and if is_plain(@arrived, tuning.expected_spacing) {
       @gaps == @arrived.last_items(tuning.window)
     }
@@ -102,15 +115,19 @@ pub spec fn time_since_over(gaps: [Gap], normal: Gap) -> Int {
 }
 
 // Returns a peer that has sent just one heartbeat.
-pub fn Peer.new(first_heard: Moment, tuning: Tuning) -> Peer {
+pub fn Peer.new(first_heard: Moment, tuning: Tuning, run: u64? = none) -> Peer {
   claim result.last_heard == first_heard and result.follows(tuning)
   claim result.gaps.is_empty() and result.arrived.is_empty()
+  claim result.run == run and result.restarts == 0
+  claim result.has_given_a_number == (run is not none)
 
   Peer {
     last_heard: first_heard,
+    run,
     gaps: [],
     rhythm: rhythm_of([], tuning),
     backlog_ends: first_heard + min(tuning.expected_spacing, longest_backlog),
+    has_given_a_number: proof_only(run is not none),
   }
 }
 
@@ -120,8 +137,18 @@ pub fn Peer.is_newcomer(self) -> Bool {
   @gaps.size < gaps_to_settle
 }
 
+// Returns the kind of a gap that ends with a heartbeat which has this run number.
+pub fn Peer.kind_of(self, run: u64?) -> GapKind {
+  spec are_numbered = @run is not none and run is not none
+
+  claim (result is :restart) == (are_numbered and run != @run)
+
+  if @run is none or run is none { return :ordinary }
+  if run != @run { :restart } else { :ordinary }
+}
+
 // A heartbeat that's no later than the last one is a duplicate, or was overtaken, and is ignored.
-pub fn Peer.hear(edit self, at: Moment, tuning: Tuning) {
+pub fn Peer.hear(edit self, at: Moment, tuning: Tuning, run: u64? = none) {
   proved require @follows(tuning)
 
   spec since_last = max(at - old @last_heard, 0s)
@@ -129,8 +156,7 @@ pub fn Peer.hear(edit self, at: Moment, tuning: Tuning) {
   claim @follows(tuning)
   claim @last_heard == max(at, old @last_heard)
   claim if at <= old @last_heard { identical(self, old self) }
-  claim if since_last > 0s { @arrived == old @arrived + [since_last] }
-  claim is_next_window(old self, @gaps, since_last, tuning)
+  claim if since_last > 0s { is_next_peer(old self, self, since_last, run, tuning) }
 
   // No one heartbeat, however late, makes a gap ordinary that's longer than all those before it.
   claim if not (old self).is_newcomer() {
@@ -143,19 +169,43 @@ pub fn Peer.hear(edit self, at: Moment, tuning: Tuning) {
   if at <= @last_heard { return }
 
   gap = at - @last_heard
+  kind = @kind_of(run)
+  is_for_the_window = kind is :ordinary
+
   proof a_plain_gap_is_kept_whole(self, gap, tuning)
   if not @is_backlog(gap, at, tuning) {
-    @gaps.push(@rhythm.cut_down(gap, tuning.tiny_delay))
-    if @gaps.size > tuning.window { _ = @gaps.remove(0) }
-    proof sliding_is_a_bounded_step(old self, gap, @gaps, tuning)
-    @rhythm = rhythm_of(@gaps, tuning)
+    if is_for_the_window {
+      @gaps.push(@rhythm.cut_down(gap, tuning.tiny_delay))
+      if @gaps.size > tuning.window { _ = @gaps.remove(0) }
+      proof sliding_is_a_bounded_step(old self, gap, @gaps, tuning)
+      @rhythm = rhythm_of(@gaps, tuning)
+    }
+
     @backlog_ends = max(@backlog_ends, at + min(gap, longest_backlog))
   }
 
   proof hearing_keeps_up(old self, at, @gaps, @backlog_ends, tuning)
 
+  if kind is :restart { @restarts += 1 }
+
   @last_heard = at
-  @arrived = proof_only(@arrived + [gap])
+  @run = run
+  @arrived = proof_only(if is_for_the_window { @arrived + [gap] } else { @arrived })
+  @has_given_a_number = proof_only(@has_given_a_number or run is not none)
+}
+
+// What each kind of gap does to a peer.
+pub spec fn is_next_peer(before: Peer, after: Peer, gap: Gap, run: u64?, tuning: Tuning) -> Bool {
+  kind = before.kind_of(run)
+
+  after.run == run
+    and after.has_given_a_number == (before.has_given_a_number or run is not none)
+    and after.restarts == before.restarts + Int(kind is :restart)
+    and if kind is :restart {
+      after.arrived == before.arrived and after.gaps == before.gaps
+    } else {
+      after.arrived == before.arrived + [gap] and is_next_window(before, after.gaps, gap, tuning)
+    }
 }
 
 // A gap is cut down, and slides into the window. Only a short one can be left out.

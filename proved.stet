@@ -192,6 +192,7 @@ pub proof fn a_death_is_noticed_in_time_despite_an_outage(
 
 // Rule 4 in the long run. Nothing that came before a spell of steady heartbeats can outlast it.
 pub proof fn the_past_is_soon_forgotten(detector: Detector, name: [u8], now: Moment, normal: Gap) {
+  require not detector.has_had_a_number_from(name)
   require time_since_over(detector.gaps_from(name), normal)
     > 5m.micros() + 2 * detector.settings().window * normal.micros()
 

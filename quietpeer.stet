@@ -8,7 +8,7 @@ pub module
 // A panic would take the caller's daemon down with it.
 must not panic
 
-import ./peer { Peer, Tuning, is_next_window }
+import ./peer { Peer, Tuning, is_next_peer, is_next_window }
 import ./rhythm { Gap }
 
 export const min_window = peer.gaps_to_settle
@@ -35,6 +35,8 @@ pub data Suspicion {
   longest_spacing: Duration,
   // True while it has too little history to be judged by that alone.
   is_newcomer: Bool,
+  // How many times its run number has changed since it became known.
+  restarts: Int = 0,
 }
 
 pub data Report { name: List<u8>, suspicion: Suspicion }
@@ -86,10 +88,27 @@ export fn Detector.heartbeat(edit self, name: [u8], at: Moment) {
     other == name or identical(@peers.get(other), (old @peers).get(other))
   }
 
+  @heartbeat_with_run(name, at, none)
+}
+
+// The same, for a heartbeat that may carry a run number. A peer picks one afresh whenever it
+// starts.
+export fn Detector.heartbeat_with_run(edit self, name: [u8], at: Moment, run: u64?) {
+  claim @peers.get(name) is some(known) and match (old @peers).get(name) {
+    none => identical(known, Peer.new(at, @tuning, run))
+    some(before) if at <= before.last_heard => identical(known, before)
+    some(before) =>
+      known.last_heard == at and is_next_peer(before, known, at - before.last_heard, run, @tuning)
+  }
+
+  claim every other: List<u8> {
+    other == name or identical(@peers.get(other), (old @peers).get(other))
+  }
+
   if edit @peers.get(name) is some(known) {
-    known.hear(at, @tuning)
+    known.hear(at, @tuning, run)
   } else {
-    @peers[name] = Peer.new(at, @tuning)
+    @peers[name] = Peer.new(at, @tuning, run)
   }
 }
 
@@ -102,6 +121,7 @@ export fn Detector.suspicion(self, name: [u8], now: Moment) -> Suspicion? {
       and found.usual_spacing == known.rhythm.usual
       and found.longest_spacing == known.rhythm.longest
       and found.is_newcomer == (known.gaps.size < 10)
+      and found.restarts == known.restarts
   }
 
   suspicion_of(try @peers.get(name), now, @tuning)
@@ -137,6 +157,7 @@ fn suspicion_of(known: Peer, now: Moment, tuning: Tuning) -> Suspicion {
     usual_spacing: known.rhythm.usual,
     longest_spacing: known.rhythm.longest,
     is_newcomer: known.is_newcomer(),
+    restarts: known.restarts,
   }
 }
 
@@ -149,9 +170,14 @@ pub spec fn Detector.settings(self) -> Settings {
   }
 }
 
-// Every gap between a peer's heartbeats since it became known, as the caller gave them.
+// Every gap between a peer's heartbeats since it became known, as the caller gave them, but for
+// restarts.
 internal spec fn Detector.gaps_from(self, name: [u8]) -> [Gap] {
   if @peers.get(name) is some(known) { known.arrived } else { [] }
+}
+
+internal spec fn Detector.has_had_a_number_from(self, name: [u8]) -> Bool {
+  @peers.get(name) is some(known) and known.has_given_a_number
 }
 
 internal spec fn Detector.time_to_notice(self, name: [u8]) -> Int {

@@ -9,15 +9,18 @@ const five_minutes = 300_000_000
 type ModelPeer {
   settings: Settings,
   last_heard: Int,
+  run: u64?,
+  restarts: Int = 0,
   // Every gap that was ever learned. The window is the end of this.
   learned: List<Int> = [],
   backlog_ends: Int,
 }
 
-fn ModelPeer.new(settings: Settings, at: Int) -> ModelPeer {
+fn ModelPeer.new(settings: Settings, at: Int, run: u64?) -> ModelPeer {
   ModelPeer {
     settings,
     last_heard: at,
+    run,
     backlog_ends: at + min(settings.expected_spacing.micros(), five_minutes),
   }
 }
@@ -37,17 +40,21 @@ fn ModelPeer.spacings(self) -> (Int, Int, Int) {
   (usual, longest, longest - usual + max(usual / 2, @settings.tiny_delay.micros()))
 }
 
-fn ModelPeer.hear(edit self, at: Int) {
+fn ModelPeer.hear(edit self, at: Int, run: u64?) {
   gap = at - @last_heard
   if gap <= 0 { return }
   @last_heard = at
+
+  is_restart = @run is some(was) and run is some(now) and was != now
+  if is_restart { @restarts += 1 }
+  @run = run
 
   (usual, longest, spread) = @spacings()
   pace = if @is_newcomer() { max(usual, @settings.expected_spacing.micros()) } else { usual }
   is_in_a_run = gap < pace / 2 and @learned.last() is some(previous) and previous < pace / 2
   if is_in_a_run and at <= @backlog_ends { return }
 
-  @learned.push(min(gap, longest + 2 * spread))
+  if not is_restart { @learned.push(min(gap, longest + 2 * spread)) }
   @backlog_ends = max(@backlog_ends, at + min(gap, five_minutes))
 }
 
@@ -60,6 +67,7 @@ fn ModelPeer.suspicion(self, now: Int) -> Suspicion {
     usual_spacing: usual * 1us,
     longest_spacing: longest * 1us,
     is_newcomer: @is_newcomer(),
+    restarts: @restarts,
   }
 }
 
@@ -70,10 +78,16 @@ type Pair { settings: Settings, detector: Detector, model: Map<Name, ModelPeer> 
 
 fn Pair.new(settings: Settings) -> Pair { Pair { settings, detector: Detector.new(settings) } }
 
-fn Pair.beat(edit self, name: Name, gap: Int) {
+fn Pair.beat(edit self, name: Name, gap: Int, run: u64? = none) {
   at = (@model.get(name)?.last_heard else 0) + gap
-  @detector.heartbeat(name.name, Moment.epoch() + at * 1us)
-  @model.get_or_insert(name, ModelPeer.new(@settings, at)).hear(at)
+  moment = Moment.epoch() + at * 1us
+  if run is none {
+    @detector.heartbeat(name.name, moment)
+  } else {
+    @detector.heartbeat_with_run(name.name, moment, run)
+  }
+
+  @model.get_or_insert(name, ModelPeer.new(@settings, at, run)).hear(at, run)
   @compare(at + 7 * gap)
 }
 
@@ -113,6 +127,30 @@ test "the detector agrees with a plain model" (seed: Int) {
       gap = expected_spacing.micros() / 100 * hundredths[rng.below(hundredths.size)]
       times = if rng.chance(0.1) { window } else { 1 + rng.below(3) }
       for _ in 0..times { pair.beat(name, gap) }
+    }
+  }
+}
+
+const runs: List<u64?> = [none, 0, 1, u64.max_value()]
+
+test "it agrees when heartbeats have run numbers too" (seed: Int) {
+  var rng = random.new(seed)
+  for window in [10, 13, 40] {
+    expected_spacing = [100us, 20ms, 1s, 1m][rng.below(4)]
+    tiny_delay = [1ms, 100ms, 3s][rng.below(3)]
+    var pair = Pair.new(Settings { expected_spacing, tiny_delay, window })
+
+    var run: u64? = 1
+    for _ in 0..60 {
+      name = if rng.chance(0.1) { Name.birch } else { Name.ash }
+      if rng.chance(0.03) { pair.forget(name) }
+
+      gap = expected_spacing.micros() / 100 * hundredths[rng.below(hundredths.size)]
+      times = if rng.chance(0.1) { window } else { 1 + rng.below(3) }
+      for _ in 0..times {
+        if rng.chance(0.1) { run = runs[rng.below(runs.size)] }
+        pair.beat(name, gap, run)
+      }
     }
   }
 }
