@@ -18,9 +18,10 @@ pub data Tuning {
   expected_spacing: Duration where it > 0s,
   tiny_delay: TinyDelay,
   window: Int where it >= gaps_to_settle,
+  longest_stall: Gap,
 }
 
-pub type GapKind = restart | ordinary
+pub type GapKind = restart | outage | ordinary
 
 pub type Peer {
   pub readonly last_heard: Moment,
@@ -34,7 +35,7 @@ pub type Peer {
   // Until this time, heartbeats that were held up by an earlier gap may still be arriving.
   backlog_ends: Moment,
   // The rest are for claims, and are never stored.
-  // Every gap since its first heartbeat, just as it came, but for restarts.
+  // Every gap since its first heartbeat, just as it came, but for restarts and outages.
   pub readonly arrived: ProofOnly<List<Gap>> = proof_only([]),
   pub readonly has_given_a_number: ProofOnly<Bool>,
 }
@@ -138,13 +139,18 @@ pub fn Peer.is_newcomer(self) -> Bool {
 }
 
 // Returns the kind of a gap that ends with a heartbeat which has this run number.
-pub fn Peer.kind_of(self, run: u64?) -> GapKind {
-  spec are_numbered = @run is not none and run is not none
+pub fn Peer.kind_of(self, gap: Gap, run: u64?, tuning: Tuning) -> GapKind {
+  spec is_one_run = run is not none and run == @run
+  spec is_too_long =
+    gap > tuning.longest_stall and gap.micros() > 4 * tuning.expected_spacing.micros()
 
-  claim (result is :restart) == (are_numbered and run != @run)
+  claim (result is :restart) == (@run is some(before) and run is some(after) and before != after)
+  claim (result is :outage) == (is_one_run and is_too_long)
 
   if @run is none or run is none { return :ordinary }
-  if run != @run { :restart } else { :ordinary }
+  if run != @run { return :restart }
+  if gap > max(tuning.longest_stall, tuning.expected_spacing * 4) { return :outage }
+  :ordinary
 }
 
 // A heartbeat that's no later than the last one is a duplicate, or was overtaken, and is ignored.
@@ -169,7 +175,7 @@ pub fn Peer.hear(edit self, at: Moment, tuning: Tuning, run: u64? = none) {
   if at <= @last_heard { return }
 
   gap = at - @last_heard
-  kind = @kind_of(run)
+  kind = @kind_of(gap, run, tuning)
   is_for_the_window = kind is :ordinary
 
   proof a_plain_gap_is_kept_whole(self, gap, tuning)
@@ -196,12 +202,12 @@ pub fn Peer.hear(edit self, at: Moment, tuning: Tuning, run: u64? = none) {
 
 // What each kind of gap does to a peer.
 pub spec fn is_next_peer(before: Peer, after: Peer, gap: Gap, run: u64?, tuning: Tuning) -> Bool {
-  kind = before.kind_of(run)
+  kind = before.kind_of(gap, run, tuning)
 
   after.run == run
     and after.has_given_a_number == (before.has_given_a_number or run is not none)
     and after.restarts == before.restarts + Int(kind is :restart)
-    and if kind is :restart {
+    and if kind is :restart | :outage {
       after.arrived == before.arrived and after.gaps == before.gaps
     } else {
       after.arrived == before.arrived + [gap] and is_next_window(before, after.gaps, gap, tuning)

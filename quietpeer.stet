@@ -14,15 +14,22 @@ import ./rhythm { Gap }
 export const min_window = peer.gaps_to_settle
 
 pub data Settings {
-  // How often peers are meant to send a heartbeat. It only matters for newcomers.
+  // How often peers are meant to send a heartbeat. It matters for newcomers, and in telling an
+  // outage.
   expected_spacing: Duration = 1s,
   // A peer that's late by no more than this never scores more than one point.
   tiny_delay: Duration = 100ms,
   // How many gaps between heartbeats are kept for each peer.
   window: Int = 150,
+  // Within one run, a gap is an outage if it's longer than both this and four expected spacings.
+  longest_stall: Duration = 30s,
 }
 
-pub type BadSetting = expected_spacing_not_positive | tiny_delay_under_1ms | window_too_small
+pub type BadSetting =
+  | expected_spacing_not_positive
+  | tiny_delay_under_1ms
+  | window_too_small
+  | longest_stall_negative
 
 pub data Suspicion {
   // In thousandths of a point. It's zero until the silence is longer than `longest_spacing`.
@@ -50,15 +57,19 @@ export fn default_settings() -> Settings { Settings {} }
 
 export fn Detector.new(settings: Settings) -> Detector fails BadSetting {
   claim succeeds
-    == (settings.expected_spacing > 0s and settings.tiny_delay >= 1ms and settings.window >= 10)
+    == (settings.expected_spacing > 0s
+      and settings.tiny_delay >= 1ms
+      and settings.window >= 10
+      and settings.longest_stall >= 0s)
   claim if succeeds { result.settings() == settings and result.peers.is_empty() }
 
-  Settings { expected_spacing, tiny_delay, window } = settings
+  Settings { expected_spacing, tiny_delay, window, longest_stall } = settings
   if expected_spacing <= 0s { fail :expected_spacing_not_positive }
   if tiny_delay < 1ms { fail :tiny_delay_under_1ms }
   if window < min_window { fail :window_too_small }
+  if longest_stall < 0s { fail :longest_stall_negative }
 
-  Detector { tuning: Tuning { expected_spacing, tiny_delay, window }, peers: Map() }
+  Detector { tuning: Tuning { expected_spacing, tiny_delay, window, longest_stall }, peers: Map() }
 }
 
 // Records that a peer's heartbeat arrived. Its first one makes it known.
@@ -167,11 +178,12 @@ pub spec fn Detector.settings(self) -> Settings {
     expected_spacing: @tuning.expected_spacing,
     tiny_delay: @tuning.tiny_delay,
     window: @tuning.window,
+    longest_stall: @tuning.longest_stall,
   }
 }
 
 // Every gap between a peer's heartbeats since it became known, as the caller gave them, but for
-// restarts.
+// restarts and outages.
 internal spec fn Detector.gaps_from(self, name: [u8]) -> [Gap] {
   if @peers.get(name) is some(known) { known.arrived } else { [] }
 }

@@ -46,6 +46,10 @@ fn ModelPeer.hear(edit self, at: Int, run: u64?) {
   @last_heard = at
 
   is_restart = @run is some(was) and run is some(now) and was != now
+  is_outage = run is not none
+    and run == @run
+    and gap > @settings.longest_stall.micros()
+    and gap > 4 * @settings.expected_spacing.micros()
   if is_restart { @restarts += 1 }
   @run = run
 
@@ -54,7 +58,7 @@ fn ModelPeer.hear(edit self, at: Int, run: u64?) {
   is_in_a_run = gap < pace / 2 and @learned.last() is some(previous) and previous < pace / 2
   if is_in_a_run and at <= @backlog_ends { return }
 
-  if not is_restart { @learned.push(min(gap, longest + 2 * spread)) }
+  if not is_restart and not is_outage { @learned.push(min(gap, longest + 2 * spread)) }
   @backlog_ends = max(@backlog_ends, at + min(gap, five_minutes))
 }
 
@@ -138,7 +142,8 @@ test "it agrees when heartbeats have run numbers too" (seed: Int) {
   for window in [10, 13, 40] {
     expected_spacing = [100us, 20ms, 1s, 1m][rng.below(4)]
     tiny_delay = [1ms, 100ms, 3s][rng.below(3)]
-    var pair = Pair.new(Settings { expected_spacing, tiny_delay, window })
+    longest_stall = expected_spacing * [0, 8, 9, 500][rng.below(4)]
+    var pair = Pair.new(Settings { expected_spacing, tiny_delay, window, longest_stall })
 
     var run: u64? = 1
     for _ in 0..60 {

@@ -59,9 +59,26 @@ test "a restart takes two numbers in a row that differ, and neither may have bee
   expect watch.after(0s).restarts == 1
 }
 
-test "a restart may be followed by a backlog" {
+test "ten outages in a row aren't learned" {
   var watch = Watch.new()
-  watch.restart(10m)
+  watch.beat(360s, 10)
+  watch.beat(1s, 10)
+  expect watch.after(0s).restarts == 0
+  expect watch.after(3500ms).score == 5000
+}
+
+test "an outage is longer than both the longest stall and four expected spacings" {
+  (longest_stall, limit) = each((0s, 4s), (3s, 4s), (7s, 7s))
+  var at_limit = Watch.new(Settings { longest_stall }), over = Watch.new(Settings { longest_stall })
+  at_limit.beat(limit, 2)
+  over.beat(limit + 1us, 2)
+  expect at_limit.after(0s).longest_spacing == 2s
+  expect over.after(0s).longest_spacing == 1s
+}
+
+test "a restart or an outage may be followed by a backlog" {
+  var watch = Watch.new()
+  if each(true, false) { watch.restart(10m) } else { watch.beat(10m) }
   watch.beat(each(1us, 300ms), 600)
   expect watch.after(0s).longest_spacing == 1s
 
