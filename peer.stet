@@ -4,7 +4,8 @@ must not panic
 
 part proofs/peer
 
-import ./rhythm { Gap, Rhythm, TinyDelay }
+import ./rhythm { Gap, Rhythm, TinyDelay, point }
+import ./stalls { Stall, Stalls }
 
 // A peer is a newcomer until its window has this many gaps.
 pub const gaps_to_settle = 10
@@ -19,9 +20,10 @@ pub data Tuning {
   tiny_delay: TinyDelay,
   window: Int where it >= gaps_to_settle,
   longest_stall: Gap,
+  stall_memory: Gap,
 }
 
-pub type GapKind = restart | outage | ordinary
+pub type GapKind = restart | outage | stall | ordinary
 
 pub type Peer {
   pub readonly last_heard: Moment,
@@ -32,6 +34,7 @@ pub type Peer {
   pub readonly gaps: List<Gap>,
   // Worked out at each heartbeat, so that asking for a score needn't read the window.
   pub readonly rhythm: Rhythm,
+  pub readonly stalls: Stalls,
   // Until this time, heartbeats that were held up by an earlier gap may still be arriving.
   backlog_ends: Moment,
   // The rest are for claims, and are never stored.
@@ -39,7 +42,7 @@ pub type Peer {
   pub readonly arrived: ProofOnly<List<Gap>> = proof_only([]),
   pub readonly has_given_a_number: ProofOnly<Bool>,
 }
-  claim @has_given_a_number or (@run is none and @restarts == 0)
+  claim @has_given_a_number or (@run is none and @restarts == 0 and @stalls.kept.is_empty())
 
   // The count can't overflow, since each restart takes time.
   claim 0 <= @restarts <= @last_heard.micros() + (1 << 59)
@@ -52,11 +55,19 @@ pub type Peer {
     @gaps.count(gap => gap > normal) <= @arrived.count(gap => gap > normal)
   }
 
+  // Each stall was one of those gaps.
+  claim every length: Gap {
+    @stalls.ever.count(gap => gap >= length) <= @arrived.count(gap => gap >= length)
+  }
+
 // The rules of a Peer that depend on the settings, which its Detector holds.
 pub spec fn Peer.follows(self, tuning: Tuning) -> Bool {
   @gaps.size <= tuning.window
     and @rhythm == rhythm_of(@gaps, tuning)
     and @is_never_cut_too_short(tuning)
+    and every stall in @stalls.kept {
+      stall.length <= max(tuning.longest_stall, tuning.expected_spacing * 4)
+    }
     and (@has_given_a_number
       or keeps_up(@arrived, @gaps, @backlog_ends - @last_heard, tuning.window))
     and if is_plain(@arrived, tuning.expected_spacing) {
@@ -120,6 +131,7 @@ pub fn Peer.new(first_heard: Moment, tuning: Tuning, run: u64? = none) -> Peer {
   claim result.last_heard == first_heard and result.follows(tuning)
   claim result.gaps.is_empty() and result.arrived.is_empty()
   claim result.run == run and result.restarts == 0
+  claim result.stalls.kept.is_empty() and result.stalls.ever.is_empty()
   claim result.has_given_a_number == (run is not none)
 
   Peer {
@@ -127,6 +139,7 @@ pub fn Peer.new(first_heard: Moment, tuning: Tuning, run: u64? = none) -> Peer {
     run,
     gaps: [],
     rhythm: rhythm_of([], tuning),
+    stalls: Stalls.new(),
     backlog_ends: first_heard + min(tuning.expected_spacing, longest_backlog),
     has_given_a_number: proof_only(run is not none),
   }
@@ -146,11 +159,13 @@ pub fn Peer.kind_of(self, gap: Gap, run: u64?, tuning: Tuning) -> GapKind {
 
   claim (result is :restart) == (@run is some(before) and run is some(after) and before != after)
   claim (result is :outage) == (is_one_run and is_too_long)
+  claim (result is :stall)
+    == (is_one_run and not is_too_long and @rhythm.score(gap, tuning.tiny_delay) >= 2000)
 
   if @run is none or run is none { return :ordinary }
   if run != @run { return :restart }
   if gap > max(tuning.longest_stall, tuning.expected_spacing * 4) { return :outage }
-  :ordinary
+  if @rhythm.score(gap, tuning.tiny_delay) >= 2 * point { :stall } else { :ordinary }
 }
 
 // A heartbeat that's no later than the last one is a duplicate, or was overtaken, and is ignored.
@@ -176,7 +191,7 @@ pub fn Peer.hear(edit self, at: Moment, tuning: Tuning, run: u64? = none) {
 
   gap = at - @last_heard
   kind = @kind_of(gap, run, tuning)
-  is_for_the_window = kind is :ordinary
+  is_for_the_window = kind is :stall | :ordinary
 
   proof a_plain_gap_is_kept_whole(self, gap, tuning)
   if not @is_backlog(gap, at, tuning) {
@@ -193,6 +208,8 @@ pub fn Peer.hear(edit self, at: Moment, tuning: Tuning, run: u64? = none) {
   proof hearing_keeps_up(old self, at, @gaps, @backlog_ends, tuning)
 
   if kind is :restart { @restarts += 1 }
+  if kind is :stall { @stalls.add(Stall { length: gap, ended: at }) }
+  @stalls.drop_old(at, tuning.stall_memory)
 
   @last_heard = at
   @run = run
@@ -203,10 +220,19 @@ pub fn Peer.hear(edit self, at: Moment, tuning: Tuning, run: u64? = none) {
 // What each kind of gap does to a peer.
 pub spec fn is_next_peer(before: Peer, after: Peer, gap: Gap, run: u64?, tuning: Tuning) -> Bool {
   kind = before.kind_of(gap, run, tuning)
+  latest = if kind is :stall {
+    (before.stalls.kept + [Stall { length: gap, ended: after.last_heard }]).last_items(16)
+  } else {
+    before.stalls.kept
+  }
 
   after.run == run
     and after.has_given_a_number == (before.has_given_a_number or run is not none)
     and after.restarts == before.restarts + Int(kind is :restart)
+    and after.stalls.kept
+      == latest.filter(stall => after.last_heard - stall.ended <= tuning.stall_memory)
+    and after.stalls.ever
+      == if kind is :stall { before.stalls.ever + [gap] } else { before.stalls.ever }
     and if kind is :restart | :outage {
       after.arrived == before.arrived and after.gaps == before.gaps
     } else {
@@ -226,15 +252,16 @@ pub spec fn is_next_window(before: Peer, after: [Gap], gap: Gap, tuning: Tuning)
 }
 
 // A gap makes the next death take at most 5 times as long to notice, or 3.4 times if it's a settled
-// peer's outage. The 3 microseconds come from halving an odd spacing.
+// peer's outage. The 3 microseconds come from halving an odd spacing. This leaves out the stall
+// allowance.
 pub spec fn is_a_bounded_step(
   before: Peer,
   after: Rhythm,
   gap: Gap,
   tiny_delay: TinyDelay,
 ) -> Bool {
-  was = before.rhythm.time_to_notice(tiny_delay)
-  now = after.time_to_notice(tiny_delay)
+  was = before.rhythm.time_to_notice(tiny_delay, 0s)
+  now = after.time_to_notice(tiny_delay, 0s)
   now <= 5 * was + 3
     and if before.gaps.size >= 10 and gap >= before.rhythm.longest { 10 * now <= 34 * was }
 }
@@ -255,7 +282,7 @@ fn Peer.is_backlog(self, gap: Gap, at: Moment, tuning: Tuning) -> Bool {
 pub fn Peer.silence(self, now: Moment) -> Gap { max(now - @last_heard, 0s) }
 
 pub fn Peer.score(self, now: Moment, tuning: Tuning) -> Int {
-  @rhythm.score(@silence(now), tuning.tiny_delay)
+  @rhythm.score(@silence(now), tuning.tiny_delay, @stalls.allowance())
 }
 
 // A few even gaps don't show that a peer is punctual. So a newcomer is treated as one that's known

@@ -1,4 +1,10 @@
-const tuning = Tuning { expected_spacing: 1s, tiny_delay: 100ms, window: 20, longest_stall: 30s }
+const tuning = Tuning {
+  expected_spacing: 1s,
+  tiny_delay: 100ms,
+  window: 20,
+  longest_stall: 30s,
+  stall_memory: 1h,
+}
 
 fn Peer.beat(edit self, gap: Duration, times: Int = 1) {
   for _ in 0..times { @hear(@last_heard + gap, tuning) }

@@ -15,21 +15,23 @@ pub proof fn a_score_never_falls(detector: Detector, name: [u8], earlier: Moment
 pub proof fn silence_counts_for_more_from_the_punctual(
   punctual: Rhythm,
   erratic: Rhythm,
+  punctual_allowance: Gap,
+  erratic_allowance: Gap,
   silence: Gap,
   tiny_delay: TinyDelay,
 ) {
   require punctual.longest <= erratic.longest
   require punctual.longest - punctual.usual <= erratic.longest - erratic.usual
+  require punctual_allowance <= erratic_allowance
 
-  spec high = punctual.score(silence, tiny_delay)
-  spec low = erratic.score(silence, tiny_delay)
+  spec high = punctual.score(silence, tiny_delay, punctual_allowance)
+  spec low = erratic.score(silence, tiny_delay, erratic_allowance)
   spec spread = punctual.spread(tiny_delay)
+  spec lead = max(erratic.longest, erratic_allowance) - max(punctual.longest, punctual_allowance)
 
   claim high >= low
-  claim if erratic.longest - punctual.longest >= spread and high >= 1000 { high >= low + 1000 }
-  claim if (erratic.longest - punctual.longest).micros() * 1000 >= spread.micros() and high > 0 {
-    high > low
-  }
+  claim if lead >= spread and high >= 1000 { high >= low + 1000 }
+  claim if lead.micros() * 1000 >= spread.micros() and high > 0 { high > low }
 
   prove spread <= erratic.spread(tiny_delay)
 }
@@ -75,7 +77,8 @@ pub proof fn silence_counts_for_less_from_a_jittery_peer(
 
   claim if detector.suspicion(punctual, punctual_now) is some(high)
       and detector.suspicion(jittery, jittery_now) is some(low)
-      and high.silence == low.silence {
+      and high.silence == low.silence
+      and high.stall_allowance == 0s {
     high.score >= low.score
       and if high.score > 0
           and extra.micros() * 1000 >= longest.micros() + settings.tiny_delay.micros() {
@@ -93,6 +96,8 @@ pub proof fn silence_counts_for_less_from_a_jittery_peer(
     silence_counts_for_more_from_the_punctual(
       Rhythm { usual: high.usual_spacing, longest: high.longest_spacing },
       Rhythm { usual: low.usual_spacing, longest: low.longest_spacing },
+      0s,
+      low.stall_allowance,
       high.silence,
       settings.tiny_delay,
     )
@@ -115,6 +120,7 @@ pub proof fn silence_never_counts_for_more_from_a_lossy_peer(
   claim if detector.suspicion(punctual, punctual_now) is some(high)
       and detector.suspicion(lossy, lossy_now) is some(low)
       and high.silence == low.silence
+      and high.stall_allowance == 0s
       and not high.is_newcomer {
     high.score >= low.score
   }
@@ -129,6 +135,8 @@ pub proof fn silence_never_counts_for_more_from_a_lossy_peer(
     silence_counts_for_more_from_the_punctual(
       Rhythm { usual: high.usual_spacing, longest: high.longest_spacing },
       Rhythm { usual: low.usual_spacing, longest: low.longest_spacing },
+      0s,
+      low.stall_allowance,
       high.silence,
       detector.settings().tiny_delay,
     )
@@ -146,7 +154,9 @@ pub proof fn a_tiny_delay_condemns_nobody(detector: Detector, name: [u8], now: M
 pub proof fn a_death_is_noticed(detector: Detector, name: [u8], now: Moment) {
   claim if detector.suspicion(name, now) is some(found)
       and found.silence.micros()
-        >= 6 * found.longest_spacing.micros() + 5 * detector.settings().tiny_delay.micros() {
+        >= max(found.longest_spacing, found.stall_allowance).micros()
+          + 5 * found.longest_spacing.micros()
+          + 5 * detector.settings().tiny_delay.micros() {
     found.score >= 5000
   }
 }
@@ -178,7 +188,8 @@ pub proof fn a_death_is_noticed_in_time_despite_an_outage(
 
   claim if detector.suspicion(name, now) is some(found) {
     allowed = if found.is_newcomer { 2 * max(normal.micros(), expected) } else { normal.micros() }
-    found.silence.micros() < allowed + 5 * (allowed - shortest.micros() + margin)
+    found.silence.micros()
+        < max(allowed, found.stall_allowance.micros()) + 5 * (allowed - shortest.micros() + margin)
       or found.score >= 5000
   }
 
@@ -213,7 +224,7 @@ pub fn an_outage_delays_the_next_notice_by_a_bounded_step(
   claim detector.suspicion(name, at)?.score == 0
 
   // The 3 microseconds come from halving an odd spacing.
-  claim if (old detector).suspicion(name, at) is some(before) {
+  claim if (old detector).suspicion(name, at) is some(before) and before.stall_allowance == 0s {
     detector.time_to_notice(name) <= 5 * was + 3
       and if not before.is_newcomer and before.silence >= before.longest_spacing {
         10 * detector.time_to_notice(name) <= 34 * was
@@ -227,5 +238,14 @@ pub fn an_outage_delays_the_next_notice_by_a_bounded_step(
 pub proof fn scores_5_after_time_to_notice(detector: Detector, name: [u8], now: Moment) {
   claim if detector.suspicion(name, now) is some(found) {
     (found.score >= 5000) == (found.silence.micros() >= detector.time_to_notice(name))
+  }
+}
+
+// So each rule above that speaks of an allowance says just the same without it, for such a peer.
+pub proof fn a_peer_without_numbers_has_no_allowance(detector: Detector, name: [u8], now: Moment) {
+  require not detector.has_had_a_number_from(name)
+
+  claim if detector.suspicion(name, now) is some(found) {
+    found.stall_allowance == 0s and found.restarts == 0
   }
 }

@@ -23,6 +23,8 @@ pub data Settings {
   window: Int = 150,
   // Within one run, a gap is an outage if it's longer than both this and four expected spacings.
   longest_stall: Duration = 30s,
+  // How long a stall is remembered for, after it ends.
+  stall_memory: Duration = 1h,
 }
 
 pub type BadSetting =
@@ -30,9 +32,11 @@ pub type BadSetting =
   | tiny_delay_under_1ms
   | window_too_small
   | longest_stall_negative
+  | stall_memory_negative
 
 pub data Suspicion {
-  // In thousandths of a point. It's zero until the silence is longer than `longest_spacing`.
+  // In thousandths of a point. It's zero until the silence is longer than both `longest_spacing`
+  // and `stall_allowance`.
   score: Int,
   // The time since the peer's last heartbeat.
   silence: Duration,
@@ -42,6 +46,8 @@ pub data Suspicion {
   longest_spacing: Duration,
   // True while it has too little history to be judged by that alone.
   is_newcomer: Bool,
+  // Its second longest remembered stall, or zero if it has fewer than two.
+  stall_allowance: Duration = 0s,
   // How many times its run number has changed since it became known.
   restarts: Int = 0,
 }
@@ -60,16 +66,21 @@ export fn Detector.new(settings: Settings) -> Detector fails BadSetting {
     == (settings.expected_spacing > 0s
       and settings.tiny_delay >= 1ms
       and settings.window >= 10
-      and settings.longest_stall >= 0s)
+      and settings.longest_stall >= 0s
+      and settings.stall_memory >= 0s)
   claim if succeeds { result.settings() == settings and result.peers.is_empty() }
 
-  Settings { expected_spacing, tiny_delay, window, longest_stall } = settings
+  Settings { expected_spacing, tiny_delay, window, longest_stall, stall_memory } = settings
   if expected_spacing <= 0s { fail :expected_spacing_not_positive }
   if tiny_delay < 1ms { fail :tiny_delay_under_1ms }
   if window < min_window { fail :window_too_small }
   if longest_stall < 0s { fail :longest_stall_negative }
+  if stall_memory < 0s { fail :stall_memory_negative }
 
-  Detector { tuning: Tuning { expected_spacing, tiny_delay, window, longest_stall }, peers: Map() }
+  Detector {
+    tuning: Tuning { expected_spacing, tiny_delay, window, longest_stall, stall_memory },
+    peers: Map(),
+  }
 }
 
 // Records that a peer's heartbeat arrived. Its first one makes it known.
@@ -95,6 +106,7 @@ export fn Detector.heartbeat(edit self, name: [u8], at: Moment) {
     @peers.get(name) is some(known) and any gap in before.gaps { gap >= known.rhythm.longest }
   }
 
+  claim @has_had_a_number_from(name) == (old self).has_had_a_number_from(name)
   claim every other: List<u8> {
     other == name or identical(@peers.get(other), (old @peers).get(other))
   }
@@ -128,10 +140,12 @@ export fn Detector.suspicion(self, name: [u8], now: Moment) -> Suspicion? {
   claim (result is none) == not @peers.has(name)
   claim if result is some(found) and @peers.get(name) is some(known) {
     found.silence == max(now - known.last_heard, 0s)
-      and found.score == known.rhythm.score(found.silence, @tuning.tiny_delay)
+      and found.score
+        == known.rhythm.score(found.silence, @tuning.tiny_delay, found.stall_allowance)
       and found.usual_spacing == known.rhythm.usual
       and found.longest_spacing == known.rhythm.longest
       and found.is_newcomer == (known.gaps.size < 10)
+      and found.stall_allowance == known.stalls.allowance()
       and found.restarts == known.restarts
   }
 
@@ -168,6 +182,7 @@ fn suspicion_of(known: Peer, now: Moment, tuning: Tuning) -> Suspicion {
     usual_spacing: known.rhythm.usual,
     longest_spacing: known.rhythm.longest,
     is_newcomer: known.is_newcomer(),
+    stall_allowance: known.stalls.allowance(),
     restarts: known.restarts,
   }
 }
@@ -179,6 +194,7 @@ pub spec fn Detector.settings(self) -> Settings {
     tiny_delay: @tuning.tiny_delay,
     window: @tuning.window,
     longest_stall: @tuning.longest_stall,
+    stall_memory: @tuning.stall_memory,
   }
 }
 
@@ -193,5 +209,9 @@ internal spec fn Detector.has_had_a_number_from(self, name: [u8]) -> Bool {
 }
 
 internal spec fn Detector.time_to_notice(self, name: [u8]) -> Int {
-  if @peers.get(name) is some(known) { known.rhythm.time_to_notice(@tuning.tiny_delay) } else { 0 }
+  if @peers.get(name) is some(known) {
+    known.rhythm.time_to_notice(@tuning.tiny_delay, known.stalls.allowance())
+  } else {
+    0
+  }
 }

@@ -8,17 +8,29 @@ test "each bad setting is refused" {
   expect Detector.new(Settings { tiny_delay: 999us }) fails :tiny_delay_under_1ms
   expect Detector.new(Settings { window: 9 }) fails :window_too_small
   expect Detector.new(Settings { longest_stall: -1us }) fails :longest_stall_negative
+  expect Detector.new(Settings { stall_memory: -1us }) fails :stall_memory_negative
 }
 
 test "the smallest settings are accepted" {
-  detector =
-    Detector.new(Settings { expected_spacing: 1us, tiny_delay: 1ms, window: 10, longest_stall: 0s })
+  detector = Detector.new(Settings {
+    expected_spacing: 1us,
+    tiny_delay: 1ms,
+    window: 10,
+    longest_stall: 0s,
+    stall_memory: 0s,
+  })
+
   expect detector.reports(start).is_empty()
 }
 
 test "the defaults are those in the README" {
-  expect default_settings()
-    == Settings { expected_spacing: 1s, tiny_delay: 100ms, window: 150, longest_stall: 30s }
+  expect default_settings() == Settings {
+    expected_spacing: 1s,
+    tiny_delay: 100ms,
+    window: 150,
+    longest_stall: 30s,
+    stall_memory: 1h,
+  }
 }
 
 test "a newcomer is given the caller's expected spacing" {

@@ -61,23 +61,25 @@ pub fn Rhythm.spread(self, tiny_delay: TinyDelay) -> Duration {
   @longest - @usual + max(@usual / 2, tiny_delay)
 }
 
-// Returns how many spreads the silence has lasted beyond the longest ordinary gap, in thousandths.
-pub fn Rhythm.score(self, silence: Gap, tiny_delay: TinyDelay) -> Int {
-  spec earned = max(silence.micros() - @longest.micros(), 0) * point
+// Returns how many spreads the silence has lasted beyond both the longest ordinary gap and the
+// allowance for stalls, in thousandths.
+pub fn Rhythm.score(self, silence: Gap, tiny_delay: TinyDelay, allowance: Gap = 0s) -> Int {
+  spec earned = max(silence.micros() - max(@longest, allowance).micros(), 0) * point
   spec spread = @spread(tiny_delay).micros()
 
   claim result >= 0 and result * spread <= earned < (result + 1) * spread
 
-  if silence <= @longest { return 0 }
+  allowed = max(@longest, allowance)
+  if silence <= allowed { return 0 }
 
-  overdue = silence - @longest
+  overdue = silence - allowed
   Int(i128(overdue.micros()) * point / @spread(tiny_delay).micros())
 }
 
 // How long a silence has to last in order to score five points, in microseconds.
-pub spec fn Rhythm.time_to_notice(self, tiny_delay: TinyDelay) -> Int {
+pub spec fn Rhythm.time_to_notice(self, tiny_delay: TinyDelay, allowance: Gap) -> Int {
   margin = max(@usual.micros() / 2, tiny_delay.micros())
-  @longest.micros() + 5 * (@longest.micros() - @usual.micros() + margin)
+  max(@longest, allowance).micros() + 5 * (@longest.micros() - @usual.micros() + margin)
 }
 
 // Returns a gap as it should be remembered. An outage is cut down to the silence that scores two

@@ -38,3 +38,9 @@ test "the longest possible silence has an exact score" {
   forever = (1 << 60) * 1us
   expect Rhythm { usual: 0s, longest: 0s }.score(forever, 1ms) == 1 << 60
 }
+
+test "an allowance puts off the score if it's over the longest spacing, and leaves the spread alone" {
+  expect punctual.score(6s, 100ms, allowance: 6s) == 0
+  expect punctual.score(8500ms, 100ms, allowance: 6s) == 5 * point
+  expect erratic.score(3500ms, 100ms, allowance: 1500ms) == point
+}

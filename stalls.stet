@@ -22,6 +22,8 @@ pub type Stalls {
     @kept.count(stall => stall.length >= length) <= @ever.count(each => each >= length)
   }
 
+pub fn Stalls.new() -> Stalls { Stalls {} }
+
 pub fn Stalls.add(edit self, stall: Stall) {
   claim @kept == (old @kept + [stall]).last_items(16)
   claim @ever == old @ever + [stall.length]

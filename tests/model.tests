@@ -14,6 +14,8 @@ type ModelPeer {
   // Every gap that was ever learned. The window is the end of this.
   learned: List<Int> = [],
   backlog_ends: Int,
+  // The length of each stall that's remembered, and when it ended.
+  stalls: List<(Int, Int)> = [],
 }
 
 fn ModelPeer.new(settings: Settings, at: Int, run: u64?) -> ModelPeer {
@@ -50,10 +52,15 @@ fn ModelPeer.hear(edit self, at: Int, run: u64?) {
     and run == @run
     and gap > @settings.longest_stall.micros()
     and gap > 4 * @settings.expected_spacing.micros()
+  (usual, longest, spread) = @spacings()
+  is_stall = run is not none and run == @run and not is_outage and gap - longest >= 2 * spread
   if is_restart { @restarts += 1 }
   @run = run
 
-  (usual, longest, spread) = @spacings()
+  @stalls.retain(((_, ended)) => at - ended <= @settings.stall_memory.micros())
+  if is_stall { @stalls.push((gap, at)) }
+  @stalls = copy @stalls.last_items(16)
+
   pace = if @is_newcomer() { max(usual, @settings.expected_spacing.micros()) } else { usual }
   is_in_a_run = gap < pace / 2 and @learned.last() is some(previous) and previous < pace / 2
   if is_in_a_run and at <= @backlog_ends { return }
@@ -65,12 +72,14 @@ fn ModelPeer.hear(edit self, at: Int, run: u64?) {
 fn ModelPeer.suspicion(self, now: Int) -> Suspicion {
   (usual, longest, spread) = @spacings()
   silence = max(now - @last_heard, 0)
+  allowance = @stalls.sorted().reversed().get(1)?.0 else 0
   Suspicion {
-    score: max(silence - longest, 0) * 1000 / spread,
+    score: max(silence - max(longest, allowance), 0) * 1000 / spread,
     silence: silence * 1us,
     usual_spacing: usual * 1us,
     longest_spacing: longest * 1us,
     is_newcomer: @is_newcomer(),
+    stall_allowance: allowance * 1us,
     restarts: @restarts,
   }
 }
@@ -143,7 +152,9 @@ test "it agrees when heartbeats have run numbers too" (seed: Int) {
     expected_spacing = [100us, 20ms, 1s, 1m][rng.below(4)]
     tiny_delay = [1ms, 100ms, 3s][rng.below(3)]
     longest_stall = expected_spacing * [0, 8, 9, 500][rng.below(4)]
-    var pair = Pair.new(Settings { expected_spacing, tiny_delay, window, longest_stall })
+    stall_memory = expected_spacing * [0, 9, 100, 100_000][rng.below(4)]
+    var pair =
+      Pair.new(Settings { expected_spacing, tiny_delay, window, longest_stall, stall_memory })
 
     var run: u64? = 1
     for _ in 0..60 {
@@ -157,5 +168,15 @@ test "it agrees when heartbeats have run numbers too" (seed: Int) {
         pair.beat(name, gap, run)
       }
     }
+  }
+}
+
+// The runs above are too busy to gather 16 stalls.
+test "it agrees about a quiet link with many stalls" (seed: Int) {
+  var rng = random.new(seed)
+  var pair = Pair.new(Settings { window: 10, stall_memory: [2m, 7m, 1h][rng.below(3)] })
+  for _ in 0..40 {
+    for _ in 0..8 + rng.below(5) { pair.beat(:ash, 1_000_000, 1) }
+    pair.beat(:ash, (2 + rng.below(32)) * 1_000_000, if rng.chance(0.9) { 1 } else { 2 })
   }
 }
