@@ -36,12 +36,18 @@ var (
 
 // Settings tunes a Detector. Start from DefaultSettings.
 type Settings struct {
-	// ExpectedSpacing is how often peers are meant to send a heartbeat. It only matters for newcomers.
+	// ExpectedSpacing is how often peers are meant to send a heartbeat. It matters for newcomers, and
+	// in telling an outage.
 	ExpectedSpacing time.Duration
 	// TinyDelay is a lateness that never scores more than 1. It's at least a millisecond.
 	TinyDelay time.Duration
 	// Window is how many gaps between heartbeats are kept for each peer. It's at least 10.
 	Window int
+	// LongestStall is where outages begin. Between heartbeats with the same run number, a gap that's
+	// longer than both this and four times ExpectedSpacing is never learned. It's at least zero.
+	LongestStall time.Duration
+	// StallMemory is how long a stall is remembered for, after it ends. It's at least zero.
+	StallMemory time.Duration
 }
 
 // DefaultSettings suits peers that send a heartbeat every second.
@@ -51,13 +57,15 @@ func DefaultSettings() Settings {
 		ExpectedSpacing: duration(defaults.expected_spacing),
 		TinyDelay:       duration(defaults.tiny_delay),
 		Window:          int(defaults.window),
+		LongestStall:    duration(defaults.longest_stall),
+		StallMemory:     duration(defaults.stall_memory),
 	}
 }
 
 // A Suspicion says how worrying one peer's silence is, and what that's based on.
 type Suspicion struct {
 	Peer string
-	// Score is 0 until Silence passes LongestSpacing, and then rises steadily.
+	// Score is 0 until Silence passes both LongestSpacing and StallAllowance, and then rises steadily.
 	Score float64
 	// Silence is the time since the peer's last heartbeat.
 	Silence time.Duration
@@ -67,6 +75,10 @@ type Suspicion struct {
 	LongestSpacing time.Duration
 	// Newcomer is true while it has too little history to be judged by that alone.
 	Newcomer bool
+	// StallAllowance is its second longest remembered stall, or zero if it has fewer than two.
+	StallAllowance time.Duration
+	// Restarts is how many times its run number has changed since it became known.
+	Restarts int
 }
 
 // A Detector keeps the recent history of a set of peers. Make one with New. Any number of
@@ -80,9 +92,11 @@ type Detector struct {
 // New returns a Detector that knows no peers. Close it to free its memory.
 func New(settings Settings) (*Detector, error) {
 	result := C.quietpeer_Detector_new(&C.quietpeer_Settings{
-		expected_spacing: C.quietpeer_Duration(settings.ExpectedSpacing.Microseconds()),
-		tiny_delay:       C.quietpeer_Duration(settings.TinyDelay.Microseconds()),
+		expected_spacing: micros(settings.ExpectedSpacing),
+		tiny_delay:       micros(settings.TinyDelay),
 		window:           C.int64_t(settings.Window),
+		longest_stall:    micros(settings.LongestStall),
+		stall_memory:     micros(settings.StallMemory),
 	})
 	union := unsafe.Pointer(&result.anon0)
 	if result.kind != C.quietpeer_DetectorOrBadSetting_ok {
@@ -97,11 +111,24 @@ var settingRules = map[C.quietpeer_BadSetting]string{
 	C.quietpeer_BadSetting_expected_spacing_not_positive: "ExpectedSpacing must be at least 1µs",
 	C.quietpeer_BadSetting_tiny_delay_under_1ms:          "TinyDelay must be at least 1ms",
 	C.quietpeer_BadSetting_window_too_small:              fmt.Sprint("Window must be at least ", C.quietpeer_min_window),
+	C.quietpeer_BadSetting_longest_stall_negative:        "LongestStall must not be negative",
+	C.quietpeer_BadSetting_stall_memory_negative:         "StallMemory must not be negative",
 }
 
 // Heartbeat records that a peer's heartbeat arrived. Its first one makes it known. One that's no
 // later than the peer's last is ignored.
 func (d *Detector) Heartbeat(peer string, at time.Time) error {
+	return d.heartbeat(peer, at, C.quietpeer_U64OrNone{})
+}
+
+// HeartbeatWithRun is Heartbeat for a heartbeat with a run number, which the peer picks afresh
+// whenever it starts. That lets the Detector tell a stall, which it learns, from a restart or an
+// outage, which it doesn't.
+func (d *Detector) HeartbeatWithRun(peer string, at time.Time, run uint64) error {
+	return d.heartbeat(peer, at, C.quietpeer_U64OrNone{is_some: true, value: C.uint64_t(run)})
+}
+
+func (d *Detector) heartbeat(peer string, at time.Time, run C.quietpeer_U64OrNone) error {
 	d.mutex.Lock()
 	defer d.mutex.Unlock()
 	moment, err := d.moment(at)
@@ -109,7 +136,7 @@ func (d *Detector) Heartbeat(peer string, at time.Time) error {
 		return err
 	}
 
-	C.quietpeer_Detector_heartbeat(d.handle, borrow(peer), moment)
+	C.quietpeer_Detector_heartbeat_with_run(d.handle, borrow(peer), moment, run)
 	return nil
 }
 
@@ -193,13 +220,17 @@ func (d *Detector) moment(t time.Time) (C.quietpeer_Moment, error) {
 	if offset.Abs() > math.MaxInt64/2 {
 		return 0, ErrTimeRange
 	}
+	return C.quietpeer_Moment(micros(offset)), nil
+}
 
-	// Rounding down on both sides of the origin keeps whole gaps exact.
-	micros := offset / time.Microsecond
-	if offset%time.Microsecond < 0 {
-		micros--
+// micros rounds down on both sides of zero. That keeps whole gaps exact across the origin, and a
+// negative setting negative.
+func micros(d time.Duration) C.quietpeer_Duration {
+	whole := d / time.Microsecond
+	if d%time.Microsecond < 0 {
+		whole--
 	}
-	return C.quietpeer_Moment(micros), nil
+	return C.quietpeer_Duration(whole)
 }
 
 func suspicion(peer string, from C.quietpeer_Suspicion) Suspicion {
@@ -210,6 +241,8 @@ func suspicion(peer string, from C.quietpeer_Suspicion) Suspicion {
 		UsualSpacing:   duration(from.usual_spacing),
 		LongestSpacing: duration(from.longest_spacing),
 		Newcomer:       bool(from.is_newcomer),
+		StallAllowance: duration(from.stall_allowance),
+		Restarts:       int(from.restarts),
 	}
 }
 

@@ -45,8 +45,8 @@ func TestEveryFieldCrossesOver(t *testing.T) {
 	}
 
 	want := []Suspicion{
-		{"ash", 8, 5 * time.Second, time.Second, time.Second, false},
-		{"birch", 0.333, 5 * time.Second, 2 * time.Second, 4 * time.Second, true},
+		{"ash", 8, 5 * time.Second, time.Second, time.Second, false, 0, 0},
+		{"birch", 0.333, 5 * time.Second, 2 * time.Second, 4 * time.Second, true, 0, 0},
 	}
 	if got, err := detector.Suspicions(second(25)); err != nil || !slices.Equal(got, want) {
 		t.Errorf("got %v, %v, want %v", got, err, want)
@@ -57,7 +57,7 @@ func TestEveryFieldCrossesOver(t *testing.T) {
 }
 
 func TestTheDefaultsAreThoseInTheReadme(t *testing.T) {
-	if got, want := DefaultSettings(), (Settings{time.Second, 100 * time.Millisecond, 150}); got != want {
+	if got, want := DefaultSettings(), (Settings{time.Second, 100 * time.Millisecond, 150, 30 * time.Second, time.Hour}); got != want {
 		t.Errorf("got %v, want %v", got, want)
 	}
 }
@@ -65,9 +65,9 @@ func TestTheDefaultsAreThoseInTheReadme(t *testing.T) {
 // Each setting is tried at its least, and well below and above its default.
 func TestTheCallersSettingsAreUsed(t *testing.T) {
 	for _, settings := range []Settings{
-		{time.Microsecond, time.Millisecond, 10},
-		{1234 * time.Microsecond, 5678 * time.Microsecond, 37},
-		{time.Hour, 24 * time.Hour, 5000},
+		{time.Microsecond, time.Millisecond, 10, 0, 0},
+		{1234 * time.Microsecond, 5678 * time.Microsecond, 37, 0, 0},
+		{time.Hour, 24 * time.Hour, 5000, 0, 0},
 	} {
 		t.Run(fmt.Sprint(settings), func(t *testing.T) {
 			detector, last, pace := openWith(t, settings), start, settings.ExpectedSpacing
@@ -106,6 +106,43 @@ func TestTheCallersSettingsAreUsed(t *testing.T) {
 	}
 }
 
+func TestEveryRunNumberCrossesOver(t *testing.T) {
+	detector := open(t)
+	for n, run := range []uint64{0, 1 << 32, 1 << 63, math.MaxUint64, math.MaxUint64, 0} {
+		wantError(t, detector.HeartbeatWithRun("ash", second(n), run), nil)
+	}
+
+	// Having no number isn't the same as having 0.
+	wantError(t, detector.Heartbeat("ash", second(6)), nil)
+	wantError(t, detector.HeartbeatWithRun("ash", second(7), 5), nil)
+	if got, err := detector.Suspicion("ash", second(7)); err != nil || got.Restarts != 4 {
+		t.Errorf("got %v, %v, want 4 restarts", got, err)
+	}
+}
+
+func TestTheCallersStallSettingsAreUsed(t *testing.T) {
+	// Two stalls of 6s end 206s apart.
+	for _, each := range []struct{ longestStall, memory, want time.Duration }{
+		{6 * time.Second, 206 * time.Second, 6 * time.Second},
+		{6*time.Second - 1, 206 * time.Second, 0},
+		{6 * time.Second, 206*time.Second - 1, 0},
+		{math.MaxInt64, math.MaxInt64, 6 * time.Second},
+	} {
+		settings := DefaultSettings()
+		settings.LongestStall, settings.StallMemory = each.longestStall, each.memory
+		detector := openWith(t, settings)
+		for n := 0; n <= 412; n++ {
+			if n%206 <= 200 {
+				wantError(t, detector.HeartbeatWithRun("ash", second(n), 1), nil)
+			}
+		}
+
+		if got, err := detector.Suspicions(second(412)); err != nil || got[0].StallAllowance != each.want {
+			t.Errorf("with %v, got %v, %v, want an allowance of %v", settings, got, err, each.want)
+		}
+	}
+}
+
 func TestAnyStringIsAName(t *testing.T) {
 	detector := open(t)
 	names := []string{"", "a", "a\x00b", strings.Repeat("long", 1<<18), "ünï", "\xff\xfe"}
@@ -131,11 +168,13 @@ func TestAnyStringIsAName(t *testing.T) {
 
 func TestABadSettingIsNamed(t *testing.T) {
 	for settings, field := range map[Settings]string{
-		{0, time.Second, 100}:                    "ExpectedSpacing",
-		{time.Microsecond - 1, time.Second, 100}: "ExpectedSpacing",
-		{time.Second, -time.Second, 100}:         "TinyDelay",
-		{time.Second, time.Millisecond - 1, 100}: "TinyDelay",
-		{time.Second, time.Second, 9}:            "Window",
+		{0, time.Second, 100, 0, 0}:                    "ExpectedSpacing",
+		{time.Microsecond - 1, time.Second, 100, 0, 0}: "ExpectedSpacing",
+		{time.Second, -time.Second, 100, 0, 0}:         "TinyDelay",
+		{time.Second, time.Millisecond - 1, 100, 0, 0}: "TinyDelay",
+		{time.Second, time.Second, 9, 0, 0}:            "Window",
+		{time.Second, time.Second, 100, -1, 0}:         "LongestStall",
+		{time.Second, time.Second, 100, 0, -1}:         "StallMemory",
 	} {
 		_, err := New(settings)
 		if !errors.Is(err, ErrBadSetting) || !strings.Contains(err.Error(), field) {
@@ -157,7 +196,7 @@ func TestTheRangeOfTimes(t *testing.T) {
 }
 
 func TestASpacingTooLongForGoDoesNotWrap(t *testing.T) {
-	detector := openWith(t, Settings{math.MaxInt64, time.Second, 100})
+	detector := openWith(t, Settings{math.MaxInt64, time.Second, 100, 0, 0})
 	wantError(t, detector.Heartbeat("ash", start), nil)
 
 	want := time.Duration(math.MaxInt64).Truncate(time.Microsecond)
@@ -193,6 +232,7 @@ func TestAClosedDetectorRefusesEveryCall(t *testing.T) {
 	detector.Close()
 
 	wantError(t, detector.Heartbeat("ash", start), ErrClosed)
+	wantError(t, detector.HeartbeatWithRun("ash", start, 1), ErrClosed)
 	wantError(t, detector.Forget("ash"), ErrClosed)
 	_, err := detector.Suspicion("ash", start)
 	wantError(t, err, ErrClosed)
@@ -225,7 +265,7 @@ func TestGoroutinesShareADetector(t *testing.T) {
 		t.Fatalf("got %v, %v, want 9 peers", all, err)
 	}
 	for _, got := range all {
-		if want := (Suspicion{got.Peer, 8, 5 * time.Second, time.Second, time.Second, false}); got != want {
+		if want := (Suspicion{got.Peer, 8, 5 * time.Second, time.Second, time.Second, false, 0, 0}); got != want {
 			t.Errorf("got %v, want %v", got, want)
 		}
 	}
@@ -262,6 +302,7 @@ func TestEachCallTakesTheLock(t *testing.T) {
 	var busy, done sync.WaitGroup
 	for _, call := range []func() error{
 		func() error { return detector.Heartbeat("birch", time.Now()) },
+		func() error { return detector.HeartbeatWithRun("birch", time.Now(), 1) },
 		func() error { _, err := detector.Suspicion("birch", start); return err },
 		func() error { _, err := detector.Suspicions(start); return err },
 		func() error { return detector.Forget("birch") },
@@ -306,7 +347,7 @@ func TestALargeCluster(t *testing.T) {
 		t.Fatalf("got %d peers and the error %v", len(all), err)
 	}
 	for i, got := range all {
-		want := Suspicion{names[i], 0, time.Second, time.Second, time.Second, false}
+		want := Suspicion{names[i], 0, time.Second, time.Second, time.Second, false, 0, 0}
 		if i%100 == 0 {
 			want.Score, want.Silence = 20, 11*time.Second
 		}
