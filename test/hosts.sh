@@ -5,4 +5,6 @@ set -e
 stet build quietpeer.stet --lib c -o hosts/go/lib
 cd hosts/go
 go vet ./...
-go test -race -count=1 ./...
+
+# Most of the parallel tests just sleep, so they needn't wait for a processor each.
+go test -race -count=1 -parallel 16 ./...

@@ -1,5 +1,6 @@
 // Watch is a small membership daemon. Each UDP datagram that it gets is a heartbeat, and holds the
-// sender's name. It prints a line whenever a peer joins, is evicted or returns.
+// sender's name and perhaps a run number, as in "ash run=7". It prints a line whenever a peer joins,
+// is evicted, returns or restarts.
 //
 // It believes any datagram, so it's a demonstration, and isn't for an open network.
 package main
@@ -14,6 +15,7 @@ import (
 	"net"
 	"os"
 	"os/signal"
+	"strconv"
 	"strings"
 	"time"
 
@@ -46,8 +48,28 @@ func newMembership(detector *quietpeer.Detector, out io.Writer) *membership {
 	}
 }
 
-func (m *membership) heard(peer string, at time.Time) error {
-	if err := m.listener.heartbeat(peer, at); err != nil {
+// runNumber is the zero value for a heartbeat that has none.
+type runNumber struct {
+	value   uint64
+	isGiven bool
+}
+
+// parse takes a datagram for all name, unless it ends in a valid run number.
+func parse(datagram string) (peer string, run runNumber) {
+	const mark = " run="
+	text := strings.TrimSpace(datagram)
+	if at := strings.LastIndex(text, mark); at >= 0 {
+		if value, err := strconv.ParseUint(text[at+len(mark):], 10, 64); err == nil {
+			return text[:at], runNumber{value, true}
+		}
+	}
+	return text, runNumber{}
+}
+
+func (m *membership) heard(datagram string, at time.Time) error {
+	peer, run := parse(datagram)
+	isRestart, err := m.listener.heartbeat(peer, run, at)
+	if err != nil {
 		return err
 	}
 
@@ -55,6 +77,9 @@ func (m *membership) heard(peer string, at time.Time) error {
 		fmt.Fprintf(m.out, "%q joined\n", peer)
 	} else if !isMember {
 		fmt.Fprintf(m.out, "%q is back\n", peer)
+	}
+	if isRestart {
+		fmt.Fprintf(m.out, "%q restarted\n", peer)
 	}
 	m.isMember[peer] = true
 	return nil
@@ -124,7 +149,7 @@ func (m *membership) serve(ctx context.Context, socket net.PacketConn) error {
 			} else if err != nil {
 				return err
 			}
-			if err := m.heard(strings.TrimSpace(string(datagram[:size])), now); err != nil {
+			if err := m.heard(string(datagram[:size]), now); err != nil {
 				return err
 			}
 			now = m.checkClock(now)
@@ -141,6 +166,8 @@ func run() error {
 	settings := quietpeer.DefaultSettings()
 	address := flag.String("listen", "127.0.0.1:7946", "the UDP address to listen on")
 	flag.DurationVar(&settings.ExpectedSpacing, "spacing", settings.ExpectedSpacing, "how often peers are meant to send a heartbeat")
+	flag.DurationVar(&settings.LongestStall, "longest-stall", settings.LongestStall, "the longest gap within a run that's learned, unless four spacings are longer")
+	flag.DurationVar(&settings.StallMemory, "stall-memory", settings.StallMemory, "how long a stall is remembered for")
 	flag.Parse()
 
 	detector, err := quietpeer.New(settings)

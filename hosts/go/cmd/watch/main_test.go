@@ -38,9 +38,10 @@ func replay(t *testing.T, seconds int, isHeard func(second int) bool) string {
 }
 
 const (
-	joined  = "\"ash\" joined\n"
-	evicted = "\"ash\" evicted: score 6.0 after 4s of silence, usual spacing 1s\n"
-	back    = "\"ash\" is back\n"
+	joined    = "\"ash\" joined\n"
+	evicted   = "\"ash\" evicted: score 6.0 after 4s of silence, usual spacing 1s\n"
+	back      = "\"ash\" is back\n"
+	restarted = "\"ash\" restarted\n"
 )
 
 func TestTraces(t *testing.T) {
@@ -92,6 +93,49 @@ func TestJustWhenAPeerIsEvictedAndForgotten(t *testing.T) {
 		if members.isMember["ash"] != step.isMember || (err == nil) != step.isKnown {
 			t.Errorf("got a member: %v, and the error %v, want %+v", members.isMember["ash"], err, step)
 		}
+	}
+}
+
+func TestWhichDatagramsHaveARunNumber(t *testing.T) {
+	for datagram, want := range map[string]struct {
+		peer  string
+		value uint64
+	}{
+		"ash run=0":                       {"ash", 0},
+		" ash run=7\n":                    {"ash", 7},
+		"ash run=18446744073709551615":    {"ash", 1<<64 - 1},
+		"ash run=00000000000000000000010": {"ash", 10},
+		"ash  run=1":                      {"ash ", 1},
+		"ash run=1 run=2":                 {"ash run=1", 2},
+	} {
+		if peer, run := parse(datagram); peer != want.peer || run != (runNumber{want.value, true}) {
+			t.Errorf("%q gave %q and %v, want %v", datagram, peer, run, want)
+		}
+	}
+
+	for _, name := range []string{
+		"", "ash", "run=1", "ashrun=1", "ash\trun=1", "ash RUN=1", "ash run=", "ash run= 1", "ash run=+1", "ash run=-0",
+		"ash run=1_0", "ash run=0x1", "ash run=٣", "ash run=1 run=x", "ash run=18446744073709551616",
+	} {
+		if peer, run := parse(" " + name + "\n"); peer != name || run != (runNumber{}) {
+			t.Errorf("%q gave %q and %v, want it to be all name", name, peer, run)
+		}
+	}
+}
+
+func TestEachRestartIsPrinted(t *testing.T) {
+	detector, err := quietpeer.New(quietpeer.DefaultSettings())
+	must(t, err)
+	defer detector.Close()
+
+	var out strings.Builder
+	members, now := newMembership(detector, &out), time.Now()
+	for _, datagram := range []string{"ash run=1", "ash run=1", "ash", "ash run=2", "ash run=0", "ash run=2"} {
+		now = now.Add(time.Second)
+		must(t, members.heard(datagram, now))
+	}
+	if want := joined + restarted + restarted; out.String() != want {
+		t.Errorf("got:\n%swant:\n%s", out.String(), want)
 	}
 }
 

@@ -22,6 +22,7 @@ type peerClock struct {
 	heard  time.Time     // When the peer's last heartbeat was read.
 	told   time.Time     // The time that the detector was given for that.
 	paused time.Duration // How long the daemon has been paused for since.
+	run    runNumber     // That heartbeat's number.
 }
 
 func (c *peerClock) at(now time.Time) time.Time { return c.told.Add(now.Sub(c.heard) - c.paused) }
@@ -33,24 +34,37 @@ func (l *listener) paused(from, to time.Time) {
 	l.caughtUp = to.Add(reviewEvery)
 }
 
-func (l *listener) heartbeat(peer string, at time.Time) error {
+func (l *listener) heartbeat(peer string, run runNumber, at time.Time) (isRestart bool, err error) {
 	clock := l.clocks[peer]
 	if clock == nil {
-		l.clocks[peer] = &peerClock{heard: at, told: at}
-		return l.detector.Heartbeat(peer, at)
+		l.clocks[peer] = &peerClock{heard: at, told: at, run: run}
+		return false, l.tell(peer, run, at)
 	}
 
 	told := clock.at(at)
 	if clock.heard.Before(l.caughtUp) {
 		before, err := l.detector.Suspicion(peer, told)
 		if err != nil {
-			return err
+			return false, err
 		}
 		told = clock.told.Add(gapToLearn(at.Sub(clock.heard), before))
 	}
 
-	*clock = peerClock{heard: at, told: told}
-	return l.detector.Heartbeat(peer, told)
+	// The detector would miss a change of number if it ignored this heartbeat.
+	if earliest := clock.told.Add(time.Microsecond); run != clock.run && told.Before(earliest) {
+		told = earliest
+	}
+
+	isRestart = run.isGiven && clock.run.isGiven && run != clock.run
+	*clock = peerClock{heard: at, told: told, run: run}
+	return isRestart, l.tell(peer, run, told)
+}
+
+func (l *listener) tell(peer string, run runNumber, at time.Time) error {
+	if run.isGiven {
+		return l.detector.HeartbeatWithRun(peer, at, run.value)
+	}
+	return l.detector.Heartbeat(peer, at)
 }
 
 // gapToLearn stands in for a gap whose true length a pause has hidden. The detector ignores a zero.

@@ -10,6 +10,7 @@ import (
 	"net"
 	"os"
 	"os/exec"
+	"slices"
 	"strings"
 	"sync"
 	"syscall"
@@ -112,6 +113,57 @@ func TestTheSpacingFlagIsObeyed(t *testing.T) {
 	}
 	if got := plain.printed(`"ash"`); len(got) != 1 || got[0].text != `"ash" joined` {
 		t.Errorf("without the flag, got %v, want ash to join and stay", got)
+	}
+}
+
+func TestAPeerThatCrashesIsEvictedAndThenRestarts(t *testing.T) {
+	t.Parallel()
+	d := startWatch(t)
+	start := time.Now()
+	for second := range 15 {
+		time.Sleep(time.Until(start.Add(time.Duration(second) * time.Second)))
+		d.beat(t, "ash run=1")
+	}
+	last := time.Now()
+	time.Sleep(4500 * ms)
+	for _, datagram := range []string{"ash run=2", "ash run=x", "ash run=18446744073709551616"} {
+		d.beat(t, datagram)
+	}
+	time.Sleep(time.Second)
+
+	got := d.printed(`"ash`)
+	want := []string{
+		`"ash" joined`, `"ash" evicted`, `"ash" is back`, `"ash" restarted`,
+		`"ash run=x" joined`, `"ash run=18446744073709551616" joined`,
+	}
+	if !slices.EqualFunc(got, want, func(line printedLine, text string) bool { return strings.HasPrefix(line.text, text) }) {
+		t.Fatalf("got %v, want %q", got, want)
+	}
+	if took := got[1].at.Sub(last); took < 3400*ms || took > 4*time.Second {
+		t.Errorf("ash was evicted after %v, want about 3.5s", took)
+	}
+}
+
+// The peer stalls three times, with a whole window between them, so only an allowance can
+// spare it the third eviction.
+func TestTheStallFlagsAreObeyed(t *testing.T) {
+	t.Parallel()
+	for flag, want := range map[string]int{"-stall-memory=1h": 2, "-stall-memory=1s": 3, "-longest-stall=1s": 3} {
+		t.Run(flag, func(t *testing.T) {
+			t.Parallel()
+			d := startWatch(t, "-spacing", "5ms", flag)
+			for _, stall := range []time.Duration{3 * time.Second, 3 * time.Second, 1500 * ms, 200 * ms} {
+				for range 200 {
+					d.beat(t, "ash run=1")
+					time.Sleep(5 * ms)
+				}
+				time.Sleep(stall)
+			}
+
+			if got := d.printed(`"ash" is back`); len(got) != want {
+				t.Errorf("got %v, want %d evictions", d.printed("ash"), want)
+			}
+		})
 	}
 }
 
