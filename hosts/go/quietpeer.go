@@ -84,9 +84,10 @@ type Suspicion struct {
 // A Detector keeps the recent history of a set of peers. Make one with New. Any number of
 // goroutines may use it at once.
 type Detector struct {
-	origin time.Time // The library is given times as offsets from this.
-	mutex  sync.RWMutex
-	handle *C.quietpeer_Detector // It's nil once closed.
+	settings Settings
+	origin   time.Time // The library is given times as offsets from this.
+	mutex    sync.RWMutex
+	handle   *C.quietpeer_Detector // It's nil once closed.
 }
 
 // New returns a Detector that knows no peers. Close it to free its memory.
@@ -104,7 +105,7 @@ func New(settings Settings) (*Detector, error) {
 	}
 
 	handle := *(*C.quietpeer_Detector)(union)
-	return &Detector{origin: time.Now(), handle: &handle}, nil
+	return &Detector{settings: settings, origin: time.Now(), handle: &handle}, nil
 }
 
 var settingRules = map[C.quietpeer_BadSetting]string{
@@ -114,6 +115,9 @@ var settingRules = map[C.quietpeer_BadSetting]string{
 	C.quietpeer_BadSetting_longest_stall_negative:        "LongestStall must not be negative",
 	C.quietpeer_BadSetting_stall_memory_negative:         "StallMemory must not be negative",
 }
+
+// Settings returns what New was given.
+func (d *Detector) Settings() Settings { return d.settings }
 
 // Heartbeat records that a peer's heartbeat arrived. Its first one makes it known. One that's no
 // later than the peer's last is ignored.

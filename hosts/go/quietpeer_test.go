@@ -83,6 +83,10 @@ func TestTheCallersSettingsAreUsed(t *testing.T) {
 				return found
 			}
 
+			if got := detector.Settings(); got != settings {
+				t.Errorf("got the settings %v", got)
+			}
+
 			beat(0, 1)
 			if got := after(0).UsualSpacing; got != pace {
 				t.Errorf("a newcomer's usual spacing is %v, want %v", got, pace)

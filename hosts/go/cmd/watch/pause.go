@@ -13,23 +13,41 @@ import (
 type listener struct {
 	detector *quietpeer.Detector
 	clocks   map[string]*peerClock
-	// Until this time, a heartbeat that's read may have been waiting since the last pause.
-	caughtUp time.Time
+	// Until caughtUp, a heartbeat that's read may have been waiting ever since fellBehind.
+	fellBehind, caughtUp time.Time
 }
 
 // peerClock stands still during a pause.
 type peerClock struct {
 	heard  time.Time     // When the peer's last heartbeat was read.
+	waited time.Duration // How long it may have been waiting for.
 	told   time.Time     // The time that the detector was given for that.
 	paused time.Duration // How long the daemon has been paused for since.
 	run    runNumber     // That heartbeat's number.
+	// Since then, the daemon's longest unbroken stretch of listening that has ended, and when the
+	// present one began.
+	longestStretch time.Duration
+	stretchBegan   time.Time
 }
 
 func (c *peerClock) at(now time.Time) time.Time { return c.told.Add(now.Sub(c.heard) - c.paused) }
 
+// unbrokenSilence returns how long the peer has surely gone without a heartbeat, at its longest.
+// Stretches can't be added up, since one may have been dropped in the pause between them.
+func (c *peerClock) unbrokenSilence(now time.Time) time.Duration {
+	return max(c.longestStretch, now.Sub(c.stretchBegan))
+}
+
 func (l *listener) paused(from, to time.Time) {
+	// A pause within a read may have begun up to a whole round before it's dated.
+	earliest := from.Add(-reviewEvery)
 	for _, clock := range l.clocks {
 		clock.paused += to.Sub(from)
+		clock.longestStretch, clock.stretchBegan = clock.unbrokenSilence(earliest), to
+	}
+
+	if !from.Before(l.caughtUp) {
+		l.fellBehind = earliest
 	}
 	l.caughtUp = to.Add(reviewEvery)
 }
@@ -37,7 +55,8 @@ func (l *listener) paused(from, to time.Time) {
 func (l *listener) heartbeat(peer string, run runNumber, at time.Time) (isRestart bool, err error) {
 	clock := l.clocks[peer]
 	if clock == nil {
-		l.clocks[peer] = &peerClock{heard: at, told: at, run: run}
+		first := l.newClock(at, at, run)
+		l.clocks[peer] = &first
 		return false, l.tell(peer, run, at)
 	}
 
@@ -47,7 +66,7 @@ func (l *listener) heartbeat(peer string, run runNumber, at time.Time) (isRestar
 		if err != nil {
 			return false, err
 		}
-		told = clock.told.Add(gapToLearn(at.Sub(clock.heard), before))
+		told = clock.told.Add(l.gapToTell(clock, run, at, before))
 	}
 
 	// The detector would miss a change of number if it ignored this heartbeat.
@@ -56,8 +75,16 @@ func (l *listener) heartbeat(peer string, run runNumber, at time.Time) (isRestar
 	}
 
 	isRestart = run.isGiven && clock.run.isGiven && run != clock.run
-	*clock = peerClock{heard: at, told: told, run: run}
+	*clock = l.newClock(at, told, run)
 	return isRestart, l.tell(peer, run, told)
+}
+
+func (l *listener) newClock(heard, told time.Time, run runNumber) peerClock {
+	clock := peerClock{heard: heard, told: told, run: run, stretchBegan: heard}
+	if heard.Before(l.caughtUp) {
+		clock.waited = heard.Sub(l.fellBehind)
+	}
+	return clock
 }
 
 func (l *listener) tell(peer string, run runNumber, at time.Time) error {
@@ -67,7 +94,45 @@ func (l *listener) tell(peer string, run runNumber, at time.Time) error {
 	return l.detector.Heartbeat(peer, at)
 }
 
-// gapToLearn stands in for a gap whose true length a pause has hidden. The detector ignores a zero.
+// gapToTell stands in for a gap whose true length a pause has hidden. The detector ignores a zero.
+// Between run numbers, the length that's chosen also decides what kind of gap it's taken for.
+func (l *listener) gapToTell(clock *peerClock, run runNumber, at time.Time, before quietpeer.Suspicion) time.Duration {
+	settings := l.detector.Settings()
+	elapsed, unbroken := at.Sub(clock.heard), clock.unbrokenSilence(at)
+	ordinary, stall := gapToLearn(elapsed, before), shortestStall(before, settings)
+
+	switch {
+	case run.isGiven != clock.run.isGiven && ordinary == 0:
+		// The change can't be left out, and the gap will be learned, so this one teaches nothing new.
+		return before.UsualSpacing
+	case !run.isGiven || !clock.run.isGiven:
+		return ordinary
+	case run != clock.run || isOutage(before.Silence, settings):
+		// Neither is learned, but the length says how long a backlog may take.
+		return before.Silence
+	case isOutage(clock.waited+elapsed, settings):
+		// The pause may be all that there was, or it may have hidden the rest of an outage.
+		return 0
+	case unbroken >= stall:
+		return unbroken
+	default:
+		// It isn't known to be a stall. The window loses nothing, since it would cut one down anyway.
+		return min(ordinary, stall-time.Microsecond)
+	}
+}
+
+func isOutage(gap time.Duration, settings quietpeer.Settings) bool {
+	return gap > settings.LongestStall && gap/4 > settings.ExpectedSpacing
+}
+
+// shortestStall returns the silence that scores 2 with no allowance.
+func shortestStall(s quietpeer.Suspicion, settings quietpeer.Settings) time.Duration {
+	margin := max(s.UsualSpacing/2, settings.TinyDelay).Truncate(time.Microsecond)
+	spread := s.LongestSpacing - s.UsualSpacing + margin
+	return s.LongestSpacing + 2*spread
+}
+
+// gapToLearn returns what the window should be given for such a gap.
 func gapToLearn(elapsed time.Duration, before quietpeer.Suspicion) time.Duration {
 	// A silence that was real enough to evict for has to be learned, or it would do so every time.
 	if before.Score >= evictAt {
@@ -80,7 +145,8 @@ func gapToLearn(elapsed time.Duration, before quietpeer.Suspicion) time.Duration
 	}
 
 	// The pause may have hidden one of the peer's usual stalls, without which those would be
-	// unlearned. This guess can't make a longer gap ordinary.
+	// unlearned. This guess can't make a longer gap ordinary. One as long as the stall allowance
+	// could, and so would widen the spread.
 	return min(elapsed, before.LongestSpacing)
 }
 

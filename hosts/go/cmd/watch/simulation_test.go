@@ -38,8 +38,9 @@ type cluster struct {
 	peers   int
 	spacing time.Duration
 	isSent  func(peer int, at time.Duration) bool
-	room    int // How many heartbeats the socket holds. It drops any more.
-	maxRoom int // How many it can be made to hold, if that's more.
+	runAt   func(peer int, at time.Duration) string // What follows the name, if anything.
+	room    int                                     // How many heartbeats the socket holds. It drops any more.
+	maxRoom int                                     // How many it can be made to hold, if that's more.
 	pauses  []pause
 	after   time.Duration // How long to go on for after the last pause.
 
@@ -47,9 +48,11 @@ type cluster struct {
 	start                  time.Time
 	clock, deadline, woken time.Duration
 	beats                  int // How many have been due so far.
-	waiting                []int
+	waiting                []string
 	paused                 [][2]time.Duration
 	evictions              map[int][]time.Duration
+	restarts               map[int]int
+	atTheEnd               []quietpeer.Suspicion
 	stop                   func()
 }
 
@@ -63,9 +66,13 @@ func (c *cluster) run(t *testing.T) {
 	ctx, stop := context.WithCancel(context.Background())
 	defer stop()
 	c.start, c.evictions, c.stop = time.Now(), map[int][]time.Duration{}, stop
+	c.restarts = map[int]int{}
 	members := newMembership(detector, c)
 	members.now = c.now
 	must(t, members.serve(ctx, c))
+
+	c.atTheEnd, err = detector.Suspicions(c.start)
+	must(t, err)
 }
 
 func (c *cluster) nextBeat() time.Duration {
@@ -82,7 +89,11 @@ func (c *cluster) passTo(until time.Duration, here place) {
 
 	for c.clock = until; c.nextBeat() <= c.clock; c.beats++ {
 		if peer := c.beats % c.peers; len(c.waiting) < c.room && c.isSent(peer, c.nextBeat()) {
-			c.waiting = append(c.waiting, peer)
+			datagram := fmt.Sprint(peer)
+			if c.runAt != nil {
+				datagram += c.runAt(peer, c.nextBeat())
+			}
+			c.waiting = append(c.waiting, datagram)
 		}
 	}
 	if len(c.pauses) == 0 && c.clock > c.woken+c.after {
@@ -112,7 +123,7 @@ func (c *cluster) SetReadBuffer(bytes int) error {
 func (c *cluster) ReadFrom(datagram []byte) (int, net.Addr, error) {
 	for c.clock < c.deadline {
 		if len(c.waiting) > 0 {
-			size := copy(datagram, fmt.Sprint(c.waiting[0]))
+			size := copy(datagram, c.waiting[0])
 			c.waiting = c.waiting[1:]
 			c.passTo(c.clock, inARead)
 			return size, nil, nil
@@ -123,12 +134,15 @@ func (c *cluster) ReadFrom(datagram []byte) (int, net.Addr, error) {
 }
 
 func (c *cluster) Write(line []byte) (int, error) {
+	var peer int
+	if _, err := fmt.Sscanf(string(line), `"%d"`, &peer); err != nil {
+		panic(err)
+	}
+
 	if strings.Contains(string(line), "evicted") {
-		var peer int
-		if _, err := fmt.Sscanf(string(line), `"%d"`, &peer); err != nil {
-			panic(err)
-		}
 		c.evictions[peer] = append(c.evictions[peer], c.clock)
+	} else if strings.Contains(string(line), "restarted") {
+		c.restarts[peer]++
 	}
 	return len(line), nil
 }
@@ -202,7 +216,11 @@ func TestWhateverThePausesJustTheDeadAreEvictedAndInTime(t *testing.T) {
 			}
 
 			c.after = 2*notice + time.Second
+			numbered := *c
+			numbered.runAt = oneRun
 			c.wantOnlyDeaths(t, deaths, notice)
+			numbered.wantOnlyDeaths(t, deaths, notice)
+			numbered.wantNoAllowanceOver(t, 0)
 		})
 	}
 }
@@ -297,10 +315,14 @@ func TestPausesDoNotKeepAStallingLinkFromBeingLearned(t *testing.T) {
 			peers: 10, spacing: time.Second, room: 1, pauses: pauses, after: 4 * time.Minute,
 			isSent: func(_ int, at time.Duration) bool { return at%time.Minute < 55*time.Second },
 		}
-		c.run(t)
-		for peer := range c.peers {
-			if got := c.evictions[peer]; len(got) > 2 || len(got) > 0 && got[len(got)-1] > 121*time.Second {
-				t.Errorf("when %s, %d was evicted at %v", name, peer, got)
+		numbered := *c
+		numbered.runAt = oneRun
+		for _, c := range []*cluster{c, &numbered} {
+			c.run(t)
+			for peer := range c.peers {
+				if got := c.evictions[peer]; len(got) > 2 || len(got) > 0 && got[len(got)-1] > 121*time.Second {
+					t.Errorf("when %s, %d was evicted at %v (with numbers: %v)", name, peer, got, c.runAt != nil)
+				}
 			}
 		}
 	}
