@@ -65,14 +65,20 @@ pub spec fn Peer.follows(self, tuning: Tuning) -> Bool {
   @gaps.size <= tuning.window
     and @rhythm == rhythm_of(@gaps, tuning)
     and @is_never_cut_too_short(tuning)
-    and every stall in @stalls.kept {
-      stall.length <= max(tuning.longest_stall, tuning.expected_spacing * 4)
-    }
+    and has_no_outage(@stalls.kept, tuning)
     and (@has_given_a_number
       or keeps_up(@arrived, @gaps, @backlog_ends - @last_heard, tuning.window))
     and if is_plain(@arrived, tuning.expected_spacing) {
       @gaps == @arrived.last_items(tuning.window)
     }
+}
+
+pub spec fn has_no_outage(kept: [Stall], tuning: Tuning) -> Bool {
+  opaque
+
+  every stall in kept {
+    stall.length <= max(tuning.longest_stall, tuning.expected_spacing * 4)
+  }
 }
 
 // Gaps like these hold nothing that could be taken for an outage or a backlog.
@@ -200,12 +206,21 @@ pub fn Peer.hear(edit self, at: Moment, tuning: Tuning, run: u64? = none) {
       if @gaps.size > tuning.window { _ = @gaps.remove(0) }
       proof sliding_is_a_bounded_step(old self, gap, @gaps, tuning)
       @rhythm = rhythm_of(@gaps, tuning)
+      proof sliding_sets_no_record(
+        old @gaps,
+        (old self).rhythm.cut_down(gap, tuning.tiny_delay),
+        @gaps,
+      )
     }
 
     @backlog_ends = max(@backlog_ends, at + min(gap, longest_backlog))
   }
 
-  proof hearing_keeps_up(old self, at, @gaps, @backlog_ends, tuning)
+  prove if not @has_given_a_number {
+    keeps_up(@arrived + [gap], @gaps, @backlog_ends - at, tuning.window)
+  } by {
+    hearing_keeps_up(old self, at, @gaps, @backlog_ends, tuning)
+  }
 
   if kind is :restart { @restarts += 1 }
   if kind is :stall { @stalls.add(Stall { length: gap, ended: at }) }
@@ -229,6 +244,7 @@ pub spec fn is_next_peer(before: Peer, after: Peer, gap: Gap, run: u64?, tuning:
   after.run == run
     and after.has_given_a_number == (before.has_given_a_number or run is not none)
     and after.restarts == before.restarts + Int(kind is :restart)
+    and (kind is :stall or after.stalls.allowance() <= before.stalls.allowance())
     and after.stalls.kept
       == latest.filter(stall => after.last_heard - stall.ended <= tuning.stall_memory)
     and after.stalls.ever

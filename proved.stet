@@ -1,6 +1,6 @@
 // The rules in NOTES.md that compare calls, or that speak of the harm to avoid.
 
-import ./peer { Peer, Tuning, is_plain, time_since_over }
+import ./peer { Peer, Tuning, gaps_since_over, is_plain, time_since_over }
 import ./quietpeer { Detector }
 import ./rhythm { Gap, Rhythm, TinyDelay }
 
@@ -210,6 +210,9 @@ pub proof fn the_past_is_soon_forgotten(detector: Detector, name: [u8], now: Mom
   claim detector.suspicion(name, now) is some(found)
     and not found.is_newcomer
     and found.longest_spacing <= normal
+
+  prove gaps_since_over(detector.window_of(name), normal) >= detector.settings().window
+  prove detector.window_of(name).count(gap => gap > normal) == 0
 }
 
 // Rule 4 as a comparison of before and after. It holds for any history, even one whose window
@@ -247,5 +250,39 @@ pub proof fn a_peer_without_numbers_has_no_allowance(detector: Detector, name: [
 
   claim if detector.suspicion(name, now) is some(found) {
     found.stall_allowance == 0s and found.restarts == 0
+  }
+}
+
+// Rule 8. It holds after any history, and so for any number of them.
+pub fn a_restart_or_an_outage_is_never_learned(
+  edit detector: Detector,
+  name: [u8],
+  at: Moment,
+  run: u64,
+) {
+  spec settings = (old detector).settings()
+  spec limit = max(settings.longest_stall.micros(), 4 * settings.expected_spacing.micros())
+
+  claim if (old detector).suspicion(name, at) is some(before)
+      and (old detector).last_run_from(name) is some(last_run)
+      and (run != last_run or before.silence.micros() > limit) {
+    detector.suspicion(name, at) is some(after)
+      and after.score == 0
+      and after.usual_spacing == before.usual_spacing
+      and after.longest_spacing == before.longest_spacing
+      and after.stall_allowance <= before.stall_allowance
+  }
+
+  detector.heartbeat_with_run(name, at, run)
+}
+
+// Rule 9. Whatever is taken for a stall, an allowance also needs two gaps that really were as long.
+pub proof fn an_allowance_takes_two_real_stalls(detector: Detector, name: [u8], now: Moment) {
+  spec settings = detector.settings()
+
+  claim if detector.suspicion(name, now) is some(found) and found.stall_allowance > 0s {
+    detector.stalls_from(name).count(stall => stall >= found.stall_allowance) >= 2
+      and detector.gaps_from(name).count(gap => gap >= found.stall_allowance) >= 2
+      and found.stall_allowance <= max(settings.longest_stall, settings.expected_spacing * 4)
   }
 }

@@ -8,7 +8,7 @@ pub module
 // A panic would take the caller's daemon down with it.
 must not panic
 
-import ./peer { Peer, Tuning, is_next_peer, is_next_window }
+import ./peer { Peer, Tuning, is_a_bounded_step, is_next_peer, is_next_window }
 import ./rhythm { Gap }
 
 export const min_window = peer.gaps_to_settle
@@ -104,6 +104,17 @@ export fn Detector.heartbeat(edit self, name: [u8], at: Moment) {
 
   claim if (old @peers).get(name) is some(before) and not before.is_newcomer() {
     @peers.get(name) is some(known) and any gap in before.gaps { gap >= known.rhythm.longest }
+  }
+
+  claim if (old @peers).get(name) is some(before) {
+    @peers.get(name) is some(known)
+      and known.stalls.allowance() <= before.stalls.allowance()
+      and is_a_bounded_step(
+        before,
+        known.rhythm,
+        max(at - before.last_heard, 0s),
+        @tuning.tiny_delay,
+      )
   }
 
   claim @has_had_a_number_from(name) == (old self).has_had_a_number_from(name)
@@ -203,6 +214,17 @@ pub spec fn Detector.settings(self) -> Settings {
 internal spec fn Detector.gaps_from(self, name: [u8]) -> [Gap] {
   if @peers.get(name) is some(known) { known.arrived } else { [] }
 }
+
+internal spec fn Detector.window_of(self, name: [u8]) -> [Gap] {
+  if @peers.get(name) is some(known) { known.gaps } else { [] }
+}
+
+// Those of its gaps that were stalls.
+internal spec fn Detector.stalls_from(self, name: [u8]) -> [Gap] {
+  if @peers.get(name) is some(known) { known.stalls.ever } else { [] }
+}
+
+internal spec fn Detector.last_run_from(self, name: [u8]) -> u64? { (try @peers.get(name)).run }
 
 internal spec fn Detector.has_had_a_number_from(self, name: [u8]) -> Bool {
   @peers.get(name) is some(known) and known.has_given_a_number

@@ -36,6 +36,7 @@ pub fn Stalls.add(edit self, stall: Stall) {
 pub fn Stalls.drop_old(edit self, now: Moment, memory: Gap) {
   claim @kept == (old @kept).filter(stall => now - stall.ended <= memory)
   claim @ever == old @ever
+  claim @allowance() <= (old self).allowance()
 
   @kept.retain(stall => now - stall.ended <= memory)
 }
@@ -46,7 +47,13 @@ pub fn Stalls.allowance(self) -> Gap {
   claim result == 0s or @kept.count(stall => stall.length >= result) >= 2
 
   var longest: Gap = 0s, second: Gap = 0s
-  for stall in @kept {
+  for at, stall in @kept {
+    invariant second <= longest
+    invariant @kept[..at].count(each => each.length > longest) == 0
+    invariant @kept[..at].count(each => each.length > second) <= 1
+    invariant longest == 0s or @kept[..at].count(each => each.length >= longest) >= 1
+    invariant second == 0s or @kept[..at].count(each => each.length >= second) >= 2
+
     second = max(second, min(stall.length, longest))
     longest = max(longest, stall.length)
   }

@@ -105,3 +105,12 @@ proof fn a_plain_gap_is_kept_whole(before: Peer, gap: Gap, tuning: Tuning) {
     prove every other in before.gaps { gap < other * 2 and other < gap * 2 }
   }
 }
+
+proof fn sliding_sets_no_record(gaps: [Gap], new: Gap, slid: [Gap]) {
+  require slid.size <= 1 << 48
+  require slid == gaps + [new] or (gaps.size > 0 and slid == gaps[1..] + [new])
+
+  claim if slid.size >= 2 {
+    any gap in gaps { gap >= Rhythm.of(slid).longest }
+  }
+}
