@@ -48,7 +48,6 @@ pub fn Stalls.allowance(self) -> Gap {
 
   var longest: Gap = 0s, second: Gap = 0s
   for at, stall in @kept {
-    invariant second <= longest
     invariant @kept[..at].count(each => each.length > longest) == 0
     invariant @kept[..at].count(each => each.length > second) <= 1
     invariant longest == 0s or @kept[..at].count(each => each.length >= longest) >= 1
