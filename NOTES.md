@@ -29,11 +29,6 @@
 ## Other rules
 - Two long gaps within the window are a habit, and a lost heartbeat may be the first of them. Each
   pair raises the peer's longest spacing only by a bounded step, however long they were.
-- Where a heartbeat and the one before it both have a run number, the gap is the first that fits of a
-  restart (the numbers differ), an outage (over both `LongestStall` and four times `ExpectedSpacing`), a
-  stall (it scores 2 or more with no allowance) and an ordinary gap. Any other gap is ordinary.
-- A peer keeps its latest 16 stalls, and the second longest is its stall allowance. Those that ended
-  over `StallMemory` earlier are dropped at each heartbeat that isn't ignored, with a number or without.
 - A backlog has 5 minutes at most, and that isn't a setting.
 - Whether a peer is punctual or erratic (rule 2) is judged by its window and its stall allowance alone.
 - A heartbeat that's dated in the future is believed, since the clock is the caller's.

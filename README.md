@@ -61,12 +61,14 @@ for _, s := range all {
 
 | Setting | Default | Meaning |
 |-|-|-|
-| `ExpectedSpacing` | 1s | How often peers are meant to send. It's only for newcomers. If peers differ, give the slowest. |
+| `ExpectedSpacing` | 1s | How often peers are meant to send. It's for newcomers, and for telling an outage. If peers differ, give the slowest. |
 | `TinyDelay` | 100ms | A lateness that never scores more than 1. At least 1ms. |
 | `Window` | 150 | How many gaps are kept for each peer. At least 10. A heartbeat's cost grows with it. |
+| `LongestStall` | 30s | With run numbers, a longer gap is an outage, if it's over four times `ExpectedSpacing` too. At least 0. |
+| `StallMemory` | 1h | With run numbers, how long a stall is remembered for. At least 0. |
 
 With the defaults and 10,000 peers, a heartbeat took about 0.65 µs, asking about all of them 2 ms,
-and each peer about 2.2 KB.
+and each peer about 2.2 KB. A peer's stalls take up to 0.3 KB more.
 
 ## The score
 
@@ -74,10 +76,13 @@ The longest gap in a peer's window is set aside. Of the rest, the mean is its *u
 the largest is its *longest* spacing.
 
     spread = (longest - usual) + max(usual / 2, TinyDelay)
-    score  = max(silence - longest, 0) / spread
+    score  = max(silence - max(longest, allowance), 0) / spread
 
-It isn't a probability. 0 means that such a silence is ordinary for this peer, and **5 is a good
-score to evict at**. With the default settings:
+The *allowance* is for stalls. It's zero without [run numbers](#run-numbers), and the rest of this
+section is about a peer that gives none.
+
+A score isn't a probability. 0 means that such a silence is ordinary for this peer, and **5 is a
+good score to evict at**. With the default settings:
 
 | Peer | Usual | Longest | Scores 1 after | Scores 5 after |
 |-|-|-|-|-|
@@ -109,6 +114,56 @@ score to evict at**. With the default settings:
 - **Newcomers.** Until a peer has 10 gaps, its longest spacing is at least twice its usual or the
   expected one, whichever is more. Until it has 2, its usual spacing is the expected one.
 
+## Run numbers
+
+From times alone, a stall and a crash look alike. So have each peer pick a number from 0 to 2^64 - 1
+afresh whenever it starts, as with `rand.Uint64()`, and send that in every heartbeat:
+
+```go
+if err := detector.HeartbeatWithRun("ash", time.Now(), run); err != nil {
+	return err
+}
+```
+
+Each `Suspicion` then gives the peer's `StallAllowance`, and its `Restarts` since it became known.
+`watch` takes the number from the end of a datagram, as in `ash run=7`, and prints `"ash" restarted`
+when it changes. Its flags for the two settings are `-longest-stall` and `-stall-memory`.
+
+Where a heartbeat and the one before it both have a number, the gap between them is the first of these
+that fits. Any other gap is ordinary.
+
+| Kind | When | What's learned |
+|-|-|-|
+| Restart | The numbers differ. | Nothing. The peer keeps its history. |
+| Outage | It's longer than both `LongestStall` and four times `ExpectedSpacing`. | Nothing. |
+| Stall | It scores 2 or more with no allowance. | It goes to the window, and is also remembered at its full length. |
+| Ordinary | Otherwise. | It goes to the window. |
+
+A peer keeps its latest 16 stalls. At each of its heartbeats, those that ended more than `StallMemory`
+earlier are dropped. Its allowance is the second longest, or zero if it has fewer than two. So a 1s peer
+that stalls for 6s every five minutes scores 5 at the first two stalls only, and from then on after 8.5s
+of silence. After any number of crashes or outages, a punctual one still scores 5 after 3.5s.
+
+What's said above of outages and stalls differs in these ways, and the rest still holds:
+
+- **Restarts and outages never make a habit,** nor make a lost heartbeat ordinary. Either may still be
+  followed by a backlog. But a link that keeps stalling for longer than `LongestStall` scores 5 every
+  time, whatever the `Window`, and a peer whose very spacing is that long is never learned. Raise
+  `LongestStall` for the first, and `ExpectedSpacing` for the second.
+- **A stall is learned in one step,** at its second coming, and needs no longer `Window`. The price is
+  that a death then takes longer to notice. With the defaults, an otherwise punctual 1s peer's can take
+  32.5s. That lasts for up to `StallMemory`, and not just a window.
+- **A stall that comes less than twice in `StallMemory` is still never learned.** The last two have to
+  be remembered when the next begins, so by default that takes one about every half hour.
+- **A partition's shorter gaps are taken for stalls,** since the peer hasn't restarted. Two of 25s give
+  it an allowance of 25s.
+- **A lost heartbeat can be a stall,** since it scores 2 from a perfectly punctual peer. Small stalls
+  count toward the 16, and can push long ones out.
+- A greater allowance counts as more erratic, as well as what's in the window.
+
+Code from before run numbers compiles as it is, unless it lists the fields of `Settings` or `Suspicion`
+by position. If it doesn't start from `DefaultSettings`, the two new settings are zero.
+
 ## If your daemon is paused
 
 A stop signal, a frozen machine or blocked output makes every peer look silent. Reading what's waiting
@@ -127,6 +182,10 @@ doesn't cure that, since a full socket drops heartbeats. So keep the pause from 
    peer's clock back to its last heartbeat.
 4. **Make room in your socket** for a heartbeat from every peer, so that pauses which keep coming can't
    drop the same peers' each time. `watch` asks for 1 KB a peer, and at least 1 MB.
+5. **With run numbers, mind what kind of gap you report.** Never leave out a heartbeat whose number has
+   changed. Report as a stall only what you listened to without a break, and otherwise stay just under
+   the silence that scores 2. Leave out a gap that, with the pause, is long enough to be an outage. Never
+   use the allowance as a guess, since that would go to the window and widen the spread.
 
 `watch` then keeps a peer that keeps its rhythm, however long the pause is. It evicts a dead one once
 it has listened to the usual length of silence, which is 3.5s for a punctual 1s peer. There are limits:
@@ -135,13 +194,29 @@ it has listened to the usual length of silence, which is 3.5s for a punctual 1s 
   matters if pauses keep coming, and `watch` never runs for a whole spacing between them. Then a live
   peer whose heartbeats are all dropped can't be told from a dead one, and is evicted.
 - A pause of under 0.15s may go unseen. It's then learned as jitter, so two of them can take a punctual
-  1s peer from 3.5s to about 4.4s.
+  1s peer from 3.5s to about 4.4s. It can also add that much to a stall.
 - A peer that's already known to have long gaps is taken to have had one in each long pause. So it
-  keeps its allowance for as long as two of those pauses are in its window.
+  keeps its longest spacing for as long as two of those pauses are in its window.
+- A stall that a pause cuts is remembered as shorter than it was, or not at all. If that happens to
+  every stall, the link may go on being evicted, as it would be without run numbers.
 
 ## What's proved
 
 The proofs cover the Stet code, for any settings and any order of calls. They stop where Go begins.
+
+**Run numbers**
+- Each gap is of the kind that the table above gives, and just the restarts are counted. A heartbeat
+  that's ignored changes nothing, whatever its number.
+- A restart or an outage ends the silence. It leaves the window and both spacings as they were, and
+  doesn't raise the allowance, however many have come before.
+- Stalls are kept and dropped as is said above, and the allowance is the second longest that's kept.
+- An allowance is never more than the second longest stall that the peer has had, nor more than the
+  longest gap that isn't an outage.
+- A peer that has never given a number has no allowance and no restarts.
+
+All that follows holds for such a peer. It holds with numbers too, unless it says otherwise, but then
+"gaps" leaves out restarts and outages. So a limit that allows one outage allows one stall, and any
+number of restarts and outages.
 
 **Settings and the window**
 - Settings are accepted just when they're within their limits, and are kept as they were given.
@@ -149,7 +224,7 @@ The proofs cover the Stet code, for any settings and any order of calls. They st
   oldest gap leaves a full window. No gap is skipped unless it's under half the usual spacing, or
   for a newcomer, half the expected one.
 - Once a peer has 2 gaps, its usual spacing is the mean of its window without the longest gap. Its
-  longest spacing is the window's second longest gap, or a newcomer's allowance if that's more.
+  longest spacing is the window's second longest gap, or what a newcomer is given if that's more.
 - Call a peer's gaps *plain* if each is less than twice every other, and is from half to four times
   `ExpectedSpacing`. Then none is cut down or skipped, so the window is just the last `Window` gaps
   that arrived.
@@ -164,10 +239,11 @@ The proofs cover the Stet code, for any settings and any order of calls. They st
 
 **Punctual and erratic peers**
 - For the same silence, a more erratic peer never scores more than a punctual one. More erratic means
-  that neither its `longest` nor its `longest - usual` is smaller. If its `longest` is greater by the
-  punctual peer's spread, it scores at least 1 less, once the punctual one has reached 1.
+  that none of its `longest`, its `longest - usual` and its allowance is smaller. If its
+  `max(longest, allowance)` is greater by the punctual peer's spread, it scores at least 1 less, once
+  the punctual one has reached 1.
 - That it never scores more is proved from the two peers' heartbeats in two cases. In both, the
-  punctual one is no longer a newcomer.
+  punctual one is no longer a newcomer, and has no allowance.
   - Both have plain gaps. The punctual one's last `Window` gaps are all from `a` to `b`. The other's
     average no more than `b`, but two of them are over `b` by at least `b - a`. If they're over by a
     further thousandth of `b + TinyDelay`, it scores less whenever the punctual one is above 0.
@@ -176,7 +252,7 @@ The proofs cover the Stet code, for any settings and any order of calls. They st
 
 **Outages and deaths**
 - Any peer scores at least 5 once it's been silent for six times its longest spacing plus five times
-  `TinyDelay`.
+  `TinyDelay`. An allowance adds as much as it's over the longest spacing.
 - Once a peer is no longer a newcomer, no one heartbeat raises its longest spacing above every gap
   that was already in its window, so a single outage never sets it.
 - Say that none of a peer's gaps has been under `a`, which is at most `ExpectedSpacing`, and that
@@ -184,22 +260,27 @@ The proofs cover the Stet code, for any settings and any order of calls. They st
   `b + 5 * (b - a + max(a / 2, TinyDelay))`, whenever the outage came and however long it was. For a
   newcomer, put twice `b` or twice `ExpectedSpacing`, whichever is more, in place of `b`. So with the
   defaults, a punctual 1s peer takes no more than 3.5s after an outage, or 9.5s as a newcomer. If a
-  backlog followed the outage, `a` is near zero, and the proved limits are 6.5s and 12.5s.
+  backlog followed the outage, `a` is near zero, and the proved limits are 6.5s and 12.5s. An allowance
+  takes the place of the first `b`, if it's more.
 - Whatever came before, a death just after an outage takes at most 3.4 times as long to score 5 as
   it would have just before. For a newcomer, or a heartbeat that isn't late, the limit is 5 times,
-  plus 3µs of rounding. These limits are for one heartbeat. Later ones can add to the time.
+  plus 3µs of rounding. These limits are for one heartbeat. Later ones can add to the time. They
+  don't hold for a stall with run numbers, which can set the allowance in one step, and they aren't
+  proved for a peer that has an allowance.
 - No outage is held on to for long. Whatever came before, say that a peer has had no gap over `b` for
   more than `5 minutes + 2 * Window * b`. Then it isn't a newcomer, and its longest spacing is at most
-  `b`. With the defaults, a punctual 1s peer is there in just over 10 minutes.
+  `b`. With the defaults, a punctual 1s peer is there in just over 10 minutes. This is only for a peer
+  that has never given a number, since one that keeps restarting keeps its window.
 
 ## What's only tested
 
-- Which short gaps are taken for a backlog. tests/model.tests compares every answer with a plain
-  model's, under generated settings and heartbeats.
+- Which short gaps are taken for a backlog, as after a restart or an outage. tests/model.tests compares
+  every answer with a plain model's, under generated settings, heartbeats and run numbers.
 - How well it works: how links that are outside the two cases above compare, how few false alarms
   there are, and which stalls are learned. tests/traces.tests plays made-up traces of steady,
-  jittery, lossy and stalling links. It hasn't been tried on a real cluster's traces. One erratic
-  link is known to score more than a punctual one: the one with a slow catch-up, above.
+  jittery, lossy and stalling links, and tests/runs.tests some with run numbers. It hasn't been tried on
+  a real cluster's traces. One erratic link is known to score more than a punctual one: the one with a
+  slow catch-up, above.
 - The default settings, and all of the Go code: how it passes settings and times, its locks, that
   it frees the library's memory, and the daemon's flags and decisions. Its pauses are tested on a
   made-up clock, and by stopping the real program while 1,000 peers beat.
