@@ -1,14 +1,15 @@
 # Notes
 
 ## Open questions
-- How much of a stall should `watch` remember when its own pause cuts it? The socket may have dropped
-  heartbeats during the pause, so the gap's true length is unknown. To keep rules 8 to 10, it remembers
-  only the longest stretch that it listened to without a break, and nothing if the whole gap, pause
-  included, is long enough to have been an outage. The cost is that if pauses cut every one of a link's
-  stalls, its allowance may stay too low, and it's then evicted as it would be without run numbers.
+- May raising `TinyDelay` lower the score of a peer that's silent? The ticket puts the new value in
+  every known peer's score, but SPEC.md and rule 1 say that a score never falls while the silence
+  lasts. Rule 1 is kept. The new value counts at once, but a score that has already been reached is
+  *held*, until the peer is heard from or the new value gives more. The cost is that a raise can't
+  take back a 5, and that a held score can be more than rules 2 and 3 would give under the new value.
 
 ## Rules that must always hold
-1. A peer's score never falls while its silence lasts.
+1. A peer's score never falls while its silence lasts, even if `TinyDelay` is changed. Where a held
+   score clashes with rule 2 or 3, this one wins.
 2. The same silence counts for more from a punctual peer than from an erratic one. A greater stall
    allowance counts as more erratic.
 3. A tiny delay condemns nobody.
@@ -25,6 +26,10 @@
    one alone never sets it.
 10. The daemon's own pause is never taken for a stall or an outage, never hides a restart, and never
     makes the spread wider on account of a stall allowance.
+11. A change of `TinyDelay` loses no history: each peer's usual spacing, longest spacing, stall
+    allowance and restarts are just as they were before it.
+12. A refused change changes nothing.
+13. A detector that's never changed answers just as it did before changes were possible.
 
 ## Other rules
 - Two long gaps within the window are a habit, and a lost heartbeat may be the first of them. Each
@@ -46,3 +51,8 @@
   hour for which it remembers an evicted peer.
 - A gap that a pause cuts doesn't count toward a newcomer's 10, unless it got the peer evicted, or
   holds a stall that `watch` listened to, or the peer began or ceased to give a run number.
+- Of a stall that its own pause cuts, `watch` remembers only the longest stretch that it listened to
+  without a break, and nothing if the whole gap, pause included, is long enough to have been an outage.
+- A gap is judged by the `TinyDelay` that's in use when its closing heartbeat is reported, even if the
+  peer's score was being held. Gaps and stalls that are already remembered aren't judged again.
+- A closed detector refuses a change as closed, even if the value is bad too. Its settings still read back.
