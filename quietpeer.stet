@@ -57,7 +57,7 @@ pub data Report { name: List<u8>, suspicion: Suspicion }
 // Names are bytes and not text, because a Go string needn't be UTF-8.
 pub type Detector { tuning: Tuning, peers: Map<List<u8>, Peer> }
   claim every _, known in @peers { known.follows(@tuning) }
-  claim every method { @tuning == old @tuning }
+  claim every method except [set_tiny_delay] { @tuning == old @tuning }
 
 export fn default_settings() -> Settings { Settings {} }
 
@@ -81,6 +81,20 @@ export fn Detector.new(settings: Settings) -> Detector fails BadSetting {
     tuning: Tuning { expected_spacing, tiny_delay, window, longest_stall, stall_memory },
     peers: Map(),
   }
+}
+
+// Changes the tiny delay for every peer, known or not. What's already remembered isn't judged
+// again.
+export fn Detector.set_tiny_delay(edit self, tiny_delay: Duration) fails BadSetting {
+  claim succeeds == (tiny_delay >= 1ms)
+  claim if fails { identical(self, old self) }
+  claim if succeeds {
+    @settings() == Settings { ..(old self).settings(), tiny_delay }
+  }
+
+  if tiny_delay < 1ms { fail :tiny_delay_under_1ms }
+
+  @tuning.tiny_delay = tiny_delay
 }
 
 // Records that a peer's heartbeat arrived. Its first one makes it known.

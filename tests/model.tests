@@ -109,6 +109,17 @@ fn Pair.forget(edit self, name: Name) {
   @compare(0)
 }
 
+fn Pair.set_tiny_delay(edit self, tiny_delay: Duration) {
+  if tiny_delay < 1ms {
+    expect @detector.set_tiny_delay(tiny_delay) fails :tiny_delay_under_1ms
+    return
+  }
+
+  @detector.set_tiny_delay(tiny_delay)
+  @settings.tiny_delay = tiny_delay
+  for _, edit known in @model { known.settings.tiny_delay = tiny_delay }
+}
+
 fn Pair.compare(self, now: Int) {
   moment = Moment.epoch() + now * 1us
   reports = @detector.reports(moment)
@@ -178,5 +189,31 @@ test "it agrees about a quiet link with many stalls" (seed: Int) {
   for _ in 0..40 {
     for _ in 0..8 + rng.below(5) { pair.beat(:ash, 1_000_000, 1) }
     pair.beat(:ash, (2 + rng.below(32)) * 1_000_000, if rng.chance(0.9) { 1 } else { 2 })
+  }
+}
+
+const tiny_delays = [-1s, 999us, 1ms, 100ms, 700ms, 2s, 3s, 1m]
+
+test "it agrees when the tiny delay keeps changing" (seed: Int) {
+  var rng = random.new(seed)
+  var pair = Pair.new(Settings { window: 13 })
+  for _ in 0..60 {
+    name = Name.all[rng.below(2)]
+    if rng.chance(0.03) { pair.forget(name) }
+
+    gap = 10_000 * hundredths[rng.below(hundredths.size)]
+    run: u64? = if rng.chance(0.2) { runs[rng.below(runs.size)] } else { 1 }
+    if rng.chance(0.2) {
+      for _ in 0..13 { pair.beat(name, 1_000_000, run) }
+    }
+
+    pair.beat(name, gap, run)
+
+    var now = pair.model.get(name)?.last_heard else 0
+    for _ in 0..rng.below(4) {
+      pair.set_tiny_delay(tiny_delays[rng.below(tiny_delays.size)])
+      now += rng.below(5_000_000)
+      pair.compare(now)
+    }
   }
 }
