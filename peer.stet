@@ -25,6 +25,13 @@ pub data Tuning {
 
 pub type GapKind = restart | outage | stall | ordinary
 
+// A score that a silence reached under an earlier tiny delay, and so mustn't fall from.
+pub data Hold {
+  score: Int,
+  // The least delay that it was held under. At an earlier time, no more is held than this gives.
+  tiny_delay: TinyDelay,
+}
+
 pub type Peer {
   pub readonly last_heard: Moment,
   // The run number of its last heartbeat, if that had one.
@@ -35,6 +42,7 @@ pub type Peer {
   // Worked out at each heartbeat, so that asking for a score needn't read the window.
   pub readonly rhythm: Rhythm,
   pub readonly stalls: Stalls,
+  pub readonly hold: Hold? = none,
   // Until this time, heartbeats that were held up by an earlier gap may still be arriving.
   backlog_ends: Moment,
   // The rest are for claims, and are never stored.
@@ -227,6 +235,7 @@ pub fn Peer.hear(edit self, at: Moment, tuning: Tuning, run: u64? = none) {
   @stalls.drop_old(at, tuning.stall_memory)
 
   @last_heard = at
+  @hold = none
   @run = run
   @arrived = proof_only(if is_for_the_window { @arrived + [gap] } else { @arrived })
   @has_given_a_number = proof_only(@has_given_a_number or run is not none)
@@ -298,7 +307,25 @@ fn Peer.is_backlog(self, gap: Gap, at: Moment, tuning: Tuning) -> Bool {
 pub fn Peer.silence(self, now: Moment) -> Gap { max(now - @last_heard, 0s) }
 
 pub fn Peer.score(self, now: Moment, tuning: Tuning) -> Int {
-  @rhythm.score(@silence(now), tuning.tiny_delay, @stalls.allowance())
+  max(@score_under(tuning.tiny_delay, now), @held_score(now))
+}
+
+pub fn Peer.score_under(self, tiny_delay: TinyDelay, now: Moment) -> Int {
+  @rhythm.score(@silence(now), tiny_delay, @stalls.allowance())
+}
+
+pub fn Peer.held_score(self, now: Moment) -> Int {
+  hold = @hold else return 0
+  min(hold.score, @score_under(hold.tiny_delay, now))
+}
+
+// Keeps what the silence has scored up to `now`, under a tiny delay that's about to be replaced.
+pub fn Peer.hold_score(edit self, tiny_delay: TinyDelay, now: Moment) {
+  score = @score_under(tiny_delay, now)
+  if score == 0 { return }
+
+  before = @hold else Hold { score, tiny_delay }
+  @hold = Hold { score: max(score, before.score), tiny_delay: min(tiny_delay, before.tiny_delay) }
 }
 
 // A few even gaps don't show that a peer is punctual. So a newcomer is treated as one that's known

@@ -85,7 +85,10 @@ export fn Detector.new(settings: Settings) -> Detector fails BadSetting {
 
 // Changes the tiny delay for every peer, known or not. What's already remembered isn't judged
 // again.
-export fn Detector.set_tiny_delay(edit self, tiny_delay: Duration) fails BadSetting {
+//
+// A score never falls while the silence lasts, so what each peer had reached by `now` is held until
+// it's heard from. Give a time no earlier than any that was asked about since the last change.
+export fn Detector.set_tiny_delay(edit self, tiny_delay: Duration, now: Moment) fails BadSetting {
   claim succeeds == (tiny_delay >= 1ms)
   claim if fails { identical(self, old self) }
   claim if succeeds {
@@ -94,6 +97,7 @@ export fn Detector.set_tiny_delay(edit self, tiny_delay: Duration) fails BadSett
 
   if tiny_delay < 1ms { fail :tiny_delay_under_1ms }
 
+  for _, edit known in @peers { known.hold_score(@tuning.tiny_delay, now) }
   @tuning.tiny_delay = tiny_delay
 }
 

@@ -16,6 +16,9 @@ type ModelPeer {
   backlog_ends: Int,
   // The length of each stall that's remembered, and when it ended.
   stalls: List<(Int, Int)> = [],
+  // Its score when the tiny delay last changed in this silence. The model isn't asked about a time
+  // before that.
+  reached: Int = 0,
 }
 
 fn ModelPeer.new(settings: Settings, at: Int, run: u64?) -> ModelPeer {
@@ -46,6 +49,7 @@ fn ModelPeer.hear(edit self, at: Int, run: u64?) {
   gap = at - @last_heard
   if gap <= 0 { return }
   @last_heard = at
+  @reached = 0
 
   is_restart = @run is some(was) and run is some(now) and was != now
   is_outage = run is not none
@@ -74,7 +78,7 @@ fn ModelPeer.suspicion(self, now: Int) -> Suspicion {
   silence = max(now - @last_heard, 0)
   allowance = @stalls.sorted().reversed().get(1)?.0 else 0
   Suspicion {
-    score: max(silence - max(longest, allowance), 0) * 1000 / spread,
+    score: max(max(silence - max(longest, allowance), 0) * 1000 / spread, @reached),
     silence: silence * 1us,
     usual_spacing: usual * 1us,
     longest_spacing: longest * 1us,
@@ -104,20 +108,24 @@ fn Pair.beat(edit self, name: Name, gap: Int, run: u64? = none) {
   @compare(at + 7 * gap)
 }
 
-fn Pair.forget(edit self, name: Name) {
+fn Pair.forget(edit self, name: Name, now: Int = 0) {
   expect @detector.forget(name.name) == (@model.swap_remove(name) is not none)
-  @compare(0)
+  @compare(now)
 }
 
-fn Pair.set_tiny_delay(edit self, tiny_delay: Duration) {
+fn Pair.set_tiny_delay(edit self, tiny_delay: Duration, now: Int) {
+  moment = Moment.epoch() + now * 1us
   if tiny_delay < 1ms {
-    expect @detector.set_tiny_delay(tiny_delay) fails :tiny_delay_under_1ms
+    expect @detector.set_tiny_delay(tiny_delay, moment) fails :tiny_delay_under_1ms
     return
   }
 
-  @detector.set_tiny_delay(tiny_delay)
+  @detector.set_tiny_delay(tiny_delay, moment)
   @settings.tiny_delay = tiny_delay
-  for _, edit known in @model { known.settings.tiny_delay = tiny_delay }
+  for _, edit known in @model {
+    known.reached = known.suspicion(now).score
+    known.settings.tiny_delay = tiny_delay
+  }
 }
 
 fn Pair.compare(self, now: Int) {
@@ -194,26 +202,27 @@ test "it agrees about a quiet link with many stalls" (seed: Int) {
 
 const tiny_delays = [-1s, 999us, 1ms, 100ms, 700ms, 2s, 3s, 1m]
 
+// Both peers are on one clock here, so one is often far into a silence when the change comes.
 test "it agrees when the tiny delay keeps changing" (seed: Int) {
   var rng = random.new(seed)
-  var pair = Pair.new(Settings { window: 13 })
+  var pair = Pair.new(Settings { window: 13 }), now = 0
   for _ in 0..60 {
     name = Name.all[rng.below(2)]
-    if rng.chance(0.03) { pair.forget(name) }
+    if rng.chance(0.03) { pair.forget(name, now) }
 
-    gap = 10_000 * hundredths[rng.below(hundredths.size)]
+    gap = 10_000 * max(hundredths[rng.below(hundredths.size)], 0)
     run: u64? = if rng.chance(0.2) { runs[rng.below(runs.size)] } else { 1 }
-    if rng.chance(0.2) {
-      for _ in 0..13 { pair.beat(name, 1_000_000, run) }
+    steady = List.filled(if rng.chance(0.2) { 13 } else { 0 }, 1_000_000)
+    for wait in steady + [gap] {
+      now += wait
+      pair.beat(name, now - (pair.model.get(name)?.last_heard else 0), run)
     }
 
-    pair.beat(name, gap, run)
-
-    var now = pair.model.get(name)?.last_heard else 0
     for _ in 0..rng.below(4) {
-      pair.set_tiny_delay(tiny_delays[rng.below(tiny_delays.size)])
-      now += rng.below(5_000_000)
+      now += rng.below(3_000_000)
+      pair.set_tiny_delay(tiny_delays[rng.below(tiny_delays.size)], now)
       pair.compare(now)
+      pair.compare(now + rng.below(20_000_000))
     }
   }
 }

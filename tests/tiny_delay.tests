@@ -24,7 +24,9 @@ fn Watch.after(self, silence: Duration) -> Suspicion {
   @detector.suspicion("peer", @last_heard + silence) else panic("the peer is known")
 }
 
-fn Watch.change(edit self, tiny_delay: Duration) { @detector.set_tiny_delay(tiny_delay) }
+fn Watch.change(edit self, tiny_delay: Duration, silence: Duration = 0s) {
+  @detector.set_tiny_delay(tiny_delay, @last_heard + silence)
+}
 
 test "a known peer keeps its rhythm, and gets the new slack" {
   var watch = Watch.new()
@@ -101,4 +103,56 @@ test "a value under 1ms is refused, and changes nothing" {
 
   watch.change(1ms)
   expect watch.after(3500ms).score == 5000
+}
+
+test "a raise helps at once a peer that isn't yet overdue" {
+  var watch = Watch.new()
+  watch.change(2s, silence: each(-1h, 0s, 1s))
+  expect watch.after(3s).score == 1000
+}
+
+test "a raise holds a score where it is, until the new value gives more" {
+  var watch = Watch.new()
+  expect watch.after(2500ms).score == 3000
+
+  watch.change(2s, silence: 2500ms)
+  expect watch.after(each(2500ms, 3500ms, 7s)).score == 3000
+  expect watch.after(9s).score == 4000 and watch.after(11s).score == 5000
+}
+
+test "a held score isn't given for a time before it was reached" {
+  var watch = Watch.new()
+  watch.change(2s, silence: 1h)
+  expect watch.after(each(-1s, 0s, 1s)).score == 0
+  expect watch.after(2s).score == 2000
+}
+
+test "a lower value counts at once, and taking it back doesn't lower the score" {
+  var watch = Watch.new(Settings { tiny_delay: 2s })
+  watch.change(100ms, silence: 3s)
+  expect watch.after(3s).score == 4000
+
+  watch.change(2s, silence: 3500ms)
+  watch.change(1h, silence: each(0s, 2s, 4s))
+  expect watch.after(3s).score == 4000 and watch.after(4s).score == 5000
+}
+
+test "any heartbeat ends a hold, unless it's ignored" {
+  var watch = Watch.new()
+  watch.change(2s, silence: 3s)
+  watch.beat(0s)
+  expect watch.after(3s).score == 4000
+
+  (gap, run) = each((4s, 1), (4s, 2), (1h, 1))
+  watch.run = u64(run)
+  watch.beat(gap)
+  expect watch.after(3s).score == 1000
+}
+
+test "the gap that ends a hold is judged by the new value" {
+  var watch = Watch.new()
+  watch.beat(4s)
+  watch.change(2s, silence: 3s)
+  watch.beat(4s)
+  expect watch.after(0s).stall_allowance == 0s
 }
