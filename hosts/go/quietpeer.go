@@ -17,6 +17,7 @@ import (
 	"slices"
 	"strings"
 	"sync"
+	"sync/atomic"
 	"time"
 	"unsafe"
 )
@@ -40,6 +41,7 @@ type Settings struct {
 	// in telling an outage.
 	ExpectedSpacing time.Duration
 	// TinyDelay is a lateness that never scores more than 1. It's at least a millisecond.
+	// SetTinyDelay changes it on a Detector that's in use.
 	TinyDelay time.Duration
 	// Window is how many gaps between heartbeats are kept for each peer. It's at least 10.
 	Window int
@@ -88,7 +90,13 @@ type Detector struct {
 	origin   time.Time // The library is given times as offsets from this.
 	mutex    sync.RWMutex
 	handle   *C.quietpeer_Detector // It's nil once closed.
+	// asked is the latest moment that a score was asked for since TinyDelay was last set. It's atomic
+	// because those who ask share the lock.
+	asked atomic.Int64
 }
+
+// earliest is a moment that no other is before, so no peer has a score then.
+const earliest = math.MinInt64 / int64(time.Microsecond)
 
 // New returns a Detector that knows no peers. Close it to free its memory.
 func New(settings Settings) (*Detector, error) {
@@ -101,11 +109,17 @@ func New(settings Settings) (*Detector, error) {
 	})
 	union := unsafe.Pointer(&result.anon0)
 	if result.kind != C.quietpeer_DetectorOrBadSetting_ok {
-		return nil, fmt.Errorf("%w: %s", ErrBadSetting, settingRules[*(*C.quietpeer_BadSetting)(union)])
+		return nil, badSetting(*(*C.quietpeer_BadSetting)(union))
 	}
 
 	handle := *(*C.quietpeer_Detector)(union)
-	return &Detector{settings: settings, origin: time.Now(), handle: &handle}, nil
+	d := &Detector{settings: settings, origin: time.Now(), handle: &handle}
+	d.asked.Store(earliest)
+	return d, nil
+}
+
+func badSetting(which C.quietpeer_BadSetting) error {
+	return fmt.Errorf("%w: %s", ErrBadSetting, settingRules[which])
 }
 
 var settingRules = map[C.quietpeer_BadSetting]string{
@@ -116,8 +130,35 @@ var settingRules = map[C.quietpeer_BadSetting]string{
 	C.quietpeer_BadSetting_stall_memory_negative:         "StallMemory must not be negative",
 }
 
-// Settings returns what New was given.
-func (d *Detector) Settings() Settings { return d.settings }
+// Settings returns what New was given, with the last TinyDelay that was accepted.
+func (d *Detector) Settings() Settings {
+	d.mutex.RLock()
+	defer d.mutex.RUnlock()
+	return d.settings
+}
+
+// SetTinyDelay changes TinyDelay for every peer, known or not, and keeps all of their history. A value
+// that New would refuse gives the same error, and changes nothing.
+//
+// The new value counts at once, but a score never falls while the silence lasts. So each peer keeps
+// the score that it had at the latest time that was asked about, until it's heard from or the new
+// value gives more.
+func (d *Detector) SetTinyDelay(tinyDelay time.Duration) error {
+	d.mutex.Lock()
+	defer d.mutex.Unlock()
+	if d.handle == nil {
+		return ErrClosed
+	}
+
+	result := C.quietpeer_Detector_set_tiny_delay(d.handle, micros(tinyDelay), C.quietpeer_Moment(d.asked.Load()))
+	if result.kind != C.quietpeer_NothingOrBadSetting_ok {
+		return badSetting(*(*C.quietpeer_BadSetting)(unsafe.Pointer(&result.anon0)))
+	}
+
+	d.settings.TinyDelay = tinyDelay
+	d.asked.Store(earliest)
+	return nil
+}
 
 // Heartbeat records that a peer's heartbeat arrived. Its first one makes it known. One that's no
 // later than the peer's last is ignored.
@@ -153,6 +194,7 @@ func (d *Detector) Suspicion(peer string, now time.Time) (Suspicion, error) {
 		return Suspicion{}, err
 	}
 
+	d.noteAsked(moment)
 	found := C.quietpeer_Detector_suspicion(d.handle, borrow(peer), moment)
 	if !found.is_some {
 		return Suspicion{}, ErrUnknownPeer
@@ -186,7 +228,19 @@ func (d *Detector) reports(now time.Time) (C.quietpeer_ReportList, error) {
 		return C.quietpeer_ReportList{}, err
 	}
 
+	d.noteAsked(moment)
 	return C.quietpeer_Detector_reports(d.handle, moment), nil
+}
+
+// noteAsked dates the next SetTinyDelay. A time from its own caller wouldn't do, since another
+// goroutine may be given a later score before it gets the lock. The caller holds the mutex.
+func (d *Detector) noteAsked(moment C.quietpeer_Moment) {
+	for {
+		latest := d.asked.Load()
+		if int64(moment) <= latest || d.asked.CompareAndSwap(latest, int64(moment)) {
+			return
+		}
+	}
 }
 
 // Forget drops a peer and its history, or returns ErrUnknownPeer.

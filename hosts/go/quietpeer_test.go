@@ -238,6 +238,7 @@ func TestAClosedDetectorRefusesEveryCall(t *testing.T) {
 	wantError(t, detector.Heartbeat("ash", start), ErrClosed)
 	wantError(t, detector.HeartbeatWithRun("ash", start, 1), ErrClosed)
 	wantError(t, detector.Forget("ash"), ErrClosed)
+	wantError(t, detector.SetTinyDelay(0), ErrClosed)
 	_, err := detector.Suspicion("ash", start)
 	wantError(t, err, ErrClosed)
 	_, err = detector.Suspicions(start)
@@ -310,6 +311,7 @@ func TestEachCallTakesTheLock(t *testing.T) {
 		func() error { _, err := detector.Suspicion("birch", start); return err },
 		func() error { _, err := detector.Suspicions(start); return err },
 		func() error { return detector.Forget("birch") },
+		func() error { return detector.SetTinyDelay(time.Second) },
 	} {
 		busy.Add(1)
 		done.Add(1)
