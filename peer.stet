@@ -27,7 +27,7 @@ pub type GapKind = restart | outage | stall | ordinary
 
 // A score that a silence reached under an earlier tiny delay, and so mustn't fall from.
 pub data Hold {
-  score: Int,
+  score: Int where it > 0,
   // The least delay that it was held under. At an earlier time, no more is held than this gives.
   tiny_delay: TinyDelay,
 }
@@ -144,7 +144,7 @@ pub spec fn time_since_over(gaps: [Gap], normal: Gap) -> Int {
 pub fn Peer.new(first_heard: Moment, tuning: Tuning, run: u64? = none) -> Peer {
   claim result.last_heard == first_heard and result.follows(tuning)
   claim result.gaps.is_empty() and result.arrived.is_empty()
-  claim result.run == run and result.restarts == 0
+  claim result.run == run and result.restarts == 0 and result.hold is none
   claim result.stalls.kept.is_empty() and result.stalls.ever.is_empty()
   claim result.has_given_a_number == (run is not none)
 
@@ -251,6 +251,7 @@ pub spec fn is_next_peer(before: Peer, after: Peer, gap: Gap, run: u64?, tuning:
   }
 
   after.run == run
+    and after.hold is none
     and after.has_given_a_number == (before.has_given_a_number or run is not none)
     and after.restarts == before.restarts + Int(kind is :restart)
     and (kind is :stall or after.stalls.allowance() <= before.stalls.allowance())
@@ -321,11 +322,25 @@ pub fn Peer.held_score(self, now: Moment) -> Int {
 
 // Keeps what the silence has scored up to `now`, under a tiny delay that's about to be replaced.
 pub fn Peer.hold_score(edit self, tiny_delay: TinyDelay, now: Moment) {
+  claim is_held_peer(old self, self, tiny_delay, now)
+
   score = @score_under(tiny_delay, now)
   if score == 0 { return }
 
   before = @hold else Hold { score, tiny_delay }
   @hold = Hold { score: max(score, before.score), tiny_delay: min(tiny_delay, before.tiny_delay) }
+}
+
+// Only the hold changes. It takes in all that was scored up to `now`, and nothing that wasn't.
+pub spec fn is_held_peer(before: Peer, after: Peer, tiny_delay: TinyDelay, now: Moment) -> Bool {
+  reached = before.score_under(tiny_delay, now)
+
+  identical(after, Peer { ..before, hold: after.hold }) and match before.hold {
+    _ if reached == 0 => after.hold == before.hold
+    none => after.hold == Hold { score: reached, tiny_delay }
+    some(hold) => after.hold
+      == Hold { score: max(hold.score, reached), tiny_delay: min(hold.tiny_delay, tiny_delay) }
+  }
 }
 
 // A few even gaps don't show that a peer is punctual. So a newcomer is treated as one that's known

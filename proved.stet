@@ -1,7 +1,7 @@
 // The rules in NOTES.md that compare calls, or that speak of the harm to avoid.
 
-import ./peer { Peer, Tuning, gaps_since_over, is_plain, time_since_over }
-import ./quietpeer { Detector }
+import ./peer { Peer, Tuning, gaps_since_over, is_held_peer, is_plain, time_since_over }
+import ./quietpeer { BadSetting, Detector, Suspicion }
 import ./rhythm { Gap, Rhythm, TinyDelay }
 
 pub proof fn a_score_never_falls(detector: Detector, name: [u8], earlier: Moment, later: Moment) {
@@ -78,7 +78,8 @@ pub proof fn silence_counts_for_less_from_a_jittery_peer(
   claim if detector.suspicion(punctual, punctual_now) is some(high)
       and detector.suspicion(jittery, jittery_now) is some(low)
       and high.silence == low.silence
-      and high.stall_allowance == 0s {
+      and high.stall_allowance == 0s
+      and not detector.is_held(jittery, jittery_now) {
     high.score >= low.score
       and if high.score > 0
           and extra.micros() * 1000 >= longest.micros() + settings.tiny_delay.micros() {
@@ -121,7 +122,8 @@ pub proof fn silence_never_counts_for_more_from_a_lossy_peer(
       and detector.suspicion(lossy, lossy_now) is some(low)
       and high.silence == low.silence
       and high.stall_allowance == 0s
-      and not high.is_newcomer {
+      and not high.is_newcomer
+      and not detector.is_held(lossy, lossy_now) {
     high.score >= low.score
   }
 
@@ -147,7 +149,7 @@ pub proof fn a_tiny_delay_condemns_nobody(detector: Detector, name: [u8], now: M
   claim if detector.suspicion(name, now) is some(found)
       and found.silence
         <= found.usual_spacing + max(detector.settings().tiny_delay, found.usual_spacing / 2) {
-    found.score <= 1000
+    found.score <= 1000 or detector.is_held(name, now)
   }
 }
 
@@ -240,7 +242,9 @@ pub fn an_outage_delays_the_next_notice_by_a_bounded_step(
 // This is what `time_to_notice` means.
 pub proof fn scores_5_after_time_to_notice(detector: Detector, name: [u8], now: Moment) {
   claim if detector.suspicion(name, now) is some(found) {
-    (found.score >= 5000) == (found.silence.micros() >= detector.time_to_notice(name))
+    (found.score >= 5000)
+      == (found.silence.micros() >= detector.time_to_notice(name)
+        or detector.held_score(name, now) >= 5000)
   }
 }
 
@@ -285,4 +289,144 @@ pub proof fn an_allowance_takes_two_real_stalls(detector: Detector, name: [u8], 
       and detector.gaps_from(name).count(gap => gap >= found.stall_allowance) >= 2
       and found.stall_allowance <= max(settings.longest_stall, settings.expected_spacing * 4)
   }
+}
+
+// Rules 11 and 12.
+pub fn a_change_loses_no_history(edit detector: Detector, tiny_delay: Duration, now: Moment)
+    fails BadSetting {
+  claim if fails { identical(detector, old detector) }
+  claim every name: List<u8>, at: Moment {
+    match (old detector).suspicion(name, at) {
+      none => detector.suspicion(name, at) is none
+      some(before) => detector.suspicion(name, at) is some(after)
+        and after == Suspicion { ..before, score: after.score }
+    }
+  }
+
+  detector.set_tiny_delay(tiny_delay, now)
+}
+
+// Rule 1 across changes. What was scored up to `now` is held, and no later change lowers what's
+// held.
+pub fn a_change_never_lowers_a_score(
+  edit detector: Detector,
+  tiny_delay: Duration,
+  now: Moment,
+  name: [u8],
+  earlier: Moment,
+  later: Moment,
+) fails BadSetting {
+  proved require earlier <= later
+
+  claim detector.held_score(name, later) >= (old detector).held_score(name, earlier)
+  claim if succeeds and earlier <= now and (old detector).suspicion(name, earlier) is some(first) {
+    detector.held_score(name, later) >= first.score
+      and detector.suspicion(name, later) is some(second)
+      and second.score >= first.score
+  }
+
+  detector.set_tiny_delay(tiny_delay, now)
+  proof if (old detector).peer_named(name) is some(before)
+      and detector.peer_named(name) is some(after) {
+    holding_keeps_the_score(
+      before,
+      after,
+      (old detector).settings().tiny_delay,
+      now,
+      earlier,
+      later,
+    )
+  }
+}
+
+// The harm that a hold could do is to keep the new slack from a peer. But it only ever keeps a
+// score that the peer had already reached.
+pub fn a_change_holds_no_more_than_was_reached(
+  edit detector: Detector,
+  tiny_delay: Duration,
+  now: Moment,
+  name: [u8],
+  at: Moment,
+) fails BadSetting {
+  claim if succeeds and (old detector).suspicion(name, now) is some(reached) {
+    detector.held_score(name, now) == reached.score
+      and detector.held_score(name, at) <= max(reached.score, (old detector).most_held(name))
+      and detector.most_held(name) <= max(reached.score, (old detector).most_held(name))
+  }
+
+  detector.set_tiny_delay(tiny_delay, now)
+  proof if (old detector).peer_named(name) is some(before)
+      and detector.peer_named(name) is some(after) {
+    holding_keeps_the_score(before, after, (old detector).settings().tiny_delay, now, now, now)
+  }
+}
+
+// Rule 13, and what a score is after a change.
+pub proof fn a_score_is_the_formulas_unless_it_is_held(
+  detector: Detector,
+  name: [u8],
+  now: Moment,
+) {
+  claim if not detector.has_been_changed() {
+    detector.held_score(name, now) == 0 and not detector.is_held(name, now)
+  }
+
+  claim if detector.suspicion(name, now) is some(found) {
+    rhythm = Rhythm { usual: found.usual_spacing, longest: found.longest_spacing }
+    found.score
+      == if detector.is_held(name, now) {
+        detector.held_score(name, now)
+      } else {
+        rhythm.score(found.silence, detector.settings().tiny_delay, found.stall_allowance)
+      }
+  }
+}
+
+proof fn holding_keeps_the_score(
+  before: Peer,
+  after: Peer,
+  tiny_delay: TinyDelay,
+  now: Moment,
+  earlier: Moment,
+  later: Moment,
+) {
+  require is_held_peer(before, after, tiny_delay, now), earlier <= later
+
+  claim after.held_score(later) >= before.held_score(earlier)
+  claim earlier > now or after.held_score(later) >= before.score_under(tiny_delay, earlier)
+  claim after.held_score(now) == max(before.held_score(now), before.score_under(tiny_delay, now))
+
+  if earlier <= now {
+    less_delay_never_scores_less(before, tiny_delay, tiny_delay, earlier, now)
+  }
+
+  if after.hold is some(hold) {
+    prove after.score_under(hold.tiny_delay, later) == before.score_under(hold.tiny_delay, later)
+    prove after.score_under(hold.tiny_delay, now) == before.score_under(hold.tiny_delay, now)
+    if hold.tiny_delay <= tiny_delay {
+      less_delay_never_scores_less(before, hold.tiny_delay, tiny_delay, earlier, later)
+      less_delay_never_scores_less(before, hold.tiny_delay, tiny_delay, now, now)
+    }
+
+    if before.hold is some(was) {
+      less_delay_never_scores_less(before, hold.tiny_delay, was.tiny_delay, earlier, later)
+      less_delay_never_scores_less(before, hold.tiny_delay, was.tiny_delay, now, now)
+    }
+  }
+}
+
+proof fn less_delay_never_scores_less(
+  known: Peer,
+  less: TinyDelay,
+  more: TinyDelay,
+  earlier: Moment,
+  later: Moment,
+) {
+  require less <= more, earlier <= later
+
+  claim known.score_under(less, later) >= known.score_under(more, earlier)
+
+  prove known.rhythm.spread(less) <= known.rhythm.spread(more)
+  prove known.score_under(less, later) >= known.score_under(less, earlier)
+  prove known.score_under(less, earlier) >= known.score_under(more, earlier)
 }

@@ -8,7 +8,7 @@ pub module
 // A panic would take the caller's daemon down with it.
 must not panic
 
-import ./peer { Peer, Tuning, is_a_bounded_step, is_next_peer, is_next_window }
+import ./peer { Peer, Tuning, is_a_bounded_step, is_held_peer, is_next_peer, is_next_window }
 import ./rhythm { Gap }
 
 export const min_window = peer.gaps_to_settle
@@ -55,9 +55,17 @@ pub data Suspicion {
 pub data Report { name: List<u8>, suspicion: Suspicion }
 
 // Names are bytes and not text, because a Go string needn't be UTF-8.
-pub type Detector { tuning: Tuning, peers: Map<List<u8>, Peer> }
+pub type Detector {
+  tuning: Tuning,
+  peers: Map<List<u8>, Peer>,
+  // Whether the tiny delay was ever changed. It's for claims, and is never stored.
+  was_changed: ProofOnly<Bool> = proof_only(false),
+}
   claim every _, known in @peers { known.follows(@tuning) }
-  claim every method except [set_tiny_delay] { @tuning == old @tuning }
+  claim every method except [set_tiny_delay] {
+    @tuning == old @tuning and @was_changed == old @was_changed
+  }
+  claim @was_changed or every _, known in @peers { known.hold is none }
 
 export fn default_settings() -> Settings { Settings {} }
 
@@ -68,7 +76,9 @@ export fn Detector.new(settings: Settings) -> Detector fails BadSetting {
       and settings.window >= 10
       and settings.longest_stall >= 0s
       and settings.stall_memory >= 0s)
-  claim if succeeds { result.settings() == settings and result.peers.is_empty() }
+  claim if succeeds {
+    result.settings() == settings and result.peers.is_empty() and not result.was_changed
+  }
 
   Settings { expected_spacing, tiny_delay, window, longest_stall, stall_memory } = settings
   if expected_spacing <= 0s { fail :expected_spacing_not_positive }
@@ -95,10 +105,23 @@ export fn Detector.set_tiny_delay(edit self, tiny_delay: Duration, now: Moment) 
     @settings() == Settings { ..(old self).settings(), tiny_delay }
   }
 
+  // Each peer keeps all that it had, and only its hold may change.
+  claim @peers.size == (old @peers).size
+  claim if succeeds {
+    every name: List<u8> {
+      match (old @peers).get(name) {
+        none => not @peers.has(name)
+        some(before) => @peers.get(name) is some(known)
+          and is_held_peer(before, known, old @tuning.tiny_delay, now)
+      }
+    }
+  }
+
   if tiny_delay < 1ms { fail :tiny_delay_under_1ms }
 
   for _, edit known in @peers { known.hold_score(@tuning.tiny_delay, now) }
   @tuning.tiny_delay = tiny_delay
+  @was_changed = proof_only(true)
 }
 
 // Records that a peer's heartbeat arrived. Its first one makes it known.
@@ -169,8 +192,10 @@ export fn Detector.suspicion(self, name: [u8], now: Moment) -> Suspicion? {
   claim (result is none) == not @peers.has(name)
   claim if result is some(found) and @peers.get(name) is some(known) {
     found.silence == max(now - known.last_heard, 0s)
-      and found.score
-        == known.rhythm.score(found.silence, @tuning.tiny_delay, found.stall_allowance)
+      and found.score == max(
+        known.rhythm.score(found.silence, @tuning.tiny_delay, found.stall_allowance),
+        known.held_score(now),
+      )
       and found.usual_spacing == known.rhythm.usual
       and found.longest_spacing == known.rhythm.longest
       and found.is_newcomer == (known.gaps.size < 10)
@@ -248,6 +273,26 @@ internal spec fn Detector.has_had_a_number_from(self, name: [u8]) -> Bool {
   @peers.get(name) is some(known) and known.has_given_a_number
 }
 
+internal spec fn Detector.has_been_changed(self) -> Bool { @was_changed }
+
+internal spec fn Detector.peer_named(self, name: [u8]) -> Peer? { @peers.get(name) }
+
+// What a change of the tiny delay has kept a peer's score from falling under.
+internal spec fn Detector.held_score(self, name: [u8], now: Moment) -> Int {
+  if @peers.get(name) is some(known) { known.held_score(now) } else { 0 }
+}
+
+internal spec fn Detector.most_held(self, name: [u8]) -> Int {
+  @peers.get(name)?.hold?.score else 0
+}
+
+// True while that's more than the present tiny delay gives.
+internal spec fn Detector.is_held(self, name: [u8], now: Moment) -> Bool {
+  @peers.get(name) is some(known)
+    and known.held_score(now) > known.score_under(@tuning.tiny_delay, now)
+}
+
+// This is by the present tiny delay. A held score may be 5 sooner.
 internal spec fn Detector.time_to_notice(self, name: [u8]) -> Int {
   if @peers.get(name) is some(known) {
     known.rhythm.time_to_notice(@tuning.tiny_delay, known.stalls.allowance())
