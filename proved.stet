@@ -401,8 +401,6 @@ proof fn holding_keeps_the_score(
   }
 
   if after.hold is some(hold) {
-    prove after.score_under(hold.tiny_delay, later) == before.score_under(hold.tiny_delay, later)
-    prove after.score_under(hold.tiny_delay, now) == before.score_under(hold.tiny_delay, now)
     if hold.tiny_delay <= tiny_delay {
       less_delay_never_scores_less(before, hold.tiny_delay, tiny_delay, earlier, later)
       less_delay_never_scores_less(before, hold.tiny_delay, tiny_delay, now, now)
@@ -427,6 +425,4 @@ proof fn less_delay_never_scores_less(
   claim known.score_under(less, later) >= known.score_under(more, earlier)
 
   prove known.rhythm.spread(less) <= known.rhythm.spread(more)
-  prove known.score_under(less, later) >= known.score_under(less, earlier)
-  prove known.score_under(less, earlier) >= known.score_under(more, earlier)
 }
