@@ -62,7 +62,7 @@ for _, s := range all {
 | Setting | Default | Meaning |
 |-|-|-|
 | `ExpectedSpacing` | 1s | How often peers are meant to send. It's for newcomers, and for telling an outage. If peers differ, give the slowest. |
-| `TinyDelay` | 100ms | A lateness that never scores more than 1. At least 1ms. |
+| `TinyDelay` | 100ms | A lateness that never scores more than 1. At least 1ms. It alone can be [changed later](#changing-the-tiny-delay). |
 | `Window` | 150 | How many gaps are kept for each peer. At least 10. A heartbeat's cost grows with it. |
 | `LongestStall` | 30s | With run numbers, a longer gap is an outage, if it's over four times `ExpectedSpacing` too. At least 0. |
 | `StallMemory` | 1h | With run numbers, how long a stall is remembered for. At least 0. |
@@ -164,6 +164,39 @@ What's said above of outages and stalls differs in these ways, and the rest stil
 Code from before run numbers compiles as it is, unless it lists the fields of `Settings` or `Suspicion`
 by position. If it doesn't start from `DefaultSettings`, the two new settings are zero.
 
+## Changing the tiny delay
+
+To give every peer more slack while the network is congested, and to take it back afterwards:
+
+```go
+usual := detector.Settings().TinyDelay
+if err := detector.SetTinyDelay(2 * time.Second); err != nil {
+	return err
+}
+
+// Once the congestion is over:
+if err := detector.SetTinyDelay(usual); err != nil {
+	return err
+}
+```
+
+In between, a punctual 1s peer scores 5 after 11s, and not 3.5s. The new value counts at once, for known
+peers and new ones: in the score, in how far a long gap is cut down, and in what's a stall. Every peer
+keeps its history, and what's already remembered isn't judged again. A value under 1ms gives
+`ErrBadSetting`, and changes nothing. A change took about 0.1 ms with 10,000 peers.
+
+- **A raise doesn't take back a score,** since a score never falls while the silence lasts. Each peer's
+  is *held* at what it was at the latest time that you asked about since the last change, until the peer
+  is heard from or the new value gives more. So a punctual 1s peer that scored 3 after 2.5s stays at 3
+  until 7s, and scores 5 after 11s. One that has reached 5 stays condemned until it's heard from.
+- That latest time is one for all peers. If it's in a peer's future, as it can be when each has its own
+  clock, the old value goes on counting for that peer until then, or until its next heartbeat.
+- **Lowering it can condemn a peer at once,** if it's in a silence that only the slack excused. And long
+  gaps that came meanwhile were cut down less, so two of them make a peer look erratic until one leaves
+  the window.
+
+In Stet, it's `detector.set_tiny_delay(2s, now)`, where you supply that latest time.
+
 ## If your daemon is paused
 
 A stop signal, a frozen machine or blocked output makes every peer look silent. Reading what's waiting
@@ -218,6 +251,18 @@ All that follows holds for such a peer. It holds with numbers too, unless it say
 "gaps" leaves out restarts and outages. So a limit that allows one outage allows one stall, and any
 number of restarts and outages.
 
+**Changing the tiny delay**
+- A change is accepted just when the value is at least 1ms, and leaves the other settings alone. One
+  that's refused changes nothing.
+- A change leaves each peer's window and stalls as they were, and all that's reported of it but the score.
+- No score that was given for a time up to the change's falls while that silence lasts, however many
+  changes follow. That Go dates a change late enough is only tested.
+- A score is the formula's with the present `TinyDelay`, unless more is held. What's held is never more
+  than the peer scored at some change in this silence, and any heartbeat that isn't ignored ends it.
+  Nothing is held in a detector that's never been changed.
+
+Elsewhere in this section, `TinyDelay` means its present value.
+
 **Settings and the window**
 - Settings are accepted just when they're within their limits, and are kept as they were given.
 - A gap is remembered whole if it scored under 2, and otherwise as a silence that scores 2. The
@@ -233,11 +278,11 @@ number of restarts and outages.
 - A peer's score never falls as time passes with no heartbeat from it. A heartbeat whose time is no
   later than its last one changes nothing, and nor does hearing from or forgetting another peer.
 - A peer that's past its usual spacing by no more than `TinyDelay`, or by half that spacing, scores
-  at most 1.
+  at most 1, unless a higher score is being held.
 - Asking about all peers reports on each of them once, just as asking about it alone would.
 - The library's Stet code never panics. Running out of memory ends the process, as it does in Go.
 
-**Punctual and erratic peers**
+**Punctual and erratic peers,** under one `TinyDelay`, and unless the erratic one's score is being held
 - For the same silence, a more erratic peer never scores more than a punctual one. More erratic means
   that none of its `longest`, its `longest - usual` and its allowance is smaller. If its
   `max(longest, allowance)` is greater by the punctual peer's spread, it scores at least 1 less, once
@@ -266,7 +311,7 @@ number of restarts and outages.
   it would have just before. For a newcomer, or a heartbeat that isn't late, the limit is 5 times,
   plus 3µs of rounding. These limits are for one heartbeat. Later ones can add to the time. They
   don't hold for a stall with run numbers, which can set the allowance in one step, and they aren't
-  proved for a peer that has an allowance.
+  proved for a peer that has an allowance. They leave out a held score, and a change of `TinyDelay`.
 - No outage is held on to for long. Whatever came before, say that a peer has had no gap over `b` for
   more than `5 minutes + 2 * Window * b`. Then it isn't a newcomer, and its longest spacing is at most
   `b`. With the defaults, a punctual 1s peer is there in just over 10 minutes. This is only for a peer
@@ -275,14 +320,15 @@ number of restarts and outages.
 ## What's only tested
 
 - Which short gaps are taken for a backlog, as after a restart or an outage. tests/model.tests compares
-  every answer with a plain model's, under generated settings, heartbeats and run numbers.
+  every answer with a plain model's, under generated settings, heartbeats, run numbers and changes.
 - How well it works: how links that are outside the two cases above compare, how few false alarms
   there are, and which stalls are learned. tests/traces.tests plays made-up traces of steady,
   jittery, lossy and stalling links, and tests/runs.tests some with run numbers. It hasn't been tried on
   a real cluster's traces. One erratic link is known to score more than a punctual one: the one with a
   slow catch-up, above.
-- The default settings, and all of the Go code: how it passes settings and times, its locks, that
-  it frees the library's memory, and the daemon's flags and decisions. Its pauses are tested on a
-  made-up clock, and by stopping the real program while 1,000 peers beat.
+- The default settings, and all of the Go code: how it passes settings and times, its locks, how it
+  dates a change of `TinyDelay`, that it frees the library's memory, and the daemon's flags and
+  decisions. Its pauses are tested on a made-up clock, and by stopping the real program while 1,000
+  peers beat.
 
 Speed and the memory for each peer were measured by hand.
