@@ -243,36 +243,42 @@ The proofs cover the Stet code, for any settings and any order of calls. They st
 - A restart or an outage ends the silence. It leaves the window and both spacings as they were, and
   doesn't raise the allowance, however many have come before.
 - Stalls are kept and dropped as is said above, and the allowance is the second longest that's kept.
-- An allowance is never more than the second longest stall that the peer has had, nor more than the
-  longest gap that isn't an outage.
+- An allowance is never more than the second longest stall that the peer has had, nor more than
+  `LongestStall` or four times `ExpectedSpacing`, whichever is more.
 - A peer that has never given a number has no allowance and no restarts.
 
-All that follows holds for such a peer. It holds with numbers too, unless it says otherwise, but then
-"gaps" leaves out restarts and outages. So a limit that allows one outage allows one stall, and any
-number of restarts and outages.
+Unless a rule below says otherwise, it holds with or without run numbers, and a condition on a peer's
+gaps is on all of them since it became known, not just those in its window. With run numbers, restarts
+and outages don't count as gaps. So where a rule allows one outage, such a peer may have one stall, and
+any number of restarts and outages.
 
 **Changing the tiny delay**
 - A change is accepted just when the value is at least 1ms, and leaves the other settings alone. One
   that's refused changes nothing.
 - A change leaves each peer's window and stalls as they were, and all that's reported of it but the score.
-- No score that was given for a time up to the change's falls while that silence lasts, however many
-  changes follow. That Go dates a change late enough is only tested.
+- Each change has a date. A score that was given for that time or an earlier one never falls while the
+  silence lasts, however many changes follow.
 - A score is the formula's with the present `TinyDelay`, unless more is held. What's held is never more
-  than the peer scored at some change in this silence, and any heartbeat that isn't ignored ends it.
-  Nothing is held in a detector that's never been changed.
+  than the peer's score for the date of some change in this silence. Any heartbeat that isn't ignored
+  ends the hold, and nothing is held in a detector that's never been changed.
 
-Elsewhere in this section, `TinyDelay` means its present value.
+Go dates a change by the latest time that you asked about since the last one, for any peer. That's only
+tested. If the date is in a peer's future, what's held can be a score that the peer hasn't reached yet,
+so a raise may give it no slack until it's next heard from.
+
+Below, `TinyDelay` means its present value.
 
 **Settings and the window**
 - Settings are accepted just when they're within their limits, and are kept as they were given.
-- A gap is remembered whole if it scored under 2, and otherwise as a silence that scores 2. The
-  oldest gap leaves a full window. No gap is skipped unless it's under half the usual spacing, or
+- A gap enters the window whole if it scores under 2 when it ends, and otherwise as a silence that
+  scores 2. That's by the formula with no allowance, so a gap that the allowance excused is cut down too.
+- The oldest gap leaves a full window. No gap is skipped unless it's under half the usual spacing, or
   for a newcomer, half the expected one.
-- Once a peer has 2 gaps, its usual spacing is the mean of its window without the longest gap. Its
+- Once a peer's window has 2 gaps, its usual spacing is their mean without the longest one. Its
   longest spacing is the window's second longest gap, or what a newcomer is given if that's more.
 - Call a peer's gaps *plain* if each is less than twice every other, and is from half to four times
   `ExpectedSpacing`. Then none is cut down or skipped, so the window is just the last `Window` gaps
-  that arrived.
+  that arrived. A single lost heartbeat is usually enough to break this.
 
 **Scores**
 - A peer's score never falls as time passes with no heartbeat from it. A heartbeat whose time is no
@@ -290,8 +296,9 @@ Elsewhere in this section, `TinyDelay` means its present value.
 - That it never scores more is proved from the two peers' heartbeats in two cases. In both, the
   punctual one is no longer a newcomer, and has no allowance.
   - Both have plain gaps. The punctual one's last `Window` gaps are all from `a` to `b`. The other's
-    average no more than `b`, but two of them are over `b` by at least `b - a`. If they're over by a
-    further thousandth of `b + TinyDelay`, it scores less whenever the punctual one is above 0.
+    last `Window` average no more than `b`, but two of them are over `b` by at least `b - a`. If
+    they're over by a further thousandth of `b + TinyDelay`, it scores less whenever the punctual one is
+    above 0.
   - The punctual one's gaps are all the same, and no longer than `ExpectedSpacing`. The other's are
     never shorter than those, whatever it loses and however long its outages are.
 
@@ -312,10 +319,10 @@ Elsewhere in this section, `TinyDelay` means its present value.
   plus 3µs of rounding. These limits are for one heartbeat. Later ones can add to the time. They
   don't hold for a stall with run numbers, which can set the allowance in one step, and they aren't
   proved for a peer that has an allowance. They leave out a held score, and a change of `TinyDelay`.
-- No outage is held on to for long. Whatever came before, say that a peer has had no gap over `b` for
-  more than `5 minutes + 2 * Window * b`. Then it isn't a newcomer, and its longest spacing is at most
-  `b`. With the defaults, a punctual 1s peer is there in just over 10 minutes. This is only for a peer
-  that has never given a number, since one that keeps restarting keeps its window.
+- No outage is held on to for long. Whatever came before, say that a peer has kept beating for more
+  than `5 minutes + 2 * Window * b`, with no gap over `b` in that time. Then it isn't a newcomer, and its
+  longest spacing is at most `b`. With the defaults, a punctual 1s peer is there in just over 10 minutes.
+  This is only for a peer that has never given a number, since one that keeps restarting keeps its window.
 
 ## What's only tested
 
