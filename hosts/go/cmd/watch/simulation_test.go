@@ -15,8 +15,8 @@ import (
 
 const ms = time.Millisecond
 
-// A place is where a pause finds the daemon. One in its own code, or in its output, comes between
-// two readings of the clock.
+// A place is where a pause finds the daemon. One in its own code comes between two readings of the
+// clock.
 type place int
 
 const (
@@ -24,6 +24,7 @@ const (
 	beforeTheClock
 	afterTheClock
 	places
+	inTheOutput // No pause is planned here, since printTime says how long that takes.
 )
 
 // A pause begins when the daemon is next at its place, once it has been awake for long enough.
@@ -43,6 +44,8 @@ type cluster struct {
 	maxRoom int                                     // How many it can be made to hold, if that's more.
 	pauses  []pause
 	after   time.Duration // How long to go on for after the last pause.
+	// How long a line takes to print, if it's begun at this time.
+	printTime func(at time.Duration) time.Duration
 
 	net.PacketConn
 	start                  time.Time
@@ -143,6 +146,11 @@ func (c *cluster) Write(line []byte) (int, error) {
 		c.evictions[peer] = append(c.evictions[peer], c.clock)
 	} else if strings.Contains(string(line), "restarted") {
 		c.restarts[peer]++
+	}
+	if c.printTime != nil {
+		done := c.clock + c.printTime(c.clock)
+		c.paused = append(c.paused, [2]time.Duration{c.clock, done})
+		c.passTo(done, inTheOutput)
 	}
 	return len(line), nil
 }
