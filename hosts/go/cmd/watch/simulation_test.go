@@ -53,6 +53,7 @@ type cluster struct {
 	beats                  int // How many have been due so far.
 	waiting                []string
 	paused                 [][2]time.Duration
+	lines                  []string
 	evictions              map[int][]time.Duration
 	restarts               map[int]int
 	atTheEnd               []quietpeer.Suspicion
@@ -142,6 +143,7 @@ func (c *cluster) Write(line []byte) (int, error) {
 		panic(err)
 	}
 
+	c.lines = append(c.lines, string(line))
 	if strings.Contains(string(line), "evicted") {
 		c.evictions[peer] = append(c.evictions[peer], c.clock)
 	} else if strings.Contains(string(line), "restarted") {
