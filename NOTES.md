@@ -18,8 +18,8 @@
    no more than half a second later than if its silence had begun when the pause ended. Pauses that
    keep coming don't put that off for ever.
 6. What one peer does never changes another's score.
-7. The daemon's own pause never gets a peer evicted that kept its rhythm. But where repeated pauses
-   make a live peer look just like a dead one, rule 5 wins, and it's evicted.
+7. Neither the daemon's own pause nor slow output gets a peer evicted that kept its rhythm. But where
+   repeated pauses make a live peer look just like a dead one, rule 5 wins, and it's evicted.
 8. Between heartbeats with run numbers, restarts and outages are never learned, however many there
    are: neither raises a peer's usual spacing, longest spacing or stall allowance.
 9. The stall allowance is never more than the second longest stall that the peer has really had, so

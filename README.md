@@ -204,7 +204,8 @@ doesn't cure that, since a full socket drops heartbeats. So keep the pause from 
 `watch` does in [pause.go](hosts/go/cmd/watch/pause.go) and [main.go](hosts/go/cmd/watch/main.go).
 
 1. **Notice it.** Read with a short deadline, and check the clock before you use any time. If it's
-   well past when you should have run, you were paused.
+   well past when you should have run, you were paused. Do nothing slow between reads, since waits that
+   are each too short to notice add up. `watch` listens for 0.1s, and then prints all of that round's lines.
 2. **Leave it out of each peer's silence.** Keep a clock for each peer that stands still during a
    pause, and use that for its heartbeats and its `Suspicion`. Don't start the silence again, or hold
    off evictions for a while, since pauses that keep coming would then keep the dead for ever.
@@ -228,6 +229,7 @@ it has listened to the usual length of silence, which is 3.5s for a punctual 1s 
   peer whose heartbeats are all dropped can't be told from a dead one, and is evicted.
 - A pause of under 0.15s may go unseen. It's then learned as jitter, so two of them can take a punctual
   1s peer from 3.5s to about 4.4s. It can also add that much to a stall.
+- Slow output is a pause like any other, so while there's much to print, a death takes longer to notice.
 - A peer that's already known to have long gaps is taken to have had one in each long pause. So it
   keeps its longest spacing for as long as two of those pauses are in its window.
 - A stall that a pause cuts is remembered as shorter than it was, or not at all. If that happens to

@@ -129,6 +129,12 @@ func (m *membership) makeRoom(socket net.PacketConn) {
 
 // serve reads heartbeats and reviews the peers until the context ends.
 func (m *membership) serve(ctx context.Context, socket net.PacketConn) error {
+	// A round's lines are printed together at its end, where a slow output is seen as one pause. Between
+	// reads, each wait could be too short to see, while the daemon fell ever further behind.
+	held := &heldOutput{out: m.out}
+	m.out = held
+	defer held.flush()
+
 	datagram := make([]byte, 1<<16)
 	now := m.now()
 	for ctx.Err() == nil {
@@ -158,6 +164,7 @@ func (m *membership) serve(ctx context.Context, socket net.PacketConn) error {
 		if err := m.review(now); err != nil {
 			return err
 		}
+		held.flush()
 	}
 	return nil
 }

@@ -220,7 +220,7 @@ func TestAPauseEvictsNobodyWhoseHeartbeatIsWaiting(t *testing.T) {
 	// The daemon stops after the review that follows its pause.
 	ctx, stop := context.WithTimeout(context.Background(), 30*time.Second)
 	defer stop()
-	out := &slowOutput{meanwhile: func() { beat(); stop() }}
+	out := &slowOutput{meanwhile: func() { beat(); time.AfterFunc(time.Second+reviewEvery/2, stop) }}
 	beat()
 	must(t, newMembership(detector, out).serve(ctx, socket))
 	if out.String() != joined {
