@@ -1,8 +1,10 @@
 package main
 
 import (
+	"cmp"
 	"context"
 	"fmt"
+	"math"
 	"math/rand"
 	"net"
 	"os"
@@ -33,6 +35,9 @@ type pause struct {
 	place         place
 }
 
+// ash is the number of the peer that follows a cluster's trace. It's the first in order of name.
+const ash = -1
+
 // cluster is the daemon's clock, socket and output, in made-up time. Its peers are numbered, and
 // their heartbeats are spread evenly over the spacing.
 type cluster struct {
@@ -45,7 +50,10 @@ type cluster struct {
 	pauses  []pause
 	after   time.Duration // How long to go on for after the last pause.
 	// How long a line takes to print, if it's begun at this time.
-	printTime func(at time.Duration) time.Duration
+	printTime   func(at time.Duration) time.Duration
+	trace       []time.Duration // When the heartbeats of one more peer, ash, arrive.
+	until       time.Duration   // It goes on for at least this long.
+	stallMemory time.Duration   // Zero is for the default.
 
 	net.PacketConn
 	start                  time.Time
@@ -63,6 +71,7 @@ type cluster struct {
 func (c *cluster) run(t *testing.T) {
 	settings := quietpeer.DefaultSettings()
 	settings.ExpectedSpacing = c.spacing
+	settings.StallMemory = cmp.Or(c.stallMemory, settings.StallMemory)
 	detector, err := quietpeer.New(settings)
 	must(t, err)
 	defer detector.Close()
@@ -79,8 +88,15 @@ func (c *cluster) run(t *testing.T) {
 	must(t, err)
 }
 
-func (c *cluster) nextBeat() time.Duration {
-	return time.Duration(c.beats) * c.spacing / time.Duration(c.peers)
+func (c *cluster) nextBeat() (peer int, at time.Duration) {
+	at = math.MaxInt64
+	if c.peers > 0 {
+		peer, at = c.beats%c.peers, time.Duration(c.beats)*c.spacing/time.Duration(c.peers)
+	}
+	if len(c.trace) > 0 && c.trace[0] < at {
+		return ash, c.trace[0]
+	}
+	return peer, at
 }
 
 // passTo moves the clock on, or to the end of a pause that's due at this place by then.
@@ -91,16 +107,22 @@ func (c *cluster) passTo(until time.Duration, here place) {
 		c.paused, c.pauses, c.woken = append(c.paused, [2]time.Duration{began, until}), c.pauses[1:], until
 	}
 
-	for c.clock = until; c.nextBeat() <= c.clock; c.beats++ {
-		if peer := c.beats % c.peers; len(c.waiting) < c.room && c.isSent(peer, c.nextBeat()) {
+	c.clock = until
+	for peer, at := c.nextBeat(); at <= c.clock; peer, at = c.nextBeat() {
+		if peer == ash {
+			c.trace = c.trace[1:]
+		} else {
+			c.beats++
+		}
+		if len(c.waiting) < c.room && (peer == ash || c.isSent(peer, at)) {
 			datagram := fmt.Sprint(peer)
 			if c.runAt != nil {
-				datagram += c.runAt(peer, c.nextBeat())
+				datagram += c.runAt(peer, at)
 			}
 			c.waiting = append(c.waiting, datagram)
 		}
 	}
-	if len(c.pauses) == 0 && c.clock > c.woken+c.after {
+	if len(c.pauses) == 0 && c.clock > max(c.woken+c.after, c.until) {
 		c.stop()
 	}
 }
@@ -132,7 +154,8 @@ func (c *cluster) ReadFrom(datagram []byte) (int, net.Addr, error) {
 			c.passTo(c.clock, inARead)
 			return size, nil, nil
 		}
-		c.passTo(min(c.nextBeat(), c.deadline), inARead)
+		_, next := c.nextBeat()
+		c.passTo(min(next, c.deadline), inARead)
 	}
 	return 0, nil, os.ErrDeadlineExceeded
 }
