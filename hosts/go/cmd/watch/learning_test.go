@@ -3,6 +3,8 @@
 package main
 
 import (
+	"fmt"
+	"math/rand"
 	"slices"
 	"testing"
 	"time"
@@ -48,4 +50,37 @@ func TestALongPauseDoesNotGetAStallingLinkEvictedAgain(t *testing.T) {
 		spacing: sec, room: 1000, trace: stalling(time.Minute, 80*time.Minute), until: 80 * time.Minute,
 		pauses: []pause{{70*time.Minute + 50*sec, 75 * sec, inARead}},
 	}.runBothWays(t, func(t *testing.T, c *cluster) { c.wantAshEvictedAt(t, 57500*ms, 117500*ms) })
+}
+
+// The stall memory is short, so that the link has only its window to go by.
+func TestNoOnePauseGetsALearnedLinkEvicted(t *testing.T) {
+	t.Parallel()
+	for seed := range int64(120) {
+		t.Run(fmt.Sprint("seed ", seed), func(t *testing.T) {
+			random := rand.New(rand.NewSource(seed))
+			under := func(limit time.Duration) time.Duration { return time.Duration(random.Int63n(int64(limit))) }
+			period := oneOf(random, 20*sec, 60*sec, 70*sec, 75*sec, 75*sec)
+			began, length := 5*period+under(period), 160*ms+under(oneOf(random, sec, 10*sec, 100*sec, 400*sec))
+			end := began + length + 4*period
+
+			cluster{
+				spacing: sec, room: oneOf(random, 1, 20, 1000), isFrozen: random.Intn(4) == 0,
+				trace: stalling(period, end), until: end, stallMemory: 2 * period,
+				pauses: []pause{{began, length, place(random.Intn(int(places)))}},
+			}.runBothWays(t, func(t *testing.T, c *cluster) { c.wantAshEvictedAt(t, period-2500*ms, 2*period-2500*ms) })
+		})
+	}
+}
+
+// Taking the pause for one of the link's stalls would spare it, but would learn from an outage.
+func TestAnOutageThatAPauseHidesTeachesNothingOfAStallingLink(t *testing.T) {
+	trace := slices.DeleteFunc(stalling(time.Minute, 290*sec), func(at time.Duration) bool { return 245*sec < at && at < 290*sec })
+	before := cluster{spacing: sec, room: 1000, trace: trace, runAt: oneRun, until: 245500 * ms}
+	after := before
+	after.pauses, after.until = []pause{{245500 * ms, 44 * sec, inARead}}, 290500*ms
+	before.run(t)
+	after.run(t)
+	if got, want := after.atTheEnd[0], before.atTheEnd[0]; got != want {
+		t.Errorf("got %+v, want %+v", got, want)
+	}
 }

@@ -41,14 +41,15 @@ const ash = -1
 // cluster is the daemon's clock, socket and output, in made-up time. Its peers are numbered, and
 // their heartbeats are spread evenly over the spacing.
 type cluster struct {
-	peers   int
-	spacing time.Duration
-	isSent  func(peer int, at time.Duration) bool
-	runAt   func(peer int, at time.Duration) string // What follows the name, if anything.
-	room    int                                     // How many heartbeats the socket holds. It drops any more.
-	maxRoom int                                     // How many it can be made to hold, if that's more.
-	pauses  []pause
-	after   time.Duration // How long to go on for after the last pause.
+	peers    int
+	spacing  time.Duration
+	isSent   func(peer int, at time.Duration) bool
+	runAt    func(peer int, at time.Duration) string // What follows the name, if anything.
+	room     int                                     // How many heartbeats the socket holds. It drops any more.
+	maxRoom  int                                     // How many it can be made to hold, if that's more.
+	pauses   []pause
+	isFrozen bool          // Whether what's sent during a pause is lost before it reaches the socket.
+	after    time.Duration // How long to go on for after the last pause.
 	// How long a line takes to print, if it's begun at this time.
 	printTime   func(at time.Duration) time.Duration
 	trace       []time.Duration // When the heartbeats of one more peer, ash, arrive.
@@ -101,10 +102,14 @@ func (c *cluster) nextBeat() (peer int, at time.Duration) {
 
 // passTo moves the clock on, or to the end of a pause that's due at this place by then.
 func (c *cluster) passTo(until time.Duration, here place) {
+	reached := until
 	if len(c.pauses) > 0 && c.pauses[0].place == here && c.woken+c.pauses[0].awake <= until {
 		began := max(c.clock, c.woken+c.pauses[0].awake)
 		until = began + c.pauses[0].length
 		c.paused, c.pauses, c.woken = append(c.paused, [2]time.Duration{began, until}), c.pauses[1:], until
+		if reached = until; c.isFrozen {
+			reached = began
+		}
 	}
 
 	c.clock = until
@@ -114,7 +119,7 @@ func (c *cluster) passTo(until time.Duration, here place) {
 		} else {
 			c.beats++
 		}
-		if len(c.waiting) < c.room && (peer == ash || c.isSent(peer, at)) {
+		if at <= reached && len(c.waiting) < c.room && (peer == ash || c.isSent(peer, at)) {
 			datagram := fmt.Sprint(peer)
 			if c.runAt != nil {
 				datagram += c.runAt(peer, at)
