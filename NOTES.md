@@ -19,7 +19,9 @@
    keep coming don't put that off for ever.
 6. What one peer does never changes another's score.
 7. Neither the daemon's own pause nor slow output gets a peer evicted that kept its rhythm. But where
-   repeated pauses make a live peer look just like a dead one, rule 5 wins, and it's evicted.
+   repeated pauses make a live peer look just like a dead one, rule 5 wins, and it's evicted. It may
+   also be evicted if one pause runs from one of its stalls to the next, and a full socket drops all of
+   its heartbeats in between. README.md has the other limits.
 8. Between heartbeats with run numbers, restarts and outages are never learned, however many there
    are: neither raises a peer's usual spacing, longest spacing or stall allowance.
 9. The stall allowance is never more than the second longest stall that the peer has really had, so

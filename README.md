@@ -218,8 +218,10 @@ doesn't cure that, since a full socket drops heartbeats. So keep the pause from 
    drop the same peers' each time. `watch` asks for 1 KB a peer, and at least 1 MB.
 5. **With run numbers, mind what kind of gap you report.** Never leave out a heartbeat whose number has
    changed. Report as a stall only what you listened to without a break, and otherwise stay just under
-   the silence that scores 2. Leave out a gap that, with the pause, is long enough to be an outage. Never
-   use the allowance as a guess, since that would go to the window and widen the spread.
+   the silence that scores 2. Never use the allowance as a guess, since that would go to the window and
+   widen the spread. Leave out a gap that, with the pause, is long enough to be an outage. That may have
+   hidden a stall, so leave out the next gaps too, until one is at least halfway from the peer's usual
+   spacing to its longest, or `Window / 2` have come.
 
 `watch` then keeps a peer that keeps its rhythm, however long the pause is. It evicts a dead one once
 it has listened to the usual length of silence, which is 3.5s for a punctual 1s peer. There are limits:
@@ -230,10 +232,12 @@ it has listened to the usual length of silence, which is 3.5s for a punctual 1s 
 - A pause of under 0.15s may go unseen. It's then learned as jitter, so two of them can take a punctual
   1s peer from 3.5s to about 4.4s. It can also add that much to a stall.
 - Slow output is a pause like any other, so while there's much to print, a death takes longer to notice.
-- A peer that's already known to have long gaps is taken to have had one in each long pause. So it
-  keeps its longest spacing for as long as two of those pauses are in its window.
-- A stall that a pause cuts is remembered as shorter than it was, or not at all. If that happens to
-  every stall, the link may go on being evicted, as it would be without run numbers.
+- A peer that's already known to have long gaps is taken to have had one in each long pause, or its
+  window waits for the next, as in step 5. So it keeps its longest spacing while such pauses keep coming.
+- A stall that a pause cuts is remembered as shorter than it was, or not at all. If that leaves fewer
+  than two whole ones in `StallMemory`, the link may be evicted again, as it would be without run numbers.
+- If one pause runs from one of a peer's stalls to the next, and a full socket drops all of its
+  heartbeats in between, the two make one silence, and it may be evicted.
 
 ## What's proved
 

@@ -28,6 +28,26 @@ type peerClock struct {
 	// present one began.
 	longestStretch time.Duration
 	stretchBegan   time.Time
+	aftermath      aftermath
+}
+
+// aftermath makes up for a gap that the detector wasn't told, by leaving out some that follow it.
+type aftermath struct {
+	// The gap may have held one of the peer's usual stalls, without which the others would slide out of
+	// the window too soon. So the window waits for the next long gap, for up to this many heartbeats.
+	beatsToWait int
+}
+
+func (a *aftermath) lasts() bool { return a.beatsToWait > 0 }
+
+// filter returns what the detector should be told of a peer's next gap.
+func (a *aftermath) filter(gap time.Duration, before quietpeer.Suspicion) time.Duration {
+	if a.beatsToWait > 0 && !before.Newcomer && gap < (before.UsualSpacing+before.LongestSpacing)/2 {
+		a.beatsToWait--
+		return 0
+	}
+	a.beatsToWait = 0
+	return gap
 }
 
 func (c *peerClock) at(now time.Time) time.Time { return c.told.Add(now.Sub(c.heard) - c.paused) }
@@ -53,34 +73,40 @@ func (l *listener) paused(from, to time.Time) {
 }
 
 func (l *listener) heartbeat(peer string, run runNumber, at time.Time) (isRestart bool, err error) {
-	clock := l.clocks[peer]
+	clock, next := l.clocks[peer], l.newClock(at, run)
 	if clock == nil {
-		first := l.newClock(at, at, run)
+		first := next
 		l.clocks[peer] = &first
 		return false, l.tell(peer, run, at)
 	}
 
-	told := clock.at(at)
-	if clock.heard.Before(l.caughtUp) {
-		before, err := l.detector.Suspicion(peer, told)
+	gap := at.Sub(clock.heard)
+	if isCut := clock.heard.Before(l.caughtUp); isCut || clock.aftermath.lasts() {
+		before, err := l.detector.Suspicion(peer, clock.at(at))
 		if err != nil {
 			return false, err
 		}
-		told = clock.told.Add(l.gapToTell(clock, run, at, before))
+		if isCut {
+			gap = l.gapToTell(clock, run, at, before)
+		}
+		if run == clock.run {
+			gap = clock.aftermath.filter(gap, before)
+		}
 	}
 
 	// The detector would miss a change of number if it ignored this heartbeat.
-	if earliest := clock.told.Add(time.Microsecond); run != clock.run && told.Before(earliest) {
-		told = earliest
+	if run != clock.run {
+		gap = max(gap, time.Microsecond)
 	}
 
 	isRestart = run.isGiven && clock.run.isGiven && run != clock.run
-	*clock = l.newClock(at, told, run)
-	return isRestart, l.tell(peer, run, told)
+	next.told, next.aftermath = clock.told.Add(gap), clock.aftermath
+	*clock = next
+	return isRestart, l.tell(peer, run, clock.told)
 }
 
-func (l *listener) newClock(heard, told time.Time, run runNumber) peerClock {
-	clock := peerClock{heard: heard, told: told, run: run, stretchBegan: heard}
+func (l *listener) newClock(heard time.Time, run runNumber) peerClock {
+	clock := peerClock{heard: heard, told: heard, run: run, stretchBegan: heard}
 	if heard.Before(l.caughtUp) {
 		clock.waited = heard.Sub(l.fellBehind)
 	}
@@ -112,6 +138,7 @@ func (l *listener) gapToTell(clock *peerClock, run runNumber, at time.Time, befo
 		return before.Silence
 	case isOutage(clock.waited+elapsed, settings):
 		// The pause may be all that there was, or it may have hidden the rest of an outage.
+		clock.aftermath.beatsToWait = settings.Window / 2
 		return 0
 	case unbroken >= stall:
 		return unbroken
