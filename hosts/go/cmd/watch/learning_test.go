@@ -6,6 +6,7 @@ import (
 	"fmt"
 	"math/rand"
 	"slices"
+	"strings"
 	"testing"
 	"time"
 )
@@ -83,4 +84,53 @@ func TestAnOutageThatAPauseHidesTeachesNothingOfAStallingLink(t *testing.T) {
 	if got, want := after.atTheEnd[0], before.atTheEnd[0]; got != want {
 		t.Errorf("got %+v, want %+v", got, want)
 	}
+}
+
+// pausesEvery returns pauses in reads, which is where an idle daemon spends its time.
+func pausesEvery(period, first, length time.Duration, count int) []pause {
+	pauses := []pause{{first, length, inARead}}
+	for len(pauses) < count {
+		pauses = append(pauses, pause{period - length, length, inARead})
+	}
+	return pauses
+}
+
+// These are ash alone, and ash among others that each pause keeps waiting. With the later first pause,
+// each of its own heartbeats waits too.
+func TestShortPausesLetOldStallsBeForgotten(t *testing.T) {
+	t.Parallel()
+	for _, peers := range []int{0, 10} {
+		for _, first := range []time.Duration{81400 * ms, 81900 * ms} {
+			cluster{
+				peers: peers, spacing: sec, room: 1000, isSent: sentOutside(), until: 350 * sec,
+				trace:  beats(sec, 339*sec, func(at time.Duration) bool { return at >= 80*sec || at%(20*sec) < 15*sec }),
+				pauses: pausesEvery(sec, first, 200*ms, 253),
+			}.runBothWays(t, func(t *testing.T, c *cluster) {
+				last := 342500 * ms
+				if c.runAt != nil {
+					last = 347500 * ms
+				}
+				c.wantAshEvictedAt(t, 17500*ms, 37500*ms, last)
+
+				_, printed, _ := strings.Cut(c.lines[len(c.lines)-1], "usual spacing ")
+				if usual, err := time.ParseDuration(strings.TrimSpace(printed)); err != nil || (usual-sec).Abs() > 10*ms {
+					t.Errorf("got a usual spacing of %s", printed)
+				}
+			})
+		}
+	}
+}
+
+func TestShortPausesLetAnOutageBeForgotten(t *testing.T) {
+	t.Parallel()
+	const last = 3*time.Hour - 30*sec
+	c := &cluster{
+		spacing: 30 * sec, room: 1000, until: last + 5*time.Minute,
+		trace: beats(30*sec, last, func(at time.Duration) bool {
+			return at != 10*time.Minute && (at <= 15*time.Minute || at >= 25*time.Minute)
+		}),
+		pauses: pausesEvery(30*sec, 25*time.Minute+10*sec, 200*ms, 305),
+	}
+	c.run(t)
+	c.wantAshEvictedAt(t, 15*time.Minute+105*sec, last+105*sec)
 }
