@@ -9,6 +9,8 @@ import (
 	"strings"
 	"testing"
 	"time"
+
+	"quietpeer"
 )
 
 const sec = time.Second
@@ -133,4 +135,75 @@ func TestShortPausesLetAnOutageBeForgotten(t *testing.T) {
 	}
 	c.run(t)
 	c.wantAshEvictedAt(t, 15*time.Minute+105*sec, last+105*sec)
+}
+
+// drawTrace returns a jittery 1s link's heartbeats. A rough one has losses, stalls, outages and rushes too.
+func drawTrace(random *rand.Rand, isRough bool) []time.Duration {
+	trace := []time.Duration{0}
+	for range oneOf(random, 5, 12, 60, 200) {
+		gap := sec
+		if isRough && random.Intn(6) == 0 {
+			gap = oneOf(random, 110*ms, 110*ms, 2*sec, 2*sec, 6*sec, 6*sec, 35*sec)
+		}
+		trace = append(trace, trace[len(trace)-1]+gap+time.Duration(random.Int63n(int64(200*ms)))-100*ms)
+	}
+	return trace
+}
+
+// drawPausesBetween returns pauses of under a second, each of which ends by some lead before a heartbeat.
+func drawPausesBetween(random *rand.Rand, trace []time.Duration, lead time.Duration) (pauses []pause) {
+	under := func(limit time.Duration) time.Duration { return time.Duration(random.Int63n(int64(limit))) }
+	var woken time.Duration
+	for i, next := range trace[1:] {
+		for {
+			began, length := max(woken, trace[i])+ms+under(300*ms), under(oneOf(random, 300*ms, sec))
+			if began+length+lead > next {
+				break
+			}
+			pauses, woken = append(pauses, pause{began - woken, length, inARead}), began+length
+		}
+	}
+	return pauses
+}
+
+// wantAshLearnedAsWithNoPause runs the cluster both with its pauses and without.
+func (c cluster) wantAshLearnedAsWithNoPause(t *testing.T) {
+	t.Helper()
+	plain := c
+	plain.pauses = nil
+	plain.run(t)
+	c.run(t)
+
+	// Each reading of the made-up clock takes a microsecond.
+	isNear := func(a, b time.Duration) bool { return (a - b).Abs() < 100*time.Microsecond }
+	spacings := func(s quietpeer.Suspicion) []time.Duration {
+		return []time.Duration{s.UsualSpacing, s.LongestSpacing, s.StallAllowance}
+	}
+	got, want := c.atTheEnd[0], plain.atTheEnd[0]
+	if !slices.EqualFunc(spacings(got), spacings(want), isNear) || got.Newcomer != want.Newcomer || got.Restarts != want.Restarts {
+		t.Errorf("got %+v, want %+v", got, want)
+	}
+}
+
+func TestShortPausesThatMissAPeersHeartbeatsDoNotChangeWhatIsLearned(t *testing.T) {
+	t.Parallel()
+	for seed := range int64(200) {
+		t.Run(fmt.Sprint("seed ", seed), func(t *testing.T) {
+			random := rand.New(rand.NewSource(seed))
+			c := cluster{
+				peers: oneOf(random, 0, 5), spacing: sec, room: 1000, isSent: sentOutside(), stallMemory: time.Minute,
+				runAt: oneOf(random, nil, oneRun, func(_ int, at time.Duration) string { return fmt.Sprintf(" run=%d", at/(40*sec)) }),
+			}
+
+			// Where others' heartbeats were waiting, one that's read just after may have been too, and a long
+			// gap may be from a full socket.
+			lead := 2 * ms
+			if c.peers > 0 {
+				lead += reviewEvery
+			}
+			c.trace = drawTrace(random, c.peers == 0)
+			c.pauses, c.until = drawPausesBetween(random, c.trace, lead), c.trace[len(c.trace)-1]+sec
+			c.wantAshLearnedAsWithNoPause(t)
+		})
+	}
 }
