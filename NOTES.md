@@ -32,6 +32,7 @@
     allowance and restarts are just as they were before it.
 12. A refused change changes nothing.
 13. A detector that's never changed answers just as it did before changes were possible.
+14. Short pauses in which no heartbeat is dropped or read late don't change what's learned of a peer.
 
 ## Other rules
 - Two long gaps within the window are a habit, and a lost heartbeat may be the first of them. Each
@@ -49,11 +50,11 @@
 - Without run numbers, an outage enters the window. There it's the gap that's set aside, so the peer's
   worst real gap counts as ordinary until one of the two leaves. A death just after the outage can take
   up to 3.4 times as long to score 5 as one just before it, or 5 times for a newcomer.
-- `watch` leaves its own pauses out of the silence that it prints, out of a stall's age, and out of the
-  hour for which it remembers an evicted peer.
-- A gap that a pause cuts doesn't count toward a newcomer's 10, unless it got the peer evicted, or
-  holds a stall that `watch` listened to, or the peer began or ceased to give a run number.
-- Of a stall that its own pause cuts, `watch` remembers only the longest stretch that it listened to
+- `watch` leaves its own pauses out of the silence that it prints, and out of the hour for which it
+  remembers an evicted peer. Whatever it leaves out of a gap is left out of a stall's age too.
+- A gap that `watch` can't measure doesn't count toward a newcomer's 10, unless it got the peer evicted,
+  or holds a stall that `watch` listened to, or the peer began or ceased to give a run number.
+- Of a stall that it can't measure, `watch` remembers only the longest stretch that it listened to
   without a break, and nothing if the whole gap, pause included, is long enough to have been an outage.
 - A gap is judged by the `TinyDelay` that's in use when its closing heartbeat is reported, even if the
   peer's score was being held. Gaps and stalls that are already remembered aren't judged again.

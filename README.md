@@ -209,22 +209,27 @@ doesn't cure that, since a full socket drops heartbeats. So keep the pause from 
 2. **Leave it out of each peer's silence.** Keep a clock for each peer that stands still during a
    pause, and use that for its heartbeats and its `Suspicion`. Don't start the silence again, or hold
    off evictions for a while, since pauses that keep coming would then keep the dead for ever.
-3. **Don't let it be learned.** The gap across a pause isn't the peer's real one, and nor are those
-   that follow a heartbeat which was waiting. Two such gaps can make a punctual peer's death take 9.5s
-   to notice. So unless it got the peer evicted, report such a gap as no longer than the peer's
-   `LongestSpacing`. If it's shorter than usual, or the peer is a newcomer, leave it out: set the
-   peer's clock back to its last heartbeat.
-4. **Make room in your socket** for a heartbeat from every peer, so that pauses which keep coming can't
+3. **Report a gap that you can still measure,** pause included, or old gaps would never leave the window.
+   You can if neither of its heartbeats may have waited for over the usual spacing, and none was dropped
+   between them. Take that to be so if the gap is under 1.5 times the usual spacing, or if each pause in
+   it was *short* and nothing was waiting after it. Short is up to 1s, or `ExpectedSpacing` if that's
+   more. Date a heartbeat that waited as near as it could have come to when it was due.
+4. **Don't let any other be learned.** Two such gaps can make a punctual peer's death take 9.5s to
+   notice. So unless it got the peer evicted, report one as no longer than the peer's `LongestSpacing`.
+   If it's shorter than usual, or the peer is a newcomer, leave it out: set the peer's clock back to its
+   last heartbeat.
+5. **Make room in your socket** for a heartbeat from every peer, so that pauses which keep coming can't
    drop the same peers' each time. `watch` asks for 1 KB a peer, and at least 1 MB.
-5. **With run numbers, mind what kind of gap you report.** Never leave out a heartbeat whose number has
-   changed. Report as a stall only what you listened to without a break, and otherwise stay just under
-   the silence that scores 2. Never use the allowance as a guess, since that would go to the window and
-   widen the spread. Leave out a gap that, with the pause, is long enough to be an outage. That may have
+6. **With run numbers, mind what kind of gap you report.** Never leave out a heartbeat whose number has
+   changed. Report as a stall only what you measured, or listened to without a break, and otherwise stay
+   just under the silence that scores 2. Never use the allowance as a guess, since that would go to the
+   window and widen the spread. Leave out a gap that may or may not have been an outage. That may have
    hidden a stall, so leave out the next gaps too, until one is at least halfway from the peer's usual
    spacing to its longest, or `Window / 2` have come.
 
 `watch` then keeps a peer that keeps its rhythm, however long the pause is. It evicts a dead one once
-it has listened to the usual length of silence, which is 3.5s for a punctual 1s peer. There are limits:
+it has listened to the usual length of silence, which is 3.5s for a punctual 1s peer. Short pauses in
+which no heartbeat is dropped or read late don't change what it learns. There are limits:
 
 - The socket may get less room than `watch` asks for, so on Linux check `net.core.rmem_max`. That only
   matters if pauses keep coming, and `watch` never runs for a whole spacing between them. Then a live
@@ -233,8 +238,10 @@ it has listened to the usual length of silence, which is 3.5s for a punctual 1s 
   1s peer from 3.5s to about 4.4s. It can also add that much to a stall.
 - Slow output is a pause like any other, so while there's much to print, a death takes longer to notice.
 - A peer that's already known to have long gaps is taken to have had one in each long pause, or its
-  window waits for the next, as in step 5. So it keeps its longest spacing while such pauses keep coming.
-- A stall that a pause cuts is remembered as shorter than it was, or not at all. If that leaves fewer
+  window waits for the next, as in step 6. So it keeps its longest spacing while such pauses keep coming.
+- A heartbeat may have waited if it's read within 1ms of a pause, or within 0.1s if another was waiting.
+  Its gaps can then look more even than they were, by as much as the pause and 0.2s.
+- A stall that can't be measured is remembered as shorter than it was, or not at all. If that leaves fewer
   than two whole ones in `StallMemory`, the link may be evicted again, as it would be without run numbers.
 - If one pause runs from one of a peer's stalls to the next, and a full socket drops all of its
   heartbeats in between, the two make one silence, and it may be evicted.

@@ -27,6 +27,10 @@ const (
 	evictAt     = 5.0
 	// If the daemon runs later than this, it has been paused. Anything less is just jitter.
 	mostLate = 50 * time.Millisecond
+	// A pause is short if it's no longer than this, or than the expected spacing.
+	shortPause = time.Second
+	// A read that takes this long found nothing waiting.
+	slowRead = time.Millisecond
 	// An evicted peer's history is kept for a while, so that a link that keeps stalling is learned.
 	forgetAfter = time.Hour
 )
@@ -148,8 +152,12 @@ func (m *membership) serve(ctx context.Context, socket net.PacketConn) error {
 		for now.Before(deadline) {
 			// There's no telling when a pause began within a read, so it's dated from the deadline. Any
 			// earlier, and pauses that kept coming could put off an eviction for ever.
+			began := now
 			size, _, err := socket.ReadFrom(datagram)
 			now = m.checkClock(deadline)
+			if now.Sub(began) >= slowRead && now.Sub(deadline) <= mostLate {
+				m.listener.foundNothingWaiting(began)
+			}
 			if errors.Is(err, os.ErrDeadlineExceeded) {
 				break
 			} else if err != nil {

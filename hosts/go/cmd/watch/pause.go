@@ -15,12 +15,17 @@ type listener struct {
 	clocks   map[string]*peerClock
 	// Until caughtUp, a heartbeat that's read may have been waiting ever since fellBehind.
 	fellBehind, caughtUp time.Time
+	// After a heartbeat that was read before this, the peer's next may have been dropped.
+	dropsEnded time.Time
+	// It's true from a pause until a read shows whether anything was waiting.
+	isWaking bool
 }
 
 // peerClock stands still during a pause.
 type peerClock struct {
 	heard  time.Time     // When the peer's last heartbeat was read.
 	waited time.Duration // How long it may have been waiting for.
+	late   time.Duration // How long it's guessed to have waited for.
 	told   time.Time     // The time that the detector was given for that.
 	paused time.Duration // How long the daemon has been paused for since.
 	run    runNumber     // That heartbeat's number.
@@ -69,10 +74,27 @@ func (l *listener) paused(from, to time.Time) {
 	if !from.Before(l.caughtUp) {
 		l.fellBehind = earliest
 	}
-	l.caughtUp = to.Add(reviewEvery)
+	l.caughtUp, l.isWaking = to.Add(reviewEvery), true
+
+	// A machine that's frozen for long may lose heartbeats before they reach its socket.
+	if to.Sub(from) > max(l.detector.Settings().ExpectedSpacing, shortPause) {
+		l.dropsEnded = l.caughtUp
+	}
+}
+
+// foundNothingWaiting records a read that had to wait. If it's the first since a pause, then that pause
+// neither filled the socket nor made a heartbeat late.
+func (l *listener) foundNothingWaiting(at time.Time) {
+	if l.isWaking {
+		l.caughtUp, l.isWaking = at, false
+	}
 }
 
 func (l *listener) heartbeat(peer string, run runNumber, at time.Time) (isRestart bool, err error) {
+	if l.isWaking {
+		l.dropsEnded, l.isWaking = l.caughtUp, false
+	}
+
 	clock, next := l.clocks[peer], l.newClock(at, run)
 	if clock == nil {
 		first := next
@@ -87,7 +109,7 @@ func (l *listener) heartbeat(peer string, run runNumber, at time.Time) (isRestar
 			return false, err
 		}
 		if isCut {
-			gap = l.gapToTell(clock, run, at, before)
+			gap = l.gapToTell(clock, &next, before)
 		}
 		if run == clock.run {
 			gap = clock.aftermath.filter(gap, before)
@@ -120,12 +142,21 @@ func (l *listener) tell(peer string, run runNumber, at time.Time) error {
 	return l.detector.Heartbeat(peer, at)
 }
 
-// gapToTell stands in for a gap whose true length a pause has hidden. The detector ignores a zero.
+// gapToTell stands in for a gap that a pause has cut. The detector ignores a zero.
 // Between run numbers, the length that's chosen also decides what kind of gap it's taken for.
-func (l *listener) gapToTell(clock *peerClock, run runNumber, at time.Time, before quietpeer.Suspicion) time.Duration {
-	settings := l.detector.Settings()
-	elapsed, unbroken := at.Sub(clock.heard), clock.unbrokenSilence(at)
+func (l *listener) gapToTell(clock, next *peerClock, before quietpeer.Suspicion) time.Duration {
+	settings, run := l.detector.Settings(), next.run
+	elapsed, silence, unbroken := next.heard.Sub(clock.heard), before.Silence, clock.unbrokenSilence(next.heard)
 	ordinary, stall := gapToLearn(elapsed, before), shortestStall(before, settings)
+
+	if l.isWhole(clock, next, before.UsualSpacing) {
+		// A heartbeat that waited is taken to have come as near as it could to when it was due. The next gap
+		// is measured from then, so wrong guesses cancel out. None can make a longer gap ordinary.
+		next.late = min(max(clock.late+elapsed-before.UsualSpacing, 0), next.waited)
+		unbroken = max(unbroken, elapsed-next.waited)
+		silence = max(silence, unbroken)
+		ordinary = min(clock.late+elapsed-next.late, max(before.LongestSpacing, unbroken))
+	}
 
 	switch {
 	case run.isGiven != clock.run.isGiven && ordinary == 0:
@@ -133,9 +164,9 @@ func (l *listener) gapToTell(clock *peerClock, run runNumber, at time.Time, befo
 		return before.UsualSpacing
 	case !run.isGiven || !clock.run.isGiven:
 		return ordinary
-	case run != clock.run || isOutage(before.Silence, settings):
+	case run != clock.run || isOutage(silence, settings):
 		// Neither is learned, but the length says how long a backlog may take.
-		return before.Silence
+		return silence
 	case isOutage(clock.waited+elapsed, settings):
 		// The pause may be all that there was, or it may have hidden the rest of an outage.
 		clock.aftermath.beatsToWait = settings.Window / 2
@@ -146,6 +177,13 @@ func (l *listener) gapToTell(clock *peerClock, run runNumber, at time.Time, befo
 		// It isn't known to be a stall. The window loses nothing, since it would cut one down anyway.
 		return min(ordinary, stall-time.Microsecond)
 	}
+}
+
+// isWhole says whether a gap that a pause has cut can still be measured. Neither of its heartbeats may
+// have waited long, and none may have been dropped between them.
+func (l *listener) isWhole(clock, next *peerClock, usual time.Duration) bool {
+	hasRoomForAnother := clock.late+next.heard.Sub(clock.heard) >= usual+usual/2
+	return max(clock.waited, next.waited) <= usual && !(hasRoomForAnother && clock.heard.Before(l.dropsEnded))
 }
 
 func isOutage(gap time.Duration, settings quietpeer.Settings) bool {
@@ -159,7 +197,7 @@ func shortestStall(s quietpeer.Suspicion, settings quietpeer.Settings) time.Dura
 	return s.LongestSpacing + 2*spread
 }
 
-// gapToLearn returns what the window should be given for such a gap.
+// gapToLearn returns what the window should be given for a gap whose true length a pause has hidden.
 func gapToLearn(elapsed time.Duration, before quietpeer.Suspicion) time.Duration {
 	// A silence that was real enough to evict for has to be learned, or it would do so every time.
 	if before.Score >= evictAt {
