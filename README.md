@@ -212,8 +212,9 @@ doesn't cure that, since a full socket drops heartbeats. So keep the pause from 
 3. **Report a gap that you can still measure,** pause included, or old gaps would never leave the window.
    You can if neither of its heartbeats may have waited for over the usual spacing, and none was dropped
    between them. Take that to be so if the gap is under 1.5 times the usual spacing, or if each pause in
-   it was *short* and nothing was waiting after it. Short is up to 1s, or `ExpectedSpacing` if that's
-   more. Date a heartbeat that waited as near as it could have come to when it was due.
+   it was *short* and didn't fill the socket. Short is up to 1s, or `ExpectedSpacing` if that's more. The
+   socket wasn't full if nothing was waiting, or if Linux's count of its drops hasn't moved. Date a
+   heartbeat that waited as near as it could have come to when it was due.
 4. **Don't let any other be learned.** Two such gaps can make a punctual peer's death take 9.5s to
    notice. So unless it got the peer evicted, report one as no longer than the peer's `LongestSpacing`.
    If it's shorter than usual, or the peer is a newcomer, leave it out: set the peer's clock back to its
@@ -241,6 +242,9 @@ which no heartbeat is dropped or read late don't change what it learns. There ar
   window waits for the next, as in step 6. So it keeps its longest spacing while such pauses keep coming.
 - A heartbeat may have waited if it's read within 1ms of a pause, or within 0.1s if another was waiting.
   Its gaps can then look more even than they were, by as much as the pause and 0.2s.
+- Without Linux's count, a short pause in a busy cluster may always have dropped a heartbeat. While those
+  keep coming, a peer that starts to lose heartbeats, or to stall, is learned only by being evicted.
+- A heartbeat that a short pause keeps from reaching the socket at all is taken for the link's loss.
 - A stall that can't be measured is remembered as shorter than it was, or not at all. If that leaves fewer
   than two whole ones in `StallMemory`, the link may be evicted again, as it would be without run numbers.
 - If one pause runs from one of a peer's stalls to the next, and a full socket drops all of its

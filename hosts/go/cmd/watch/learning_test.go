@@ -195,13 +195,14 @@ func TestShortPausesThatMissAPeersHeartbeatsDoNotChangeWhatIsLearned(t *testing.
 				runAt: oneOf(random, nil, oneRun, func(_ int, at time.Duration) string { return fmt.Sprintf(" run=%d", at/(40*sec)) }),
 			}
 
-			// Where others' heartbeats were waiting, one that's read just after may have been too, and a long
-			// gap may be from a full socket.
+			// Where others' heartbeats were waiting, one that's read just after may have been too. And unless
+			// the socket counts its drops, a long gap may be from one.
 			lead := 2 * ms
 			if c.peers > 0 {
 				lead += reviewEvery
 			}
-			c.trace = drawTrace(random, c.peers == 0)
+			c.countsDrops = oneOf(random, false, true)
+			c.trace = drawTrace(random, c.peers == 0 || c.countsDrops)
 			c.pauses, c.until = drawPausesBetween(random, c.trace, lead), c.trace[len(c.trace)-1]+sec
 			c.wantAshLearnedAsWithNoPause(t)
 		})

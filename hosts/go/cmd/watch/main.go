@@ -37,18 +37,20 @@ const (
 
 // membership makes the decisions that the library leaves to its caller.
 type membership struct {
-	listener listener
-	isMember map[string]bool // It's false for an evicted peer that's still remembered.
-	out      io.Writer
-	now      func() time.Time
+	listener  listener
+	isMember  map[string]bool // It's false for an evicted peer that's still remembered.
+	out       io.Writer
+	now       func() time.Time
+	dropCount func(net.PacketConn) (count uint32, isKnown bool)
 }
 
 func newMembership(detector *quietpeer.Detector, out io.Writer) *membership {
 	return &membership{
-		listener: listener{detector: detector, clocks: map[string]*peerClock{}},
-		isMember: map[string]bool{},
-		out:      out,
-		now:      time.Now,
+		listener:  listener{detector: detector, clocks: map[string]*peerClock{}},
+		isMember:  map[string]bool{},
+		out:       out,
+		now:       time.Now,
+		dropCount: dropCount,
 	}
 }
 
@@ -155,8 +157,13 @@ func (m *membership) serve(ctx context.Context, socket net.PacketConn) error {
 			began := now
 			size, _, err := socket.ReadFrom(datagram)
 			now = m.checkClock(deadline)
-			if now.Sub(began) >= slowRead && now.Sub(deadline) <= mostLate {
-				m.listener.foundNothingWaiting(began)
+			if m.listener.isWaking {
+				// A read that was itself paused is slow whether or not it had to wait.
+				if now.Sub(began) >= slowRead && now.Sub(deadline) <= mostLate {
+					m.listener.wokeToNothing(began)
+				} else if err == nil {
+					m.listener.wokeToHeartbeats(m.dropCount(socket))
+				}
 			}
 			if errors.Is(err, os.ErrDeadlineExceeded) {
 				break

@@ -19,6 +19,8 @@ type listener struct {
 	dropsEnded time.Time
 	// It's true from a pause until a read shows whether anything was waiting.
 	isWaking bool
+	// How many datagrams the socket had dropped, when it was last asked.
+	dropped uint32
 }
 
 // peerClock stands still during a pause.
@@ -82,19 +84,18 @@ func (l *listener) paused(from, to time.Time) {
 	}
 }
 
-// foundNothingWaiting records a read that had to wait. If it's the first since a pause, then that pause
-// neither filled the socket nor made a heartbeat late.
-func (l *listener) foundNothingWaiting(at time.Time) {
-	if l.isWaking {
-		l.caughtUp, l.isWaking = at, false
+// wokeToNothing records that a pause neither filled the socket nor made a heartbeat late.
+func (l *listener) wokeToNothing(at time.Time) { l.caughtUp, l.isWaking = at, false }
+
+// wokeToHeartbeats records that some were waiting. Then only the socket's count can rule out a drop.
+func (l *listener) wokeToHeartbeats(dropped uint32, isKnown bool) {
+	if !isKnown || dropped != l.dropped {
+		l.dropsEnded = l.caughtUp
 	}
+	l.dropped, l.isWaking = dropped, false
 }
 
 func (l *listener) heartbeat(peer string, run runNumber, at time.Time) (isRestart bool, err error) {
-	if l.isWaking {
-		l.dropsEnded, l.isWaking = l.caughtUp, false
-	}
-
 	clock, next := l.clocks[peer], l.newClock(at, run)
 	if clock == nil {
 		first := next

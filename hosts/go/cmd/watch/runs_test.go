@@ -202,8 +202,12 @@ func TestWhateverThePausesNoAllowanceIsOverTheSecondLongestRealStall(t *testing.
 				total += awake + length
 			}
 
-			c.run(t)
-			c.wantNoAllowanceOver(t, second+ms)
+			counted := *c
+			counted.countsDrops = true
+			for _, c := range []*cluster{c, &counted} {
+				c.run(t)
+				c.wantNoAllowanceOver(t, second+ms)
+			}
 		})
 	}
 }

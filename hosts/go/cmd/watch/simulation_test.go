@@ -41,15 +41,16 @@ const ash = -1
 // cluster is the daemon's clock, socket and output, in made-up time. Its peers are numbered, and
 // their heartbeats are spread evenly over the spacing.
 type cluster struct {
-	peers    int
-	spacing  time.Duration
-	isSent   func(peer int, at time.Duration) bool
-	runAt    func(peer int, at time.Duration) string // What follows the name, if anything.
-	room     int                                     // How many heartbeats the socket holds. It drops any more.
-	maxRoom  int                                     // How many it can be made to hold, if that's more.
-	pauses   []pause
-	isFrozen bool          // Whether what's sent during a pause is lost before it reaches the socket.
-	after    time.Duration // How long to go on for after the last pause.
+	peers       int
+	spacing     time.Duration
+	isSent      func(peer int, at time.Duration) bool
+	runAt       func(peer int, at time.Duration) string // What follows the name, if anything.
+	room        int                                     // How many heartbeats the socket holds. It drops any more.
+	maxRoom     int                                     // How many it can be made to hold, if that's more.
+	pauses      []pause
+	isFrozen    bool          // Whether what's sent during a pause is lost before it reaches the socket.
+	countsDrops bool          // Whether the socket says how many it has dropped, as it does on Linux.
+	after       time.Duration // How long to go on for after the last pause.
 	// How long a line takes to print, if it's begun at this time.
 	printTime   func(at time.Duration) time.Duration
 	trace       []time.Duration // When the heartbeats of one more peer, ash, arrive.
@@ -62,6 +63,7 @@ type cluster struct {
 	beats                  int // How many have been due so far.
 	waiting                []string
 	paused                 [][2]time.Duration
+	dropped                uint32
 	lines                  []string
 	evictions              map[int][]time.Duration
 	restarts               map[int]int
@@ -83,6 +85,9 @@ func (c *cluster) run(t *testing.T) {
 	c.restarts = map[int]int{}
 	members := newMembership(detector, c)
 	members.now = c.now
+	if c.countsDrops {
+		members.dropCount = func(net.PacketConn) (uint32, bool) { return c.dropped, true }
+	}
 	must(t, members.serve(ctx, c))
 
 	c.atTheEnd, err = detector.Suspicions(c.start)
@@ -119,7 +124,13 @@ func (c *cluster) passTo(until time.Duration, here place) {
 		} else {
 			c.beats++
 		}
-		if at <= reached && len(c.waiting) < c.room && (peer == ash || c.isSent(peer, at)) {
+		if at > reached || peer != ash && !c.isSent(peer, at) {
+			continue
+		}
+
+		if len(c.waiting) >= c.room {
+			c.dropped++
+		} else {
 			datagram := fmt.Sprint(peer)
 			if c.runAt != nil {
 				datagram += c.runAt(peer, at)
@@ -256,9 +267,12 @@ func TestWhateverThePausesJustTheDeadAreEvictedAndInTime(t *testing.T) {
 			c.after = 2*notice + time.Second
 			numbered := *c
 			numbered.runAt = oneRun
-			c.wantOnlyDeaths(t, deaths, notice)
-			numbered.wantOnlyDeaths(t, deaths, notice)
-			numbered.wantNoAllowanceOver(t, 0)
+			counted := oneOf(random, *c, numbered)
+			counted.countsDrops = true
+			for _, c := range []*cluster{c, &numbered, &counted} {
+				c.wantOnlyDeaths(t, deaths, notice)
+				c.wantNoAllowanceOver(t, 0)
+			}
 		})
 	}
 }
