@@ -208,3 +208,22 @@ func TestShortPausesThatMissAPeersHeartbeatsDoNotChangeWhatIsLearned(t *testing.
 		})
 	}
 }
+
+// heldUp is a 1s peer whose link holds its heartbeats for a time, and then delivers them at a faster pace
+// until it has caught up.
+func heldUp(from, to, pace, last time.Duration) []time.Duration {
+	trace := beats(sec, last, func(time.Duration) bool { return true })
+	for i, sent := range trace {
+		if sent >= from {
+			trace[i] = max(sent, to, trace[i-1]+pace)
+		}
+	}
+	return trace
+}
+
+func TestAPauseInAnOutageDoesNotGetItsBacklogLearned(t *testing.T) {
+	cluster{
+		spacing: sec, room: 1000, trace: heldUp(20*sec, 320*sec, 100*ms, 600*sec), until: 600 * sec,
+		pauses: []pause{{19500 * ms, 300 * sec, inARead}},
+	}.runBothWays(t, func(t *testing.T, c *cluster) { c.wantAshEvictedAt(t) })
+}
