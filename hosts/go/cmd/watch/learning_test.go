@@ -227,3 +227,59 @@ func TestAPauseInAnOutageDoesNotGetItsBacklogLearned(t *testing.T) {
 		pauses: []pause{{19500 * ms, 300 * sec, inARead}},
 	}.runBothWays(t, func(t *testing.T, c *cluster) { c.wantAshEvictedAt(t) })
 }
+
+// A pause may cover any part of the outage or of its backlog. The peer dies soon after it has caught up.
+func TestWhateverThePausesABacklogIsNotLearned(t *testing.T) {
+	t.Parallel()
+	for seed := range int64(150) {
+		t.Run(fmt.Sprint("seed ", seed), func(t *testing.T) {
+			random := rand.New(rand.NewSource(seed))
+			under := func(limit time.Duration) time.Duration { return time.Duration(random.Int63n(int64(limit))) }
+			const from = 20 * sec
+			outage, pace := oneOf(random, 25*sec, 100*sec, 300*sec), oneOf(random, ms, 20*ms, 100*ms, 250*ms)
+			last := (from + outage*3/2).Truncate(sec)
+			c := cluster{
+				spacing: sec, room: oneOf(random, 1, 20, 1000), countsDrops: oneOf(random, false, true),
+				trace: heldUp(from, from+outage, pace, last), until: last + 5*sec, after: 5 * sec,
+			}
+
+			awake := from - 5*sec + under(oneOf(random, 6*sec, outage*5/4))
+			for range oneOf(random, 1, 1, 3) {
+				length := 160*ms + oneOf(random, under(sec), under(outage), outage-under(5*sec), outage+under(5*sec))
+				c.pauses = append(c.pauses, pause{awake, length, place(random.Intn(int(places)))})
+				awake = sec + under(5*sec)
+			}
+
+			c.runBothWays(t, func(t *testing.T, c *cluster) {
+				got := slices.DeleteFunc(c.evictions[ash], func(at time.Duration) bool { return at < from+outage })
+				if len(got) != 1 || got[0] < last || c.awake(last, got[0]) > 4500*ms {
+					t.Errorf("ash died at %v, and since its outage was evicted at %v", last, got)
+				}
+
+				// The first gap of a backlog is learned even with no pause.
+				if s := c.atTheEnd[0]; (s.UsualSpacing - sec).Abs() > 100*ms {
+					t.Errorf("got %+v, want a usual spacing of about 1s", s)
+				}
+			})
+		})
+	}
+}
+
+// The peer comes back from a 10 minute outage at ten times its old pace, and keeps to that. Once its
+// five minutes are up, learning the new pace takes up to two windows of heartbeats.
+func TestWhateverThePauseABacklogHasFiveMinutes(t *testing.T) {
+	t.Parallel()
+	const back = 620 * sec
+	trace := beats(100*ms, back+330*sec, func(at time.Duration) bool { return at >= back || at < 20*sec && at%sec == 0 })
+	for _, length := range []time.Duration{2 * sec, 450 * sec, 600 * sec} {
+		for since, isLearned := range map[time.Duration]bool{295 * sec: false, 330 * sec: true} {
+			cluster{
+				spacing: sec, room: 1000, trace: trace, until: back + since, pauses: []pause{{19500 * ms, length, inARead}},
+			}.runBothWays(t, func(t *testing.T, c *cluster) {
+				if usual := c.atTheEnd[0].UsualSpacing; isLearned && usual > 101*ms || !isLearned && usual < 900*ms {
+					t.Errorf("with a pause of %v, got a usual spacing of %v after %v", length, usual, since)
+				}
+			})
+		}
+	}
+}
