@@ -227,6 +227,9 @@ doesn't cure that, since a full socket drops heartbeats. So keep the pause from 
    window and widen the spread. Leave out a gap that may or may not have been an outage. That may have
    hidden a stall, so leave out the next gaps too, until one is at least halfway from the peer's usual
    spacing to its longest, or `Window / 2` have come.
+7. **Allow for a backlog.** A gap that you shortened or left out may have been an outage. So take the
+   longest that it could have been, up to 5 minutes, and subtract what you reported. For that long, leave
+   out each gap that's under half the usual spacing and follows another such.
 
 `watch` then keeps a peer that keeps its rhythm, however long the pause is. It evicts a dead one once
 it has listened to the usual length of silence, which is 3.5s for a punctual 1s peer. Short pauses in
@@ -247,6 +250,8 @@ which no heartbeat is dropped or read late don't change what it learns. There ar
 - A heartbeat that a short pause keeps from reaching the socket at all is taken for the link's loss.
 - A stall that can't be measured is remembered as shorter than it was, or not at all. If that leaves fewer
   than two whole ones in `StallMemory`, the link may be evicted again, as it would be without run numbers.
+- A peer that goes to over twice its old pace just after a pause is taken to be draining a backlog. It
+  isn't learned for about as long as the pause lasted, or 5 minutes if that's less.
 - If one pause runs from one of a peer's stalls to the next, and a full socket drops all of its
   heartbeats in between, the two make one silence, and it may be evicted.
 

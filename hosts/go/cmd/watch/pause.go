@@ -38,19 +38,38 @@ type peerClock struct {
 	aftermath      aftermath
 }
 
-// aftermath makes up for a gap that the detector wasn't told, by leaving out some that follow it.
+// aftermath makes up for a gap that the detector wasn't told in full, by leaving out some that follow it.
 type aftermath struct {
 	// The gap may have held one of the peer's usual stalls, without which the others would slide out of
 	// the window too soon. So the window waits for the next long gap, for up to this many heartbeats.
 	beatsToWait int
+	// The gap may have been an outage, whose backlog has until this time to drain.
+	backlogEnds time.Time
+	wasShort    bool // Whether the last gap was short enough to be part of one.
 }
 
-func (a *aftermath) lasts() bool { return a.beatsToWait > 0 }
+func (a *aftermath) lasts(at time.Time) bool { return a.beatsToWait > 0 || at.Before(a.backlogEnds) }
+
+// allowBacklog gives a backlog the time that the detector won't, since it only knows the gap as told.
+func (a *aftermath) allowBacklog(at time.Time, told, longestPossible time.Duration) {
+	if ends := at.Add(min(longestPossible, longestBacklog) - told); ends.After(a.backlogEnds) {
+		a.backlogEnds = ends
+	}
+}
 
 // filter returns what the detector should be told of a peer's next gap.
-func (a *aftermath) filter(gap time.Duration, before quietpeer.Suspicion) time.Duration {
-	if a.beatsToWait > 0 && !before.Newcomer && gap < (before.UsualSpacing+before.LongestSpacing)/2 {
-		a.beatsToWait--
+func (a *aftermath) filter(gap time.Duration, at time.Time, before quietpeer.Suspicion, settings quietpeer.Settings) time.Duration {
+	// As in the detector, a backlog is a run of short gaps, and a lone one is just jitter.
+	pace := before.UsualSpacing
+	if before.Newcomer {
+		pace = max(pace, settings.ExpectedSpacing)
+	}
+	isBacklog := a.wasShort && gap < pace/2 && at.Before(a.backlogEnds)
+	a.wasShort = gap < pace/2
+
+	isWaiting := a.beatsToWait > 0 && !before.Newcomer && gap < (before.UsualSpacing+before.LongestSpacing)/2
+	if isBacklog || isWaiting {
+		a.beatsToWait = max(a.beatsToWait-1, 0)
 		return 0
 	}
 	a.beatsToWait = 0
@@ -104,16 +123,17 @@ func (l *listener) heartbeat(peer string, run runNumber, at time.Time) (isRestar
 	}
 
 	gap := at.Sub(clock.heard)
-	if isCut := clock.heard.Before(l.caughtUp); isCut || clock.aftermath.lasts() {
+	if isCut := clock.heard.Before(l.caughtUp); isCut || clock.aftermath.lasts(at) {
 		before, err := l.detector.Suspicion(peer, clock.at(at))
 		if err != nil {
 			return false, err
 		}
 		if isCut {
 			gap = l.gapToTell(clock, &next, before)
+			clock.aftermath.allowBacklog(at, gap, clock.waited+at.Sub(clock.heard))
 		}
 		if run == clock.run {
-			gap = clock.aftermath.filter(gap, before)
+			gap = clock.aftermath.filter(gap, at, before, l.detector.Settings())
 		}
 	}
 
