@@ -97,6 +97,29 @@ func TestAValueThatNobodyAskedUnderLeavesNoTrace(t *testing.T) {
 	wantScore(t, detector, second(3), 1)
 }
 
+func TestAReplacedValueCondemnsNobodyAfterAForecast(t *testing.T) {
+	detector := openWithAsh(t)
+	wantError(t, detector.SetTinyDelay(2*time.Second), nil)
+	wantScore(t, detector, second(60), 29.5)
+
+	wantError(t, detector.SetTinyDelay(100*time.Millisecond), nil)
+	wantScore(t, detector, second(1).Add(100*time.Millisecond), 0.2)
+
+	wantError(t, detector.SetTinyDelay(2*time.Second), nil)
+	wantScore(t, detector, second(3).Add(500*time.Millisecond), 1.25)
+	wantScore(t, detector, second(6), 2.5)
+	wantScore(t, detector, second(60), 29.5)
+}
+
+func TestAQuestionAboutAnUnknownPeerHoldsNoScore(t *testing.T) {
+	detector := openWithAsh(t)
+	_, err := detector.Suspicion("birch", second(3600))
+	wantError(t, err, ErrUnknownPeer)
+
+	wantError(t, detector.SetTinyDelay(2*time.Second), nil)
+	wantScore(t, detector, second(4), 1.5)
+}
+
 // The delays keep growing, so nearly every change would lower the score if it weren't held.
 func TestNoScoreFallsWhileOthersChangeTheTinyDelay(t *testing.T) {
 	detector := openWithAsh(t)
