@@ -361,6 +361,22 @@ pub fn a_change_holds_no_more_than_was_reached(
   }
 }
 
+// A value that has been replaced has no say over any time after the change. So however the changes'
+// dates are ordered, one adds nothing to what's held but the scores that were given up to its own.
+pub fn a_replaced_value_counts_only_until_the_change(
+  edit detector: Detector,
+  tiny_delay: Duration,
+  now: Moment,
+  name: [u8],
+  at: Moment,
+) fails BadSetting {
+  claim if succeeds and (old detector).suspicion(name, min(at, now)) is some(reached) {
+    detector.held_score(name, at) == max(reached.score, (old detector).held_score(name, at))
+  }
+
+  detector.set_tiny_delay(tiny_delay, now)
+}
+
 // Rule 13, and what a score is after a change.
 pub proof fn a_score_is_the_formulas_unless_it_is_held(
   detector: Detector,

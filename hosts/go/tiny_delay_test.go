@@ -1,6 +1,7 @@
 package quietpeer
 
 import (
+	"math/rand"
 	"sync"
 	"sync/atomic"
 	"testing"
@@ -118,6 +119,43 @@ func TestAQuestionAboutAnUnknownPeerHoldsNoScore(t *testing.T) {
 
 	wantError(t, detector.SetTinyDelay(2*time.Second), nil)
 	wantScore(t, detector, second(4), 1.5)
+}
+
+// The times are in any order. Each score must be the present value's, or else the most that an earlier
+// value gives up to a time that was answered for under it. Calls that fail count for nothing.
+func TestAnOldValueCountsJustAsFarAsItWasAnsweredFor(t *testing.T) {
+	tinyDelays := []time.Duration{100 * time.Millisecond, 700 * time.Millisecond, 2 * time.Second, 9 * time.Second}
+	formula := func(tinyDelay time.Duration, silence int) float64 {
+		overdue := time.Duration(max(silence-1, 0)) * time.Second
+		return float64(1000*overdue/max(tinyDelay, time.Second/2)) / 1000
+	}
+
+	for seed := int64(0); seed < 300 && !t.Failed(); seed++ {
+		random, detector := rand.New(rand.NewSource(seed)), openWithAsh(t)
+		present, answered := tinyDelays[0], map[time.Duration]int{}
+		for range 30 {
+			now := random.Intn(2<<random.Intn(8)) - 1
+			switch random.Intn(6) {
+			case 0, 1:
+				present = tinyDelays[random.Intn(len(tinyDelays))]
+				wantError(t, detector.SetTinyDelay(present), nil)
+			case 2:
+				_, err := detector.Suspicion("birch", second(now))
+				wantError(t, err, ErrUnknownPeer)
+			case 3:
+				_, err := detector.Suspicions(start.AddDate(200, 0, 0))
+				wantError(t, err, ErrTimeRange)
+				wantError(t, detector.SetTinyDelay(0), ErrBadSetting)
+			default:
+				answered[present] = max(answered[present], now)
+				var want float64
+				for tinyDelay, latest := range answered {
+					want = max(want, formula(tinyDelay, min(now, latest)))
+				}
+				wantScore(t, detector, second(now), want)
+			}
+		}
+	}
 }
 
 // The delays keep growing, so nearly every change would lower the score if it weren't held.
