@@ -1,15 +1,12 @@
 # Notes
 
 ## Open questions
-- May raising `TinyDelay` lower the score of a peer that's silent? The ticket puts the new value in
-  every known peer's score, but SPEC.md and rule 1 say that a score never falls while the silence
-  lasts. Rule 1 is kept. The new value counts at once, but a score that has already been reached is
-  *held*, until the peer is heard from or the new value gives more. The cost is that a raise can't
-  take back a 5, and that a held score can be more than rules 2 and 3 would give under the new value.
+None.
 
 ## Rules that must always hold
-1. A peer's score never falls while its silence lasts, even if `TinyDelay` is changed. Where a held
-   score clashes with rule 2 or 3, this one wins.
+1. A peer's score never falls while its silence lasts, even if `TinyDelay` is raised. The new value
+   counts at once, but a score that has been reached is *held*, until the peer is heard from or the new
+   value gives more. Where a held score clashes with rule 2 or 3, this one wins.
 2. The same silence counts for more from a punctual peer than from an erratic one. A greater stall
    allowance counts as more erratic.
 3. A tiny delay condemns nobody.
@@ -30,7 +27,7 @@
     makes the spread wider on account of a stall allowance.
 11. A change of `TinyDelay` loses no history: each peer's usual spacing, longest spacing, stall
     allowance and restarts are just as they were before it.
-12. A refused change changes nothing.
+12. A refused change changes nothing, and nor does a question that fails.
 13. A detector that's never changed answers just as it did before changes were possible.
 14. Short pauses in which no heartbeat is dropped or read late don't change what's learned of a peer.
 

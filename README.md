@@ -190,7 +190,8 @@ keeps its history, and what's already remembered isn't judged again. A value und
   is heard from or the new value gives more. So a punctual 1s peer that scored 3 after 2.5s stays at 3
   until 7s, and scores 5 after 11s. One that has reached 5 stays condemned until it's heard from.
 - That latest time is one for all peers. If it's in a peer's future, as it can be when each has its own
-  clock, the old value goes on counting for that peer until then, or until its next heartbeat.
+  clock, the old value goes on counting for that peer until then, or until its next heartbeat. It adds
+  nothing after that time, whatever changes follow. A question that fails doesn't count as asking.
 - **Lowering it can condemn a peer at once,** if it's in a silence that only the slack excused. And long
   gaps that came meanwhile were cut down less, so two of them make a peer look erratic until one leaves
   the window.
@@ -280,9 +281,9 @@ any number of restarts and outages.
 - A change leaves each peer's window and stalls as they were, and all that's reported of it but the score.
 - Each change has a date. A score that was given for that time or an earlier one never falls while the
   silence lasts, however many changes follow.
-- A score is the formula's with the present `TinyDelay`, unless more is held. What's held is never more
-  than the peer's score for the date of some change in this silence. Any heartbeat that isn't ignored
-  ends the hold, and nothing is held in a detector that's never been changed.
+- A score is the formula's with the present `TinyDelay`, unless more is held. For any time, a change
+  adds nothing to what's held but the peer's score for that time or the change's date, whichever is earlier.
+  Any heartbeat that isn't ignored ends the hold, and nothing is held in a detector that's never been changed.
 
 Go dates a change by the latest time that you asked about since the last one, for any peer. That's only
 tested. If the date is in a peer's future, what's held can be a score that the peer hasn't reached yet,

@@ -28,8 +28,13 @@ pub type GapKind = restart | outage | stall | ordinary
 // A score that a silence reached under an earlier tiny delay, and so mustn't fall from.
 pub data Hold {
   score: Int where it > 0,
-  // The least delay that it was held under. At an earlier time, no more is held than this gives.
+  // That delay. At an earlier time, no more is held than it gives.
   tiny_delay: TinyDelay,
+}
+
+// Whether it holds at least as much as the other at every time, so that the other needn't be kept.
+pub fn Hold.covers(self, other: Hold) -> Bool {
+  @score >= other.score and @tiny_delay <= other.tiny_delay
 }
 
 pub type Peer {
@@ -42,7 +47,7 @@ pub type Peer {
   // Worked out at each heartbeat, so that asking for a score needn't read the window.
   pub readonly rhythm: Rhythm,
   pub readonly stalls: Stalls,
-  pub readonly hold: Hold? = none,
+  pub readonly holds: List<Hold> = [],
   // Until this time, heartbeats that were held up by an earlier gap may still be arriving.
   backlog_ends: Moment,
   // The rest are for claims, and are never stored.
@@ -144,7 +149,7 @@ pub spec fn time_since_over(gaps: [Gap], normal: Gap) -> Int {
 pub fn Peer.new(first_heard: Moment, tuning: Tuning, run: u64? = none) -> Peer {
   claim result.last_heard == first_heard and result.follows(tuning)
   claim result.gaps.is_empty() and result.arrived.is_empty()
-  claim result.run == run and result.restarts == 0 and result.hold is none
+  claim result.run == run and result.restarts == 0 and result.holds.is_empty()
   claim result.stalls.kept.is_empty() and result.stalls.ever.is_empty()
   claim result.has_given_a_number == (run is not none)
 
@@ -235,7 +240,7 @@ pub fn Peer.hear(edit self, at: Moment, tuning: Tuning, run: u64? = none) {
   @stalls.drop_old(at, tuning.stall_memory)
 
   @last_heard = at
-  @hold = none
+  @holds = []
   @run = run
   @arrived = proof_only(if is_for_the_window { @arrived + [gap] } else { @arrived })
   @has_given_a_number = proof_only(@has_given_a_number or run is not none)
@@ -251,7 +256,7 @@ pub spec fn is_next_peer(before: Peer, after: Peer, gap: Gap, run: u64?, tuning:
   }
 
   after.run == run
-    and after.hold is none
+    and after.holds.is_empty()
     and after.has_given_a_number == (before.has_given_a_number or run is not none)
     and after.restarts == before.restarts + Int(kind is :restart)
     and (kind is :stall or after.stalls.allowance() <= before.stalls.allowance())
@@ -316,7 +321,21 @@ pub fn Peer.score_under(self, tiny_delay: TinyDelay, now: Moment) -> Int {
 }
 
 pub fn Peer.held_score(self, now: Moment) -> Int {
-  hold = @hold else return 0
+  claim result >= 0 and every hold in @holds { result >= @held_by(hold, now) }
+  claim result == 0 or any hold in @holds { result == @held_by(hold, now) }
+
+  var most = 0
+  for at, hold in @holds {
+    invariant most >= 0 and every each in @holds[..at] { most >= @held_by(each, now) }
+    invariant most == 0 or any each in @holds[..at] { most == @held_by(each, now) }
+
+    most = max(most, @held_by(hold, now))
+  }
+
+  most
+}
+
+pub fn Peer.held_by(self, hold: Hold, now: Moment) -> Int {
   min(hold.score, @score_under(hold.tiny_delay, now))
 }
 
@@ -327,20 +346,25 @@ pub fn Peer.hold_score(edit self, tiny_delay: TinyDelay, now: Moment) {
   score = @score_under(tiny_delay, now)
   if score == 0 { return }
 
-  before = @hold else Hold { score, tiny_delay }
-  @hold = Hold { score: max(score, before.score), tiny_delay: min(tiny_delay, before.tiny_delay) }
+  new = Hold { score, tiny_delay }
+  if @holds.any(hold => hold.covers(new)) { return }
+  @holds.retain(hold => not new.covers(hold))
+  @holds.push(new)
 }
 
-// Only the hold changes. It takes in all that was scored up to `now`, and nothing that wasn't.
+// Only the holds change. They take in all that was scored up to `now`, and nothing that wasn't.
 pub spec fn is_held_peer(before: Peer, after: Peer, tiny_delay: TinyDelay, now: Moment) -> Bool {
   reached = before.score_under(tiny_delay, now)
 
-  identical(after, Peer { ..before, hold: after.hold }) and match before.hold {
-    _ if reached == 0 => after.hold == before.hold
-    none => after.hold == Hold { score: reached, tiny_delay }
-    some(hold) => after.hold
-      == Hold { score: max(hold.score, reached), tiny_delay: min(hold.tiny_delay, tiny_delay) }
-  }
+  identical(after, Peer { ..before, holds: after.holds })
+    and if reached == 0 {
+      after.holds == before.holds
+    } else {
+      new = Hold { score: reached, tiny_delay }
+      (every kept in after.holds { kept == new or before.holds.has(kept) })
+        and (any kept in after.holds { kept.covers(new) })
+        and every hold in before.holds { after.holds.has(hold) or new.covers(hold) }
+    }
 }
 
 // A few even gaps don't show that a peer is punctual. So a newcomer is treated as one that's known

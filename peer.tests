@@ -159,3 +159,13 @@ test "a newcomer that's much faster than expected is learned" {
   peer = peer_beating(20ms, 100)
   expect peer.rhythm == Rhythm { usual: 20ms, longest: 20ms }
 }
+
+test "however many changes come in one silence, each tiny delay leaves one hold at most" {
+  var peer = peer_beating(1s, 20)
+  for minutes in 1..100 {
+    peer.hold_score(100ms, peer.last_heard + 2s)
+    peer.hold_score(2s, peer.last_heard + minutes * 1m)
+  }
+
+  expect peer.holds.size == 2
+}

@@ -1,6 +1,6 @@
 // The rules in NOTES.md that compare calls, or that speak of the harm to avoid.
 
-import ./peer { Peer, Tuning, gaps_since_over, is_held_peer, is_plain, time_since_over }
+import ./peer { Hold, Peer, Tuning, gaps_since_over, is_held_peer, is_plain, time_since_over }
 import ./quietpeer { BadSetting, Detector, Suspicion }
 import ./rhythm { Gap, Rhythm, TinyDelay }
 
@@ -10,6 +10,8 @@ pub proof fn a_score_never_falls(detector: Detector, name: [u8], earlier: Moment
   claim if detector.suspicion(name, earlier) is some(first) {
     detector.suspicion(name, later) is some(second) and first.score <= second.score
   }
+
+  if detector.peer_named(name) is some(known) { a_held_score_never_falls(known, earlier, later) }
 }
 
 pub proof fn silence_counts_for_more_from_the_punctual(
@@ -328,36 +330,8 @@ pub fn a_change_never_lowers_a_score(
   detector.set_tiny_delay(tiny_delay, now)
   proof if (old detector).peer_named(name) is some(before)
       and detector.peer_named(name) is some(after) {
-    holding_keeps_the_score(
-      before,
-      after,
-      (old detector).settings().tiny_delay,
-      now,
-      earlier,
-      later,
-    )
-  }
-}
-
-// The harm that a hold could do is to keep the new slack from a peer. But it only ever keeps a
-// score that the peer had already reached.
-pub fn a_change_holds_no_more_than_was_reached(
-  edit detector: Detector,
-  tiny_delay: Duration,
-  now: Moment,
-  name: [u8],
-  at: Moment,
-) fails BadSetting {
-  claim if succeeds and (old detector).suspicion(name, now) is some(reached) {
-    detector.held_score(name, now) == reached.score
-      and detector.held_score(name, at) <= max(reached.score, (old detector).most_held(name))
-      and detector.most_held(name) <= max(reached.score, (old detector).most_held(name))
-  }
-
-  detector.set_tiny_delay(tiny_delay, now)
-  proof if (old detector).peer_named(name) is some(before)
-      and detector.peer_named(name) is some(after) {
-    holding_keeps_the_score(before, after, (old detector).settings().tiny_delay, now, now, now)
+    holding_adds_just_the_score(before, after, (old detector).settings().tiny_delay, now, earlier)
+    a_held_score_never_falls(after, earlier, later)
   }
 }
 
@@ -375,6 +349,11 @@ pub fn a_replaced_value_counts_only_until_the_change(
   }
 
   detector.set_tiny_delay(tiny_delay, now)
+  proof if (old detector).peer_named(name) is some(before)
+      and detector.peer_named(name) is some(after) {
+    holding_adds_just_the_score(before, after, (old detector).settings().tiny_delay, now, at)
+    a_held_score_never_falls(before, min(at, now), at)
+  }
 }
 
 // Rule 13, and what a score is after a change.
@@ -398,34 +377,38 @@ pub proof fn a_score_is_the_formulas_unless_it_is_held(
   }
 }
 
-proof fn holding_keeps_the_score(
+proof fn holding_adds_just_the_score(
   before: Peer,
   after: Peer,
   tiny_delay: TinyDelay,
   now: Moment,
-  earlier: Moment,
-  later: Moment,
+  at: Moment,
 ) {
-  require is_held_peer(before, after, tiny_delay, now), earlier <= later
+  require is_held_peer(before, after, tiny_delay, now)
 
-  claim after.held_score(later) >= before.held_score(earlier)
-  claim earlier > now or after.held_score(later) >= before.score_under(tiny_delay, earlier)
-  claim after.held_score(now) == max(before.held_score(now), before.score_under(tiny_delay, now))
+  claim after.held_score(at)
+    == max(before.held_score(at), before.score_under(tiny_delay, min(at, now)))
 
-  if earlier <= now {
-    less_delay_never_scores_less(before, tiny_delay, tiny_delay, earlier, now)
+  less_delay_never_scores_less(before, tiny_delay, tiny_delay, min(at, now), max(at, now))
+  prove every hold: Hold { after.held_by(hold, at) == before.held_by(hold, at) }
+  prove every more: Hold, less: Hold {
+    if more.covers(less) { before.held_by(more, at) >= before.held_by(less, at) }
+  } by {
+    if more.covers(less) {
+      less_delay_never_scores_less(before, more.tiny_delay, less.tiny_delay, at, at)
+    }
   }
+}
 
-  if after.hold is some(hold) {
-    if hold.tiny_delay <= tiny_delay {
-      less_delay_never_scores_less(before, hold.tiny_delay, tiny_delay, earlier, later)
-      less_delay_never_scores_less(before, hold.tiny_delay, tiny_delay, now, now)
-    }
+proof fn a_held_score_never_falls(known: Peer, earlier: Moment, later: Moment) {
+  require earlier <= later
 
-    if before.hold is some(was) {
-      less_delay_never_scores_less(before, hold.tiny_delay, was.tiny_delay, earlier, later)
-      less_delay_never_scores_less(before, hold.tiny_delay, was.tiny_delay, now, now)
-    }
+  claim known.held_score(earlier) <= known.held_score(later)
+
+  prove every hold in known.holds {
+    known.held_by(hold, earlier) <= known.held_by(hold, later)
+  } by {
+    less_delay_never_scores_less(known, hold.tiny_delay, hold.tiny_delay, earlier, later)
   }
 }
 

@@ -65,7 +65,7 @@ pub type Detector {
   claim every method except [set_tiny_delay] {
     @tuning == old @tuning and @was_changed == old @was_changed
   }
-  claim @was_changed or every _, known in @peers { known.hold is none }
+  claim @was_changed or every _, known in @peers { known.holds.is_empty() }
 
 export fn default_settings() -> Settings { Settings {} }
 
@@ -105,7 +105,7 @@ export fn Detector.set_tiny_delay(edit self, tiny_delay: Duration, now: Moment) 
     @settings() == Settings { ..(old self).settings(), tiny_delay }
   }
 
-  // Each peer keeps all that it had, and only its hold may change.
+  // Each peer keeps all that it had, and only its holds may change.
   claim @peers.size == (old @peers).size
   claim if succeeds {
     every name: List<u8> {
@@ -280,10 +280,6 @@ internal spec fn Detector.peer_named(self, name: [u8]) -> Peer? { @peers.get(nam
 // What a change of the tiny delay has kept a peer's score from falling under.
 internal spec fn Detector.held_score(self, name: [u8], now: Moment) -> Int {
   if @peers.get(name) is some(known) { known.held_score(now) } else { 0 }
-}
-
-internal spec fn Detector.most_held(self, name: [u8]) -> Int {
-  @peers.get(name)?.hold?.score else 0
 }
 
 // True while that's more than the present tiny delay gives.

@@ -156,3 +156,13 @@ test "the gap that ends a hold is judged by the new value" {
   watch.beat(4s)
   expect watch.after(0s).stall_allowance == 0s
 }
+
+test "a value that was replaced counts only until its change, even after a forecast" {
+  var watch = Watch.new(Settings { tiny_delay: 2s })
+  watch.change(100ms, silence: 60s)
+  expect watch.after(1100ms).score == 200
+
+  watch.change(2s, silence: 1100ms)
+  expect watch.after(1100ms).score == 200 and watch.after(3500ms).score == 1250
+  expect watch.after(6s).score == 2500 and watch.after(60s).score == 29_500
+}

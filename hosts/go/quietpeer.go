@@ -90,8 +90,8 @@ type Detector struct {
 	origin   time.Time // The library is given times as offsets from this.
 	mutex    sync.RWMutex
 	handle   *C.quietpeer_Detector // It's nil once closed.
-	// asked is the latest moment that a score was asked for since TinyDelay was last set. It's atomic
-	// because those who ask share the lock.
+	// asked is the latest moment that a score was asked for since TinyDelay was last set. A question
+	// that fails doesn't count. It's atomic because those who ask share the lock.
 	asked atomic.Int64
 }
 
@@ -194,11 +194,11 @@ func (d *Detector) Suspicion(peer string, now time.Time) (Suspicion, error) {
 		return Suspicion{}, err
 	}
 
-	d.noteAsked(moment)
 	found := C.quietpeer_Detector_suspicion(d.handle, borrow(peer), moment)
 	if !found.is_some {
 		return Suspicion{}, ErrUnknownPeer
 	}
+	d.noteAsked(moment)
 	return suspicion(peer, found.value), nil
 }
 
