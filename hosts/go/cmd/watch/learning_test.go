@@ -283,3 +283,17 @@ func TestWhateverThePauseABacklogHasFiveMinutes(t *testing.T) {
 		}
 	}
 }
+
+// With thousands of peers, recording a pause takes a while. That's no sign that the socket is empty.
+func TestASlowStartAfterAPauseDoesNotGetLateReadsLearned(t *testing.T) {
+	c := &cluster{
+		peers: 20, spacing: sec, room: 1000, isSent: sentOutside(), setupTime: 2 * ms, after: 3 * sec,
+		pauses: pausesEvery(3*sec, 14*sec, 400*ms, 5),
+	}
+	c.run(t)
+	for _, s := range c.atTheEnd {
+		if s.LongestSpacing > sec+3*ms {
+			t.Fatalf("got %+v, want a longest spacing of 1s", s)
+		}
+	}
+}

@@ -115,8 +115,8 @@ func (m *membership) review(now time.Time) error {
 	return nil
 }
 
-// checkClock returns the time, and records a pause if that's well past when it was due. It's the
-// only way that serve reads the clock, so wherever a pause comes, it's known before a time is used.
+// checkClock returns the time, and records a pause if that's well past when it was due. Every time
+// that serve judges a peer by comes from here, so wherever a pause comes, it's known before that's used.
 func (m *membership) checkClock(due time.Time) time.Time {
 	now := m.now()
 	if now.Sub(due) > mostLate {
@@ -154,9 +154,13 @@ func (m *membership) serve(ctx context.Context, socket net.PacketConn) error {
 		}
 
 		for now.Before(deadline) {
+			var began time.Time
+			if m.listener.isWaking {
+				began = m.now() // Recording the pause may have taken as long as a slow read.
+			}
+
 			// There's no telling when a pause began within a read, so it's dated from the deadline. Any
 			// earlier, and pauses that kept coming could put off an eviction for ever.
-			began := now
 			size, _, err := socket.ReadFrom(datagram)
 			now = m.checkClock(deadline)
 			if m.listener.isWaking {

@@ -26,7 +26,7 @@ const (
 	beforeTheClock
 	afterTheClock
 	places
-	inTheOutput // No pause is planned here, since printTime says how long that takes.
+	atWork // No pause is planned here, since printTime and setupTime say how long that takes.
 )
 
 // A pause begins when the daemon is next at its place, once it has been awake for long enough.
@@ -53,6 +53,7 @@ type cluster struct {
 	after       time.Duration // How long to go on for after the last pause.
 	// How long a line takes to print, if it's begun at this time.
 	printTime   func(at time.Duration) time.Duration
+	setupTime   time.Duration   // How long the daemon's own work takes, before each round's first read.
 	trace       []time.Duration // When the heartbeats of one more peer, ash, arrive.
 	until       time.Duration   // It goes on for at least this long.
 	stallMemory time.Duration   // Zero is for the default.
@@ -151,6 +152,7 @@ func (c *cluster) now() time.Time {
 
 func (c *cluster) SetReadDeadline(deadline time.Time) error {
 	c.deadline = deadline.Sub(c.start)
+	c.passTo(c.clock+c.setupTime, atWork)
 	return nil
 }
 
@@ -191,7 +193,7 @@ func (c *cluster) Write(line []byte) (int, error) {
 	if c.printTime != nil {
 		done := c.clock + c.printTime(c.clock)
 		c.paused = append(c.paused, [2]time.Duration{c.clock, done})
-		c.passTo(done, inTheOutput)
+		c.passTo(done, atWork)
 	}
 	return len(line), nil
 }
