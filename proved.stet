@@ -163,6 +163,8 @@ pub proof fn a_death_is_noticed(detector: Detector, name: [u8], now: Moment) {
           + 5 * detector.settings().tiny_delay.micros() {
     found.score >= 5000
   }
+
+  scores_5_after_time_to_notice(detector, name, now)
 }
 
 // This holds for as long as the outage is in the window, and not just on the heartbeat that ends
@@ -247,6 +249,10 @@ pub proof fn scores_5_after_time_to_notice(detector: Detector, name: [u8], now: 
     (found.score >= 5000)
       == (found.silence.micros() >= detector.time_to_notice(name)
         or detector.held_score(name, now) >= 5000)
+  }
+
+  if detector.peer_named(name) is some(known) {
+    the_formula_gives_5_in_time(known, detector.settings().tiny_delay, now)
   }
 }
 
@@ -424,4 +430,11 @@ proof fn less_delay_never_scores_less(
   claim known.score_under(less, later) >= known.score_under(more, earlier)
 
   prove known.rhythm.spread(less) <= known.rhythm.spread(more)
+}
+
+proof fn the_formula_gives_5_in_time(known: Peer, tiny_delay: TinyDelay, now: Moment) {
+  spec time_to_notice = known.rhythm.time_to_notice(tiny_delay, known.stalls.allowance())
+
+  claim (known.score_under(tiny_delay, now) >= 5000)
+    == (known.silence(now).micros() >= time_to_notice)
 }
