@@ -297,3 +297,23 @@ func TestASlowStartAfterAPauseDoesNotGetLateReadsLearned(t *testing.T) {
 		}
 	}
 }
+
+// Many heartbeats are read late or dropped, so gaps that can be measured follow those that can't.
+func TestWhateverTheShortPausesAPunctualPeerStaysPunctual(t *testing.T) {
+	t.Parallel()
+	for seed := range int64(40) {
+		t.Run(fmt.Sprint("seed ", seed), func(t *testing.T) {
+			random := rand.New(rand.NewSource(seed))
+			under := func(limit time.Duration) time.Duration { return time.Duration(random.Int63n(int64(limit))) }
+			c := &cluster{
+				peers: 5, spacing: sec, room: oneOf(random, 1, 1000), countsDrops: oneOf(random, false, true),
+				isSent: sentOutside(), runAt: oneOf(random, nil, oneRun), after: 2 * sec,
+			}
+			for awake := 14 * sec; len(c.pauses) < 100; awake = 300*ms + under(2*sec) {
+				c.pauses = append(c.pauses, pause{awake, 160*ms + under(sec), place(random.Intn(int(places)))})
+			}
+			c.run(t)
+			c.wantPunctual(t)
+		})
+	}
+}

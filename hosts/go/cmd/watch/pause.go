@@ -177,6 +177,9 @@ func (l *listener) gapToTell(clock, next *peerClock, before quietpeer.Suspicion)
 		unbroken = max(unbroken, elapsed-next.waited)
 		silence = max(silence, unbroken)
 		ordinary = min(clock.late+elapsed-next.late, max(before.LongestSpacing, unbroken))
+	} else if sinceDue := (clock.late + elapsed) % before.UsualSpacing; sinceDue <= next.waited {
+		// This gap may hold any number of spacings, but the next still has to be measured from somewhere.
+		next.late = sinceDue
 	}
 
 	switch {
