@@ -325,12 +325,7 @@ pub fn Peer.held_score(self, now: Moment) -> Int {
   claim result == 0 or any hold in @holds { result == @held_by(hold, now) }
 
   var most = 0
-  for at, hold in @holds {
-    invariant most >= 0 and every each in @holds[..at] { most >= @held_by(each, now) }
-    invariant most == 0 or any each in @holds[..at] { most == @held_by(each, now) }
-
-    most = max(most, @held_by(hold, now))
-  }
+  for hold in @holds { most = max(most, @held_by(hold, now)) }
 
   most
 }

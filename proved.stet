@@ -410,12 +410,6 @@ proof fn a_held_score_never_falls(known: Peer, earlier: Moment, later: Moment) {
   require earlier <= later
 
   claim known.held_score(earlier) <= known.held_score(later)
-
-  prove every hold in known.holds {
-    known.held_by(hold, earlier) <= known.held_by(hold, later)
-  } by {
-    less_delay_never_scores_less(known, hold.tiny_delay, hold.tiny_delay, earlier, later)
-  }
 }
 
 proof fn less_delay_never_scores_less(
