@@ -1,7 +1,10 @@
 # Notes
 
 ## Open questions
-None.
+- What if a short pause loses a heartbeat before it reaches the socket, as a frozen machine might? That
+  looks just like a loss on the link, which rule 14 says to learn, while rule 10 says that a pause is
+  never taken for a stall. There's no way to know, so it's learned, and README.md gives that as a limit.
+  No ticket says what's short. It's taken to be up to 1s, or `ExpectedSpacing` if that's more.
 
 ## Rules that must always hold
 1. A peer's score never falls while its silence lasts, even if `TinyDelay` is raised. The new value

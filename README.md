@@ -240,10 +240,12 @@ which no heartbeat is dropped or read late don't change what it learns. There ar
   matters if pauses keep coming, and `watch` never runs for a whole spacing between them. Then a live
   peer whose heartbeats are all dropped can't be told from a dead one, and is evicted.
 - A pause of under 0.15s may go unseen. It's then learned as jitter, so two of them can take a punctual
-  1s peer from 3.5s to about 4.4s. It can also add that much to a stall.
+  1s peer from 3.5s to about 4.4s. It can also add that much to a stall. Unseen pauses count as silence,
+  so if they leave `watch` too little time to read its socket, live peers may be evicted.
 - Slow output is a pause like any other, so while there's much to print, a death takes longer to notice.
-- A peer that's already known to have long gaps is taken to have had one in each long pause, or its
-  window waits for the next, as in step 6. So it keeps its longest spacing while such pauses keep coming.
+- A peer that's already known to have long gaps is taken to have had one wherever a gap can't be
+  measured, or its window waits for the next, as in step 6. So while such pauses keep coming, it keeps its
+  longest spacing, and its usual one can drift up toward that.
 - A heartbeat may have waited if it's read within 1ms of a pause, or within 0.1s if another was waiting.
   Its gaps can then look more even than they were, by as much as the pause and 0.2s.
 - Without Linux's count, a short pause in a busy cluster may always have dropped a heartbeat. While those
@@ -358,7 +360,7 @@ Below, `TinyDelay` means its present value.
   slow catch-up, above.
 - The default settings, and all of the Go code: how it passes settings and times, its locks, how it
   dates a change of `TinyDelay`, that it frees the library's memory, and the daemon's flags and
-  decisions. Its pauses are tested on a made-up clock, and by stopping the real program while 1,000
-  peers beat.
+  decisions. Its pauses and slow output are tested on a made-up clock, and its pauses also by stopping the
+  real program while 1,000 peers beat.
 
 Speed and the memory for each peer were measured by hand.

@@ -28,7 +28,7 @@ type peerClock struct {
 	heard  time.Time     // When the peer's last heartbeat was read.
 	waited time.Duration // How long it may have been waiting for.
 	late   time.Duration // How long it's guessed to have waited for.
-	told   time.Time     // The time that the detector was given for that.
+	told   time.Time     // The time that the detector was given for it.
 	paused time.Duration // How long the daemon has been paused for since.
 	run    runNumber     // That heartbeat's number.
 	// Since then, the daemon's longest unbroken stretch of listening that has ended, and when the
