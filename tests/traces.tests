@@ -1,43 +1,13 @@
-// Plays made-up heartbeat traces through the public interface, as a daemon would.
+// Plays made-up traces from a peer whose heartbeats have no run numbers.
 
-import quietpeer { Detector, Settings, Suspicion }
+import quietpeer { Settings }
 import random
+import ./helpers { TracedPeer, eviction_score }
 
-const eviction_score = 5000
-
-// A detector that watches one peer.
-type Watch { detector: Detector, last_heard: Moment, false_alarms: Int = 0 }
-
-fn Watch.new(settings: Settings = Settings {}) -> Watch {
-  var detector = Detector.new(settings)
-  detector.heartbeat("peer", Moment.epoch())
-  Watch { detector, last_heard: Moment.epoch() }
-}
-
-fn Watch.after(self, silence: Duration) -> Suspicion {
-  @detector.suspicion("peer", @last_heard + silence) else panic("the peer is known")
-}
-
-// Looks at the score just as each heartbeat arrives, when it's at its highest.
-fn Watch.play(edit self, gaps: [Duration]) {
-  for gap in gaps {
-    if @after(gap).score >= eviction_score { @false_alarms += 1 }
-    @last_heard += gap
-    @detector.heartbeat("peer", @last_heard)
-  }
-}
-
-fn watching(gaps: [Duration], settings: Settings = Settings {}) -> Watch {
-  var watch = Watch.new(settings)
-  watch.play(gaps)
-  watch
-}
-
-// Returns how long the peer's death would now take to notice, to a tenth of a second.
-fn Watch.time_to_notice(self) -> Duration {
-  var silence = 0s
-  while @after(silence).score < eviction_score { silence += 100ms }
-  silence
+fn peer_with(gaps: [Duration], settings: Settings = Settings {}) -> TracedPeer {
+  var peer = TracedPeer.new(settings)
+  peer.play(gaps)
+  peer
 }
 
 type Link = lan | jittery | lossy | stalling
@@ -65,17 +35,17 @@ fn trace_over(link: Link, seconds: Int, seed: Int) -> List<Duration> {
 
 test "an hour on any link brings no false alarm, once its habits have been seen" {
   gaps = trace_over(each(Link.all), 3600, each(0..5))
-  var watch = watching(gaps[..100])
-  watch.false_alarms = 0
-  watch.play(gaps[100..])
-  expect watch.false_alarms == 0
+  var peer = peer_with(gaps[..100])
+  peer.alarms = 0
+  peer.play(gaps[100..])
+  expect peer.alarms == 0
 }
 
 // Returns how many of a 1s peer's stalls score 5, if one gap in each `period` is a stall.
 fn alarms_at_stalls(stall: Duration, period: Int, stalls: Int, window: Int) -> Int {
-  var watch = Watch.new(Settings { window })
-  for _ in 0..stalls { watch.play(List.filled(period - 1, 1s) + [stall]) }
-  watch.false_alarms
+  var peer = TracedPeer.new(Settings { window })
+  for _ in 0..stalls { peer.play(List.filled(period - 1, 1s) + [stall]) }
+  peer.alarms
 }
 
 test "a stall is learned only if it comes at least once in each half of the window" {
@@ -100,12 +70,11 @@ fn cycles_with_an_alarm(
   times: Int,
   settings: Settings = Settings {},
 ) -> List<Int> {
-  var watch = Watch.new(settings), alarmed = List<Int>()
-  watch.play(List.filled(200, 1s))
+  var peer = TracedPeer.steady(settings, run: none), alarmed = List<Int>()
   for number in 1..=times {
-    before = watch.false_alarms
-    watch.play(cycle)
-    if watch.false_alarms > before { alarmed.push(number) }
+    before = peer.alarms
+    peer.play(cycle)
+    if peer.alarms > before { alarmed.push(number) }
   }
 
   alarmed
@@ -149,25 +118,25 @@ test "a longer stall takes more steps to learn" {
 }
 
 test "a fixed timeout as quick as the detector is on a good link would evict the slow ones" {
-  timeout = watching(trace_over(:lan, 3600, 0)).time_to_notice()
+  timeout = peer_with(trace_over(:lan, 3600, 0)).time_to_notice()
   expect timeout <= 3600ms
   expect trace_over(each(Link.lossy, Link.stalling), 3600, 0).count(gap => gap > timeout) > 10
 }
 
 test "a death on a bad link is still noticed within a minute" {
-  expect watching(trace_over(each(Link.all), 3600, each(0..5))).time_to_notice() <= 1m
+  expect peer_with(trace_over(each(Link.all), 3600, each(0..5))).time_to_notice() <= 1m
 }
 
 test "the usual spacing shows through jitter" {
   usual =
-    watching(trace_over(each(Link.lan, Link.jittery), 600, each(0..5))).after(0s).usual_spacing
+    peer_with(trace_over(each(Link.lan, Link.jittery), 600, each(0..5))).after(0s).usual_spacing
   expect 950ms <= usual <= 1050ms
 }
 
 test "the same silence counts for more on a good link" {
   seed = each(0..5)
-  punctual = watching(trace_over(:lan, 600, seed))
-  erratic = watching(trace_over(each(Link.jittery, Link.lossy, Link.stalling), 600, seed))
+  punctual = peer_with(trace_over(:lan, 600, seed))
+  erratic = peer_with(trace_over(each(Link.jittery, Link.lossy, Link.stalling), 600, seed))
   for silence in [1100ms, 2s, 5s, 1m, 24h] {
     expect punctual.after(silence).score > erratic.after(silence).score
   }
@@ -175,8 +144,8 @@ test "the same silence counts for more on a good link" {
 
 // These gaps are plain, and meet the other conditions of the proof about a jittery peer.
 test "a peer that's off by 300ms scores less than one that's off by 20ms" {
-  punctual = watching(List.filled(75, 20ms).flat_map(off => [1s - off, 1s + off]))
-  jittery = watching(List.filled(75, 300ms).flat_map(off => [1s - off, 1s + off]))
+  punctual = peer_with(List.filled(75, 20ms).flat_map(off => [1s - off, 1s + off]))
+  jittery = peer_with(List.filled(75, 300ms).flat_map(off => [1s - off, 1s + off]))
   silence = each(1021ms, 1300ms, 5s, 24h)
   expect punctual.after(silence).score > jittery.after(silence).score
 }
@@ -185,37 +154,37 @@ test "a link that takes over a window to catch up after each stall is taken for 
   (window, length) = each((100, 60), (150, 90))
   gaps =
     List.filled(20, length * 1s).flat_map(stall => [stall] + List.filled(2 * length - 2, 500ms))
-  expect watching(gaps, Settings { window }).after(1750ms).score == eviction_score
+  expect peer_with(gaps, Settings { window }).after(1750ms).score == eviction_score
 }
 
 test "a window that holds two stalls and their catching up shows the link to be erratic" {
   gaps = List.filled(20, 90s).flat_map(stall => [stall] + List.filled(178, 500ms))
-  expect watching(gaps, Settings { window: 360 }).after(90s).score == 0
+  expect peer_with(gaps, Settings { window: 360 }).after(90s).score == 0
 }
 
 test "a heartbeat that's dated in the future hides a death until then" {
-  var watch = watching(List.filled(200, 1s))
-  watch.detector.heartbeat("peer", watch.last_heard + 1h)
-  expect watch.after(1h).silence == 0s
-  expect watch.after(1h + 3500ms).score == eviction_score
+  var peer = peer_with(List.filled(200, 1s))
+  peer.detector.heartbeat("peer", peer.last_heard + 1h)
+  expect peer.after(1h).silence == 0s
+  expect peer.after(1h + 3500ms).score == eviction_score
 }
 
 test "a copy of each heartbeat that arrives later halves the usual spacing" {
   (window, usual_ms) = each((100, 494), (150, 496))
-  watch = watching(List.filled(100, 1ms).flat_map(lag => [1s - lag, lag]), Settings { window })
-  expect watch.after(0s).usual_spacing.ms() == usual_ms
-  expect watch.time_to_notice() == 4800ms
+  peer = peer_with(List.filled(100, 1ms).flat_map(lag => [1s - lag, lag]), Settings { window })
+  expect peer.after(0s).usual_spacing.ms() == usual_ms
+  expect peer.time_to_notice() == 4800ms
 }
 
 test "a tiny delay condemns nobody" {
-  watch = watching(trace_over(each(Link.all), each(0, 1, 5, 20, 600), 0))
-  expect watch.after(1100ms).score <= 200
+  peer = peer_with(trace_over(each(Link.all), each(0, 1, 5, 20, 600), 0))
+  expect peer.after(1100ms).score <= 200
 }
 
 // An outage takes the place of the gap that's set aside, so the peer's worst real gap may count.
 test "after an outage, only gaps that were seen in good times are ordinary" {
   gaps = trace_over(each(Link.lan, Link.jittery), 450, each(0..3))
-  var brief = watching(gaps[..300] + [30s]), long = watching(gaps[..300] + [24h * 30])
+  var brief = peer_with(gaps[..300] + [30s]), long = peer_with(gaps[..300] + [24h * 30])
 
   for at in 300..gaps.size {
     expect gaps[..at].any(gap => gap >= long.after(0s).longest_spacing)
@@ -228,78 +197,78 @@ test "after an outage, only gaps that were seen in good times are ordinary" {
 // These three come near the limits that are proved, so those can't be much tighter.
 test "an outage makes a lost heartbeat ordinary, until that leaves the window" {
   (window, noticed) = each((100, 9475ms), (150, 9484ms))
-  var watch = watching(List.filled(200, 1s) + [2s], Settings { window })
-  expect watch.time_to_notice() == 3500ms
+  var peer = peer_with(List.filled(200, 1s) + [2s], Settings { window })
+  expect peer.time_to_notice() == 3500ms
 
-  watch.play([each(2s, 1h, 24h * 365)])
-  expect watch.after(noticed - 1ms).score < eviction_score <= watch.after(noticed).score
+  peer.play([each(2s, 1h, 24h * 365)])
+  expect peer.after(noticed - 1ms).score < eviction_score <= peer.after(noticed).score
 
-  watch.play(List.filled(window - 2, 1s))
-  expect watch.time_to_notice() == 9500ms
-  watch.play([1s])
-  expect watch.time_to_notice() == 3500ms
+  peer.play(List.filled(window - 2, 1s))
+  expect peer.time_to_notice() == 9500ms
+  peer.play([1s])
+  expect peer.time_to_notice() == 3500ms
 }
 
 test "a very fast peer's second outage makes its death take over three times as long to notice" {
-  var watch = watching(List.filled(2000, 1ms) + [1h])
-  expect watch.after(500ms).score < eviction_score <= watch.after(501ms).score
+  var peer = peer_with(List.filled(2000, 1ms) + [1h])
+  expect peer.after(500ms).score < eviction_score <= peer.after(501ms).score
 
-  watch.play([1h])
-  expect watch.time_to_notice() == 1700ms
+  peer.play([1h])
+  expect peer.time_to_notice() == 1700ms
 }
 
 test "a newcomer with nothing but two outages takes five times as long to notice" {
-  expect watching([1h]).time_to_notice() == 9500ms
-  expect watching([1h, 1h]).time_to_notice() == 47500ms
+  expect peer_with([1h]).time_to_notice() == 9500ms
+  expect peer_with([1h, 1h]).time_to_notice() == 47500ms
 }
 
 test "after an hour's outage, a punctual peer still scores exactly 5 after 3.5s" {
-  watch = watching(List.filled(200, 1s) + [1h] + List.filled(10, 1s))
-  expect watch.after(3500ms).score == eviction_score
+  peer = peer_with(List.filled(200, 1s) + [1h] + List.filled(10, 1s))
+  expect peer.after(3500ms).score == eviction_score
 }
 
 test "the backlog after an outage brings no false alarm" {
-  var watch = watching(trace_over(:lan, 200, 0))
-  watch.play([1h])
-  watch.play(List.filled(3600, each(1us, 5ms, 300ms)))
-  watch.play(trace_over(:lan, 200, 1))
-  expect watch.false_alarms == 1  // The outage itself.
+  var peer = peer_with(trace_over(:lan, 200, 0))
+  peer.play([1h])
+  peer.play(List.filled(3600, each(1us, 5ms, 300ms)))
+  peer.play(trace_over(:lan, 200, 1))
+  expect peer.alarms == 1  // The outage itself.
 }
 
 test "a backlog has five minutes to drain, and is then taken for the peer's pace" {
   window = each(100, 150)
-  var watch = watching(List.filled(200, 1s) + [1h] + List.filled(3000, 100ms), Settings { window })
-  expect watch.after(0s).longest_spacing == 1s
+  var peer = peer_with(List.filled(200, 1s) + [1h] + List.filled(3000, 100ms), Settings { window })
+  expect peer.after(0s).longest_spacing == 1s
 
-  watch.play(List.filled(2 * window, 100ms))
-  expect watch.after(0s).longest_spacing == 100ms
+  peer.play(List.filled(2 * window, 100ms))
+  expect peer.after(0s).longest_spacing == 100ms
 
-  watch.play(List.filled(200, 1s))
-  expect watch.false_alarms == 3  // The outage, and the first two gaps at the old pace.
+  peer.play(List.filled(200, 1s))
+  expect peer.alarms == 3  // The outage, and the first two gaps at the old pace.
 }
 
 test "a newcomer that's faster than expected settles after a long outage" {
-  var watch = Watch.new(Settings { expected_spacing: 10s })
-  watch.play(List.filled(5, 1s) + [24h] + List.filled(600, 1s))
-  expect not watch.after(0s).is_newcomer
-  expect watch.time_to_notice() == 3500ms
+  var peer = TracedPeer.new(Settings { expected_spacing: 10s })
+  peer.play(List.filled(5, 1s) + [24h] + List.filled(600, 1s))
+  expect not peer.after(0s).is_newcomer
+  expect peer.time_to_notice() == 3500ms
 }
 
 test "a peer that's repaired after a crash loop and a long outage is judged by its good pace" {
-  var watch = watching(List.filled(200, 1s) + List.filled(24, 5m) + [48h])
-  watch.play(List.filled(600, 1s))
-  expect watch.after(0s).usual_spacing == 1s
-  expect watch.time_to_notice() == 3500ms
+  var peer = peer_with(List.filled(200, 1s) + List.filled(24, 5m) + [48h])
+  peer.play(List.filled(600, 1s))
+  expect peer.after(0s).usual_spacing == 1s
+  expect peer.time_to_notice() == 3500ms
 }
 
 test "an outage that ended hours ago doesn't keep a faster pace from being learned" {
-  var watch = watching(List.filled(200, 1s) + [24h] + List.filled(7200, 1s))
-  watch.play(List.filled(300, 200ms))
-  expect watch.time_to_notice() == 700ms
+  var peer = peer_with(List.filled(200, 1s) + [24h] + List.filled(7200, 1s))
+  peer.play(List.filled(300, 200ms))
+  expect peer.time_to_notice() == 700ms
 }
 
 test "a peer that dies after its first heartbeat is noticed" {
-  expect Watch.new().time_to_notice() == 9500ms
+  expect TracedPeer.new().time_to_notice() == 9500ms
 }
 
 test "whatever came before, a score only rises until the next heartbeat" (
@@ -307,21 +276,21 @@ test "whatever came before, a score only rises until the next heartbeat" (
   a: Duration,
   b: Duration,
 ) {
-  watch = watching(gaps)
-  expect watch.after(min(a, b)).score <= watch.after(max(a, b)).score
+  peer = peer_with(gaps)
+  expect peer.after(min(a, b)).score <= peer.after(max(a, b)).score
 }
 
 test "whatever came before, a steady peer is in the end judged by its present pace" (
   gaps_ms: List<u16>,
 ) {
   window = each(100, 150)
-  var watch = watching(gaps_ms.map(ms => Int(ms) * 1ms), Settings { window })
-  watch.play(List.filled(3 * window, 1s))
-  expect watch.time_to_notice() == 3500ms
+  var peer = peer_with(gaps_ms.map(ms => Int(ms) * 1ms), Settings { window })
+  peer.play(List.filled(3 * window, 1s))
+  expect peer.time_to_notice() == 3500ms
 }
 
 test "however long the gaps before, ten steady minutes are all that count" (gaps_ms: List<u32>) {
-  var watch = Watch.new(Settings { expected_spacing: each(1s, 10s, 24h) })
-  watch.play(gaps_ms.map(ms => Int(ms) * 1ms) + List.filled(600, 1s))
-  expect watch.after(3499ms).score < eviction_score <= watch.after(3500ms).score
+  var peer = TracedPeer.new(Settings { expected_spacing: each(1s, 10s, 24h) })
+  peer.play(gaps_ms.map(ms => Int(ms) * 1ms) + List.filled(600, 1s))
+  expect peer.after(3499ms).score < eviction_score <= peer.after(3500ms).score
 }
