@@ -45,6 +45,18 @@ pub fn TracedPeer.play(edit self, gaps: [Duration]) {
   for gap in gaps { @beat(gap) }
 }
 
+// Plays a cycle again and again, and returns those in which the peer had an alarm. The first is 1.
+pub fn TracedPeer.cycles_with_an_alarm(edit self, cycle: [Duration], times: Int) -> List<Int> {
+  var alarmed = List<Int>()
+  for number in 1..=times {
+    before = @alarms
+    @play(cycle)
+    if @alarms > before { alarmed.push(number) }
+  }
+
+  alarmed
+}
+
 pub fn TracedPeer.restart(edit self, gap: Duration) {
   @run = @run.map(number => number + 1)
   @beat(gap)

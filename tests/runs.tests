@@ -31,6 +31,17 @@ test "a restart takes two numbers in a row that differ, and neither may have bee
   expect peer.after(0s).restarts == 1
 }
 
+test "one late heartbeat from an old run counts as two more restarts" {
+  var peer = TracedPeer.steady()
+  runs: List<u64> = [2, 1, 2]
+  for run in runs {
+    peer.run = run
+    peer.beat(1s)
+  }
+
+  expect peer.after(0s).restarts == 3
+}
+
 test "ten outages in a row aren't learned" {
   var peer = TracedPeer.steady()
   peer.beat(360s, 10)
@@ -144,6 +155,36 @@ test "a stall that comes less than twice in the memory is never learned" {
   }
 
   expect peer.alarms == alarms
+}
+
+test "stalls that the window learns too make a death far slower to notice" {
+  var peer = TracedPeer.steady()
+  for _ in 0..20 {
+    peer.beat(30s)
+    peer.beat(1s, 30)
+  }
+
+  expect peer.after(0s).longest_spacing == 30s and peer.after(0s).stall_allowance == 30s
+  expect peer.after(176s).score < 5000 <= peer.after(176_100ms).score
+}
+
+test "a link that stalls often loses its allowance, and a stall that comes late then scores 10" {
+  var peer = TracedPeer.steady()
+  expect peer.cycles_with_an_alarm([6s] + List.filled(54, 1s), 120) == [1, 2]
+  expect peer.after(0s).stall_allowance == 0s
+
+  peer.beat(1s, 45)
+  expect peer.after(6s).score == 10_000
+}
+
+test "eight lost heartbeats between stalls keep those from being learned, and seven don't" {
+  (losses, last_alarm) = each((8, 10), (7, 2))
+  calm = List.filled(151, 1s)
+  cycle = [6s] + calm + List.filled(losses, 2s).flat_map(loss => [loss] + calm)
+
+  var peer = TracedPeer.steady()
+  expect peer.cycles_with_an_alarm(cycle, 10) == List.filled_by(last_alarm, at => at + 1)
+  expect peer.alarms == last_alarm
 }
 
 test "a partition's shorter gaps are taken for stalls" {

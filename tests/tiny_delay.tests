@@ -62,6 +62,13 @@ test "the new value decides how far a long gap is cut down" {
   expect peer.after(0s).longest_spacing == longest
 }
 
+test "long gaps that came under a raised value leave a death slow to notice afterwards" {
+  var peer = TracedPeer.steady(Settings { tiny_delay: 10s })
+  peer.beat(20s, 2)
+  peer.set_tiny_delay(100ms)
+  expect peer.after(117_100ms).score < 5000 <= peer.after(117_200ms).score
+}
+
 test "a peer that joins later gets the new value" {
   var peer = TracedPeer.steady()
   peer.set_tiny_delay(2s)

@@ -64,20 +64,14 @@ test "a stall of 6s each minute that loses its heartbeats needs a window of 110 
 const lost = [6s] + List.filled(54, 1s)
 const rushed = [6s] + List.filled(5, 1ms) + [995ms] + List.filled(53, 1s)
 
-// Plays a cycle again and again after 200 gaps of 1s, and returns those in which the peer scored 5.
+// Returns the cycles in which a peer that began as a steady one scored 5.
 fn cycles_with_an_alarm(
   cycle: [Duration],
   times: Int,
   settings: Settings = Settings {},
 ) -> List<Int> {
-  var peer = TracedPeer.steady(settings, run: none), alarmed = List<Int>()
-  for number in 1..=times {
-    before = peer.alarms
-    peer.play(cycle)
-    if peer.alarms > before { alarmed.push(number) }
-  }
-
-  alarmed
+  var peer = TracedPeer.steady(settings, run: none)
+  peer.cycles_with_an_alarm(cycle, times)
 }
 
 test "by default, a stall of 6s each minute scores 5 only the first two times" {
@@ -176,6 +170,11 @@ test "a copy of each heartbeat that arrives later halves the usual spacing" {
   expect peer.time_to_notice() == 4800ms
 }
 
+test "heartbeats that come ten at a time skew the usual spacing" {
+  peer = peer_with(List.filled(200, 9991ms).flat_map(wait => [wait] + List.filled(9, 1ms)))
+  expect peer.after(0s).usual_spacing.ms() == 4962
+}
+
 test "a tiny delay condemns nobody" {
   peer = peer_with(trace_over(each(Link.all), each(0, 1, 5, 20, 600), 0))
   expect peer.after(1100ms).score <= 200
@@ -245,6 +244,22 @@ test "a backlog has five minutes to drain, and is then taken for the peer's pace
 
   peer.play(List.filled(200, 1s))
   expect peer.alarms == 3  // The outage, and the first two gaps at the old pace.
+}
+
+test "a backlog that a peer begins with is taken for its pace" {
+  var peer = peer_with(List.filled(60, 100ms))
+  for number in 1..=10 {
+    score = peer.after(1s).score
+    expect if number <= 2 { score == 9000 } else { score < eviction_score }
+    peer.beat(1s)
+  }
+}
+
+test "a peer that's much faster than expected stays a newcomer for about an expected spacing" {
+  var peer = TracedPeer.new(Settings { expected_spacing: 60s }, each(none, 1))
+  peer.beat(1s, 55)
+  found = peer.after(9m + 30s)
+  expect found.is_newcomer and found.usual_spacing == 60s and found.score == eviction_score
 }
 
 test "a newcomer that's faster than expected settles after a long outage" {
