@@ -35,6 +35,11 @@ func wantError(t testing.TB, got, want error) {
 	}
 }
 
+// punctual is what's reported of a peer that has settled at a spacing of exactly 1s.
+func punctual(peer string, silence time.Duration, score float64) Suspicion {
+	return Suspicion{Peer: peer, Score: score, Silence: silence, UsualSpacing: time.Second, LongestSpacing: time.Second}
+}
+
 func TestEveryFieldCrossesOver(t *testing.T) {
 	detector := open(t)
 	for n := 14; n <= 20; n += 2 {
@@ -45,8 +50,11 @@ func TestEveryFieldCrossesOver(t *testing.T) {
 	}
 
 	want := []Suspicion{
-		{"ash", 8, 5 * time.Second, time.Second, time.Second, false, 0, 0},
-		{"birch", 0.333, 5 * time.Second, 2 * time.Second, 4 * time.Second, true, 0, 0},
+		{Peer: "ash", Score: 8, Silence: 5 * time.Second, UsualSpacing: time.Second, LongestSpacing: time.Second},
+		{
+			Peer: "birch", Score: 0.333, Silence: 5 * time.Second,
+			UsualSpacing: 2 * time.Second, LongestSpacing: 4 * time.Second, Newcomer: true,
+		},
 	}
 	if got, err := detector.Suspicions(second(25)); err != nil || !slices.Equal(got, want) {
 		t.Errorf("got %v, %v, want %v", got, err, want)
@@ -57,17 +65,24 @@ func TestEveryFieldCrossesOver(t *testing.T) {
 }
 
 func TestTheDefaultsAreThoseInTheReadme(t *testing.T) {
-	if got, want := DefaultSettings(), (Settings{time.Second, 100 * time.Millisecond, 150, 30 * time.Second, time.Hour}); got != want {
+	want := Settings{
+		ExpectedSpacing: time.Second,
+		TinyDelay:       100 * time.Millisecond,
+		Window:          150,
+		LongestStall:    30 * time.Second,
+		StallMemory:     time.Hour,
+	}
+	if got := DefaultSettings(); got != want {
 		t.Errorf("got %v, want %v", got, want)
 	}
 }
 
-// Each setting is tried at its least, and well below and above its default.
+// Each of these three settings is tried at its least, and well below and above its default.
 func TestTheCallersSettingsAreUsed(t *testing.T) {
 	for _, settings := range []Settings{
-		{time.Microsecond, time.Millisecond, 10, 0, 0},
-		{1234 * time.Microsecond, 5678 * time.Microsecond, 37, 0, 0},
-		{time.Hour, 24 * time.Hour, 5000, 0, 0},
+		{ExpectedSpacing: time.Microsecond, TinyDelay: time.Millisecond, Window: 10},
+		{ExpectedSpacing: 1234 * time.Microsecond, TinyDelay: 5678 * time.Microsecond, Window: 37},
+		{ExpectedSpacing: time.Hour, TinyDelay: 24 * time.Hour, Window: 5000},
 	} {
 		t.Run(fmt.Sprint(settings), func(t *testing.T) {
 			detector, last, pace := openWith(t, settings), start, settings.ExpectedSpacing
@@ -171,18 +186,23 @@ func TestAnyStringIsAName(t *testing.T) {
 }
 
 func TestABadSettingIsNamed(t *testing.T) {
-	for settings, field := range map[Settings]string{
-		{0, time.Second, 100, 0, 0}:                    "ExpectedSpacing",
-		{time.Microsecond - 1, time.Second, 100, 0, 0}: "ExpectedSpacing",
-		{time.Second, -time.Second, 100, 0, 0}:         "TinyDelay",
-		{time.Second, time.Millisecond - 1, 100, 0, 0}: "TinyDelay",
-		{time.Second, time.Second, 9, 0, 0}:            "Window",
-		{time.Second, time.Second, 100, -1, 0}:         "LongestStall",
-		{time.Second, time.Second, 100, 0, -1}:         "StallMemory",
+	for _, each := range []struct {
+		field string
+		spoil func(*Settings)
+	}{
+		{"ExpectedSpacing", func(s *Settings) { s.ExpectedSpacing = 0 }},
+		{"ExpectedSpacing", func(s *Settings) { s.ExpectedSpacing = time.Microsecond - 1 }},
+		{"TinyDelay", func(s *Settings) { s.TinyDelay = -time.Second }},
+		{"TinyDelay", func(s *Settings) { s.TinyDelay = time.Millisecond - 1 }},
+		{"Window", func(s *Settings) { s.Window = 9 }},
+		{"LongestStall", func(s *Settings) { s.LongestStall = -1 }},
+		{"StallMemory", func(s *Settings) { s.StallMemory = -1 }},
 	} {
+		settings := Settings{ExpectedSpacing: time.Second, TinyDelay: time.Second, Window: 100}
+		each.spoil(&settings)
 		_, err := New(settings)
-		if !errors.Is(err, ErrBadSetting) || !strings.Contains(err.Error(), field) {
-			t.Errorf("got %v, want an error about %s", err, field)
+		if !errors.Is(err, ErrBadSetting) || !strings.Contains(err.Error(), each.field) {
+			t.Errorf("got %v, want an error about %s", err, each.field)
 		}
 	}
 }
@@ -200,7 +220,7 @@ func TestTheRangeOfTimes(t *testing.T) {
 }
 
 func TestASpacingTooLongForGoDoesNotWrap(t *testing.T) {
-	detector := openWith(t, Settings{math.MaxInt64, time.Second, 100, 0, 0})
+	detector := openWith(t, Settings{ExpectedSpacing: math.MaxInt64, TinyDelay: time.Second, Window: 100})
 	wantError(t, detector.Heartbeat("ash", start), nil)
 
 	want := time.Duration(math.MaxInt64).Truncate(time.Microsecond)
@@ -231,7 +251,7 @@ func TestAJumpInTheWallClockIsNoSilence(t *testing.T) {
 	}
 }
 
-func TestAClosedDetectorRefusesEveryCall(t *testing.T) {
+func TestAClosedDetectorRefusesEveryCallThatCanFail(t *testing.T) {
 	detector := open(t)
 	detector.Close()
 
@@ -270,7 +290,7 @@ func TestGoroutinesShareADetector(t *testing.T) {
 		t.Fatalf("got %v, %v, want 9 peers", all, err)
 	}
 	for _, got := range all {
-		if want := (Suspicion{got.Peer, 8, 5 * time.Second, time.Second, time.Second, false, 0, 0}); got != want {
+		if want := punctual(got.Peer, 5*time.Second, 8); got != want {
 			t.Errorf("got %v, want %v", got, want)
 		}
 	}
@@ -353,7 +373,7 @@ func TestALargeCluster(t *testing.T) {
 		t.Fatalf("got %d peers and the error %v", len(all), err)
 	}
 	for i, got := range all {
-		want := Suspicion{names[i], 0, time.Second, time.Second, time.Second, false, 0, 0}
+		want := punctual(names[i], time.Second, 0)
 		if i%100 == 0 {
 			want.Score, want.Silence = 20, 11*time.Second
 		}
