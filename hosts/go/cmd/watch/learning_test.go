@@ -317,3 +317,39 @@ func TestWhateverTheShortPausesAPunctualPeerStaysPunctual(t *testing.T) {
 		})
 	}
 }
+
+// An eviction at this spacing takes over an hour, so the peer is forgotten as soon as it's evicted.
+func TestTheHourForAnEvictedPeerRunsFromItsLastHeartbeat(t *testing.T) {
+	t.Parallel()
+	const spacing, last, back = 20 * time.Minute, 5 * time.Hour, 6*time.Hour + 11*time.Minute
+	c := &cluster{
+		spacing: spacing, room: 1000, until: back + sec,
+		trace: append(beats(spacing, last, func(time.Duration) bool { return true }), back),
+		runAt: func(_ int, at time.Duration) string {
+			if at < back {
+				return " run=1"
+			}
+			return " run=2"
+		},
+	}
+	c.run(t)
+	c.wantAshEvictedAt(t, 6*time.Hour+10*time.Minute)
+	if !slices.EqualFunc(c.lines, []string{"joined", "evicted", "joined"}, strings.Contains) {
+		t.Errorf("got %q, want ash to join, be evicted and join again", c.lines)
+	}
+}
+
+func TestShortPausesLeaveALossyPeersUsualSpacingAlone(t *testing.T) {
+	t.Parallel()
+	for _, pauses := range [][]pause{nil, pausesEvery(sec, 30400*ms, 200*ms, 335)} {
+		cluster{
+			spacing: sec, room: 1000, until: 390 * sec, pauses: pauses,
+			trace: beats(sec, 369*sec, func(at time.Duration) bool { return at%(5*sec) != 2*sec }),
+		}.runBothWays(t, func(t *testing.T, c *cluster) {
+			c.wantAshEvictedAt(t, 377900*ms)
+			if got := c.lines[len(c.lines)-1]; !strings.HasSuffix(got, "usual spacing 1.248s\n") {
+				t.Errorf("with %d pauses, got %q, want a usual spacing of 1.248s", len(pauses), got)
+			}
+		})
+	}
+}
