@@ -1,4 +1,7 @@
 // One peer's history: a sliding window of the gaps between its heartbeats.
+//
+// hosts/go/cmd/watch/rules.go restates what's an outage, a stall and a backlog, and its tests fail
+// if the two come to differ.
 
 must not panic
 

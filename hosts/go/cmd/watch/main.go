@@ -31,8 +31,6 @@ const (
 	shortPause = time.Second
 	// A read that takes this long found nothing waiting.
 	slowRead = time.Millisecond
-	// The detector never gives a backlog longer than this to drain.
-	longestBacklog = 5 * time.Minute
 	// An evicted peer's history is kept for a while, so that a link that keeps stalling is learned.
 	forgetAfter = time.Hour
 )

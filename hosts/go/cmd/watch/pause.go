@@ -52,22 +52,18 @@ func (a *aftermath) lasts(at time.Time) bool { return a.beatsToWait > 0 || at.Be
 
 // allowBacklog gives a backlog the time that the detector won't, since it only knows the gap as told.
 func (a *aftermath) allowBacklog(at time.Time, told, longestPossible time.Duration) {
-	if ends := at.Add(min(longestPossible, longestBacklog) - told); ends.After(a.backlogEnds) {
+	if ends := at.Add(timeToDrain(longestPossible) - told); ends.After(a.backlogEnds) {
 		a.backlogEnds = ends
 	}
 }
 
 // filter returns what the detector should be told of a peer's next gap.
-func (a *aftermath) filter(gap time.Duration, at time.Time, before quietpeer.Suspicion, settings quietpeer.Settings) time.Duration {
+func (a *aftermath) filter(gap time.Duration, at time.Time, r rules) time.Duration {
 	// As in the detector, a backlog is a run of short gaps, and a lone one is just jitter.
-	pace := before.UsualSpacing
-	if before.Newcomer {
-		pace = max(pace, settings.ExpectedSpacing)
-	}
-	isBacklog := a.wasShort && gap < pace/2 && at.Before(a.backlogEnds)
-	a.wasShort = gap < pace/2
+	isBacklog := a.wasShort && gap < r.backlogPace() && at.Before(a.backlogEnds)
+	a.wasShort = gap < r.backlogPace()
 
-	isWaiting := a.beatsToWait > 0 && !before.Newcomer && gap < (before.UsualSpacing+before.LongestSpacing)/2
+	isWaiting := a.beatsToWait > 0 && !r.peer.Newcomer && gap < (r.peer.UsualSpacing+r.peer.LongestSpacing)/2
 	if isBacklog || isWaiting {
 		a.beatsToWait = max(a.beatsToWait-1, 0)
 		return 0
@@ -128,18 +124,19 @@ func (l *listener) heartbeat(peer string, run runNumber, at time.Time) (isRestar
 		if err != nil {
 			return false, err
 		}
+		r := rules{peer: before, settings: l.detector.Settings()}
 		if isCut {
-			gap = l.gapToTell(clock, &next, before)
+			gap = l.gapToTell(clock, &next, r)
 			clock.aftermath.allowBacklog(at, gap, clock.waited+at.Sub(clock.heard))
 		}
 		if run == clock.run {
-			gap = clock.aftermath.filter(gap, at, before, l.detector.Settings())
+			gap = clock.aftermath.filter(gap, at, r)
 		}
 	}
 
 	// The detector would miss a change of number if it ignored this heartbeat.
 	if run != clock.run {
-		gap = max(gap, time.Microsecond)
+		gap = max(gap, tick)
 	}
 
 	isRestart = run.isGiven && clock.run.isGiven && run != clock.run
@@ -165,10 +162,10 @@ func (l *listener) tell(peer string, run runNumber, at time.Time) error {
 
 // gapToTell stands in for a gap that a pause has cut. The detector ignores a zero.
 // Between run numbers, the length that's chosen also decides what kind of gap it's taken for.
-func (l *listener) gapToTell(clock, next *peerClock, before quietpeer.Suspicion) time.Duration {
-	settings, run := l.detector.Settings(), next.run
+func (l *listener) gapToTell(clock, next *peerClock, r rules) time.Duration {
+	before, run := r.peer, next.run
 	elapsed, silence, unbroken := next.heard.Sub(clock.heard), before.Silence, clock.unbrokenSilence(next.heard)
-	ordinary, stall := gapToLearn(elapsed, before), shortestStall(before, settings)
+	ordinary, stall := gapToLearn(elapsed, before), r.shortestStall()
 
 	if l.isWhole(clock, next, before.UsualSpacing) {
 		// A heartbeat that waited is taken to have come as near as it could to when it was due. The next gap
@@ -188,18 +185,18 @@ func (l *listener) gapToTell(clock, next *peerClock, before quietpeer.Suspicion)
 		return before.UsualSpacing
 	case !run.isGiven || !clock.run.isGiven:
 		return ordinary
-	case run != clock.run || isOutage(silence, settings):
+	case run != clock.run || r.isOutage(silence):
 		// Neither is learned, but the length says how long a backlog may take.
 		return silence
-	case isOutage(clock.waited+elapsed, settings):
+	case r.isOutage(clock.waited + elapsed):
 		// The pause may be all that there was, or it may have hidden the rest of an outage.
-		clock.aftermath.beatsToWait = settings.Window / 2
+		clock.aftermath.beatsToWait = r.settings.Window / 2
 		return 0
 	case unbroken >= stall:
 		return unbroken
 	default:
 		// It isn't known to be a stall. The window loses nothing, since it would cut one down anyway.
-		return min(ordinary, stall-time.Microsecond)
+		return min(ordinary, stall-tick)
 	}
 }
 
@@ -208,17 +205,6 @@ func (l *listener) gapToTell(clock, next *peerClock, before quietpeer.Suspicion)
 func (l *listener) isWhole(clock, next *peerClock, usual time.Duration) bool {
 	hasRoomForAnother := clock.late+next.heard.Sub(clock.heard) >= usual+usual/2
 	return max(clock.waited, next.waited) <= usual && !(hasRoomForAnother && clock.heard.Before(l.dropsEnded))
-}
-
-func isOutage(gap time.Duration, settings quietpeer.Settings) bool {
-	return gap > settings.LongestStall && gap/4 > settings.ExpectedSpacing
-}
-
-// shortestStall returns the silence that scores 2 with no allowance.
-func shortestStall(s quietpeer.Suspicion, settings quietpeer.Settings) time.Duration {
-	margin := max(s.UsualSpacing/2, settings.TinyDelay).Truncate(time.Microsecond)
-	spread := s.LongestSpacing - s.UsualSpacing + margin
-	return s.LongestSpacing + 2*spread
 }
 
 // gapToLearn returns what the window should be given for a gap whose true length a pause has hidden.
