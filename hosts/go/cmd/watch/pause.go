@@ -25,59 +25,33 @@ type listener struct {
 
 // peerClock stands still during a pause.
 type peerClock struct {
-	heard  time.Time     // When the peer's last heartbeat was read.
-	waited time.Duration // How long it may have been waiting for.
-	late   time.Duration // How long it's guessed to have waited for.
-	told   time.Time     // The time that the detector was given for it.
+	last   reading       // The peer's last heartbeat.
+	told   time.Time     // This clock's time for it.
 	paused time.Duration // How long the daemon has been paused for since.
-	run    runNumber     // That heartbeat's number.
 	// Since then, the daemon's longest unbroken stretch of listening that has ended, and when the
 	// present one began.
-	longestStretch time.Duration
-	stretchBegan   time.Time
-	aftermath      aftermath
+	longestEnded time.Duration
+	stretchBegan time.Time
+	// These are from the verdict on the gap that it closed.
+	guessedWait time.Duration
+	aftermath   aftermath
 }
 
-// aftermath makes up for a gap that the detector wasn't told in full, by leaving out some that follow it.
-type aftermath struct {
-	// The gap may have held one of the peer's usual stalls, without which the others would slide out of
-	// the window too soon. So the window waits for the next long gap, for up to this many heartbeats.
-	beatsToWait int
-	// The gap may have been an outage, whose backlog has until this time to drain.
-	backlogEnds time.Time
-	wasShort    bool // Whether the last gap was short enough to be part of one.
-}
+func (c *peerClock) at(now time.Time) time.Time { return c.told.Add(now.Sub(c.last.at) - c.paused) }
 
-func (a *aftermath) lasts(at time.Time) bool { return a.beatsToWait > 0 || at.Before(a.backlogEnds) }
-
-// allowBacklog gives a backlog the time that the detector won't, since it only knows the gap as told.
-func (a *aftermath) allowBacklog(at time.Time, told, longestPossible time.Duration) {
-	if ends := at.Add(timeToDrain(longestPossible) - told); ends.After(a.backlogEnds) {
-		a.backlogEnds = ends
-	}
-}
-
-// filter returns what the detector should be told of a peer's next gap.
-func (a *aftermath) filter(gap time.Duration, at time.Time, r rules) time.Duration {
-	// As in the detector, a backlog is a run of short gaps, and a lone one is just jitter.
-	isBacklog := a.wasShort && gap < r.backlogPace() && at.Before(a.backlogEnds)
-	a.wasShort = gap < r.backlogPace()
-
-	isWaiting := a.beatsToWait > 0 && !r.peer.Newcomer && gap < (r.peer.UsualSpacing+r.peer.LongestSpacing)/2
-	if isBacklog || isWaiting {
-		a.beatsToWait = max(a.beatsToWait-1, 0)
-		return 0
-	}
-	a.beatsToWait = 0
-	return gap
-}
-
-func (c *peerClock) at(now time.Time) time.Time { return c.told.Add(now.Sub(c.heard) - c.paused) }
-
-// unbrokenSilence returns how long the peer has surely gone without a heartbeat, at its longest.
+// longestStretch returns how long the peer has surely gone without a heartbeat.
 // Stretches can't be added up, since one may have been dropped in the pause between them.
-func (c *peerClock) unbrokenSilence(now time.Time) time.Duration {
-	return max(c.longestStretch, now.Sub(c.stretchBegan))
+func (c *peerClock) longestStretch(now time.Time) time.Duration {
+	return max(c.longestEnded, now.Sub(c.stretchBegan))
+}
+
+// advance moves the clock on to a heartbeat, or sets it back to the last if the gap is left out.
+func (c *peerClock) advance(to reading, v verdict) {
+	told := c.told
+	if !v.report.isLeftOut {
+		told = told.Add(v.report.length)
+	}
+	*c = peerClock{last: to, told: told, stretchBegan: to.at, guessedWait: v.closingWait, aftermath: v.aftermath}
 }
 
 func (l *listener) paused(from, to time.Time) {
@@ -85,7 +59,7 @@ func (l *listener) paused(from, to time.Time) {
 	earliest := from.Add(-reviewEvery)
 	for _, clock := range l.clocks {
 		clock.paused += to.Sub(from)
-		clock.longestStretch, clock.stretchBegan = clock.unbrokenSilence(earliest), to
+		clock.longestEnded, clock.stretchBegan = clock.longestStretch(earliest), to
 	}
 
 	if !from.Before(l.caughtUp) {
@@ -111,46 +85,41 @@ func (l *listener) wokeToHeartbeats(dropped uint32, isKnown bool) {
 }
 
 func (l *listener) heartbeat(peer string, run runNumber, at time.Time) (isRestart bool, err error) {
-	clock, next := l.clocks[peer], l.newClock(at, run)
+	read := reading{at: at, run: run}
+	if at.Before(l.caughtUp) {
+		read.mostWait = at.Sub(l.fellBehind)
+	}
+
+	clock := l.clocks[peer]
 	if clock == nil {
-		first := next
-		l.clocks[peer] = &first
+		l.clocks[peer] = &peerClock{last: read, told: at, stretchBegan: at}
 		return false, l.tell(peer, run, at)
 	}
 
-	gap := at.Sub(clock.heard)
-	if isCut := clock.heard.Before(l.caughtUp); isCut || clock.aftermath.lasts(at) {
-		before, err := l.detector.Suspicion(peer, clock.at(at))
-		if err != nil {
+	g := gap{
+		opening:        clock.last,
+		closing:        read,
+		isCut:          clock.last.at.Before(l.caughtUp),
+		mayHaveDrop:    clock.last.at.Before(l.dropsEnded),
+		longestStretch: clock.longestStretch(at),
+		openingWait:    clock.guessedWait,
+		aftermath:      clock.aftermath,
+	}
+	var r rules
+	if g.isDisturbed() {
+		r.settings = l.detector.Settings()
+		if r.peer, err = l.detector.Suspicion(peer, clock.at(at)); err != nil {
 			return false, err
 		}
-		r := rules{peer: before, settings: l.detector.Settings()}
-		if isCut {
-			gap = l.gapToTell(clock, &next, r)
-			clock.aftermath.allowBacklog(at, gap, clock.waited+at.Sub(clock.heard))
-		}
-		if run == clock.run {
-			gap = clock.aftermath.filter(gap, at, r)
-		}
 	}
 
-	// The detector would miss a change of number if it ignored this heartbeat.
-	if run != clock.run {
-		gap = max(gap, tick)
+	v := g.decide(r)
+	clock.advance(read, v)
+	if v.report.isLeftOut {
+		return false, nil
 	}
-
-	isRestart = run.isGiven && clock.run.isGiven && run != clock.run
-	next.told, next.aftermath = clock.told.Add(gap), clock.aftermath
-	*clock = next
+	isRestart = g.opening.run.isGiven && run.isGiven && run != g.opening.run
 	return isRestart, l.tell(peer, run, clock.told)
-}
-
-func (l *listener) newClock(heard time.Time, run runNumber) peerClock {
-	clock := peerClock{heard: heard, told: heard, run: run, stretchBegan: heard}
-	if heard.Before(l.caughtUp) {
-		clock.waited = heard.Sub(l.fellBehind)
-	}
-	return clock
 }
 
 func (l *listener) tell(peer string, run runNumber, at time.Time) error {
@@ -158,71 +127,6 @@ func (l *listener) tell(peer string, run runNumber, at time.Time) error {
 		return l.detector.HeartbeatWithRun(peer, at, run.value)
 	}
 	return l.detector.Heartbeat(peer, at)
-}
-
-// gapToTell stands in for a gap that a pause has cut. The detector ignores a zero.
-// Between run numbers, the length that's chosen also decides what kind of gap it's taken for.
-func (l *listener) gapToTell(clock, next *peerClock, r rules) time.Duration {
-	before, run := r.peer, next.run
-	elapsed, silence, unbroken := next.heard.Sub(clock.heard), before.Silence, clock.unbrokenSilence(next.heard)
-	ordinary, stall := gapToLearn(elapsed, before), r.shortestStall()
-
-	if l.isWhole(clock, next, before.UsualSpacing) {
-		// A heartbeat that waited is taken to have come as near as it could to when it was due. The next gap
-		// is measured from then, so wrong guesses cancel out. None can make a longer gap ordinary.
-		next.late = min(max(clock.late+elapsed-before.UsualSpacing, 0), next.waited)
-		unbroken = max(unbroken, elapsed-next.waited)
-		silence = max(silence, unbroken)
-		ordinary = min(clock.late+elapsed-next.late, max(before.LongestSpacing, unbroken))
-	} else if sinceDue := (clock.late + elapsed) % before.UsualSpacing; sinceDue <= next.waited {
-		// This gap may hold any number of spacings, but the next still has to be measured from somewhere.
-		next.late = sinceDue
-	}
-
-	switch {
-	case run.isGiven != clock.run.isGiven && ordinary == 0:
-		// The change can't be left out, and the gap will be learned, so this one teaches nothing new.
-		return before.UsualSpacing
-	case !run.isGiven || !clock.run.isGiven:
-		return ordinary
-	case run != clock.run || r.isOutage(silence):
-		// Neither is learned, but the length says how long a backlog may take.
-		return silence
-	case r.isOutage(clock.waited + elapsed):
-		// The pause may be all that there was, or it may have hidden the rest of an outage.
-		clock.aftermath.beatsToWait = r.settings.Window / 2
-		return 0
-	case unbroken >= stall:
-		return unbroken
-	default:
-		// It isn't known to be a stall. The window loses nothing, since it would cut one down anyway.
-		return min(ordinary, stall-tick)
-	}
-}
-
-// isWhole says whether a gap that a pause has cut can still be measured. Neither of its heartbeats may
-// have waited long, and none may have been dropped between them.
-func (l *listener) isWhole(clock, next *peerClock, usual time.Duration) bool {
-	hasRoomForAnother := clock.late+next.heard.Sub(clock.heard) >= usual+usual/2
-	return max(clock.waited, next.waited) <= usual && !(hasRoomForAnother && clock.heard.Before(l.dropsEnded))
-}
-
-// gapToLearn returns what the window should be given for a gap whose true length a pause has hidden.
-func gapToLearn(elapsed time.Duration, before quietpeer.Suspicion) time.Duration {
-	// A silence that was real enough to evict for has to be learned, or it would do so every time.
-	if before.Score >= evictAt {
-		return before.Silence
-	}
-
-	// A newcomer's longest spacing is only an allowance, and a short gap comes from reading late.
-	if before.Newcomer || elapsed <= before.UsualSpacing {
-		return 0
-	}
-
-	// The pause may have hidden one of the peer's usual stalls, without which those would be
-	// unlearned. This guess can't make a longer gap ordinary. One as long as the stall allowance
-	// could, and so would widen the spread.
-	return min(elapsed, before.LongestSpacing)
 }
 
 func (l *listener) suspicions(now time.Time) ([]quietpeer.Suspicion, error) {
