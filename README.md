@@ -202,7 +202,7 @@ In Stet, it's `detector.set_tiny_delay(2s, now)`, where you supply that latest t
 
 A stop signal, a frozen machine or blocked output makes every peer look silent. Reading what's waiting
 doesn't cure that, since a full socket drops heartbeats. So keep the pause from the detector, as
-`watch` does in [pause.go](hosts/go/cmd/watch/pause.go) and [main.go](hosts/go/cmd/watch/main.go).
+`watch` does in [its source](hosts/go/cmd/watch/main.go).
 
 1. **Notice it.** Read with a short deadline, and check the clock before you use any time. If it's
    well past when you should have run, you were paused. Do nothing slow between reads, since waits that

@@ -199,7 +199,7 @@ func TestShortPausesThatMissAPeersHeartbeatsDoNotChangeWhatIsLearned(t *testing.
 			// the socket counts its drops, a long gap may be from one.
 			lead := 2 * ms
 			if c.peers > 0 {
-				lead += reviewEvery
+				lead += roundLength
 			}
 			c.countsDrops = oneOf(random, false, true)
 			c.trace = drawTrace(random, c.peers == 0 || c.countsDrops)

@@ -25,13 +25,13 @@ func replay(t *testing.T, seconds int, isHeard func(second int) bool) string {
 	defer detector.Close()
 
 	var out strings.Builder
-	members := newMembership(detector, &out)
+	members := newMembership(newPeerClocks(detector), &out)
 	start := time.Now()
 	for second := range seconds {
 		now := start.Add(time.Duration(second) * time.Second)
 		must(t, members.review(now))
 		if isHeard(second) {
-			must(t, members.heard("ash", now))
+			must(t, members.heard("ash", now, &lag{}))
 		}
 	}
 	return out.String()
@@ -73,10 +73,10 @@ func TestJustWhenAPeerIsEvictedAndForgotten(t *testing.T) {
 	must(t, err)
 	defer detector.Close()
 
-	members, last := newMembership(detector, io.Discard), time.Now()
+	members, last := newMembership(newPeerClocks(detector), io.Discard), time.Now()
 	for range 20 {
 		last = last.Add(time.Second)
-		must(t, members.heard("ash", last))
+		must(t, members.heard("ash", last, &lag{}))
 	}
 
 	for _, step := range []struct {
@@ -129,10 +129,10 @@ func TestEachRestartIsPrinted(t *testing.T) {
 	defer detector.Close()
 
 	var out strings.Builder
-	members, now := newMembership(detector, &out), time.Now()
+	members, now := newMembership(newPeerClocks(detector), &out), time.Now()
 	for _, datagram := range []string{"ash run=1", "ash run=1", "ash", "ash run=2", "ash run=0", "ash run=2"} {
 		now = now.Add(time.Second)
-		must(t, members.heard(datagram, now))
+		must(t, members.heard(datagram, now, &lag{}))
 	}
 	if want := joined + restarted + restarted; out.String() != want {
 		t.Errorf("got:\n%swant:\n%s", out.String(), want)
@@ -164,7 +164,7 @@ func TestOverARealSocket(t *testing.T) {
 	ctx, stop := context.WithTimeout(context.Background(), 30*time.Second)
 	defer stop()
 	printed, ended := make(lines, 10), make(chan error, 1)
-	go func() { ended <- newMembership(detector, printed).serve(ctx, socket) }()
+	go func() { ended <- serve(ctx, detector, socket, printed, realSystem) }()
 
 	await := func(prefix string) {
 		select {
@@ -220,9 +220,9 @@ func TestAPauseEvictsNobodyWhoseHeartbeatIsWaiting(t *testing.T) {
 	// The daemon stops after the review that follows its pause.
 	ctx, stop := context.WithTimeout(context.Background(), 30*time.Second)
 	defer stop()
-	out := &slowOutput{meanwhile: func() { beat(); time.AfterFunc(time.Second+reviewEvery/2, stop) }}
+	out := &slowOutput{meanwhile: func() { beat(); time.AfterFunc(time.Second+roundLength/2, stop) }}
 	beat()
-	must(t, newMembership(detector, out).serve(ctx, socket))
+	must(t, serve(ctx, detector, socket, out, realSystem))
 	if out.String() != joined {
 		t.Errorf("got:\n%swant:\n%s", out, joined)
 	}

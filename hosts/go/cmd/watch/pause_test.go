@@ -67,7 +67,7 @@ func (w *world) Write(line []byte) (int, error) {
 
 func TestWhereverTheDaemonIsPausedOnlyTheDeadAreEvicted(t *testing.T) {
 	// A silence scores 5 after 1.6s, or 2.2s for a newcomer, so the pause is enough to evict either.
-	settings := quietpeer.Settings{ExpectedSpacing: reviewEvery, TinyDelay: 300 * time.Millisecond, Window: 100}
+	settings := quietpeer.Settings{ExpectedSpacing: roundLength, TinyDelay: 300 * time.Millisecond, Window: 100}
 
 	// These steps cover the first three rounds. They run side by side, since they mostly sleep.
 	var group sync.WaitGroup
@@ -83,7 +83,7 @@ func TestWhereverTheDaemonIsPausedOnlyTheDeadAreEvicted(t *testing.T) {
 				ctx, stop := context.WithTimeout(context.Background(), 30*time.Second)
 				defer stop()
 				w := &world{waiting: []string{"ash", "birch"}, stepsToPause: step, stop: stop}
-				must(t, newMembership(detector, w).serve(ctx, w))
+				must(t, serve(ctx, detector, w, w, realSystem))
 
 				printed := w.printed.String()
 				if strings.Count(printed, "evicted") != 1 || !strings.Contains(printed, `"birch" evicted`) {

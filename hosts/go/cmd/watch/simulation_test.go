@@ -84,12 +84,8 @@ func (c *cluster) run(t *testing.T) {
 	defer stop()
 	c.start, c.evictions, c.stop = time.Now(), map[int][]time.Duration{}, stop
 	c.restarts = map[int]int{}
-	members := newMembership(detector, c)
-	members.now = c.now
-	if c.countsDrops {
-		members.dropCount = func(net.PacketConn) (uint32, bool) { return c.dropped, true }
-	}
-	must(t, members.serve(ctx, c))
+	dropCount := func(net.PacketConn) (uint32, bool) { return c.dropped, c.countsDrops }
+	must(t, serve(ctx, detector, c, c, system{now: c.now, dropCount: dropCount}))
 
 	c.atTheEnd, err = detector.Suspicions(c.start)
 	must(t, err)
