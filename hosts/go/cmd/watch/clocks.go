@@ -32,21 +32,23 @@ func (cs *peerClocks) heartbeat(peer string, read reading, lag *lag) (isRestart 
 		return false, cs.tell(peer, read.run, read.at)
 	}
 
-	g := clock.gapUntil(read, lag)
-	var r rules
-	if g.isDisturbed() {
-		r.settings = cs.detector.Settings()
-		if r.peer, err = cs.detector.Suspicion(peer, clock.at(read.at)); err != nil {
-			return false, err
-		}
+	isRestart = clock.last.run.isGiven && read.run.isGiven && read.run != clock.last.run
+	if !clock.isDisturbed(read.at, lag) {
+		clock.advance(read, read.at.Sub(clock.last.at))
+		return isRestart, cs.tell(peer, read.run, clock.told)
 	}
 
-	v := g.decide(r)
-	clock.advance(read, v)
+	before, err := cs.detector.Suspicion(peer, clock.at(read.at))
+	if err != nil {
+		return false, err
+	}
+	g := clock.gapUntil(read, lag)
+	v := g.decide(&rules{peer: before, settings: cs.detector.Settings()})
+	clock.advance(read, v.report.length)
+	clock.guessedWait, clock.aftermath = v.closingWait, v.aftermath
 	if v.report.isLeftOut {
 		return false, nil
 	}
-	isRestart = g.opening.run.isGiven && read.run.isGiven && read.run != g.opening.run
 	return isRestart, cs.tell(peer, read.run, clock.told)
 }
 
@@ -88,7 +90,7 @@ type peerClock struct {
 	// present one began.
 	longestEnded time.Duration
 	stretchBegan time.Time
-	// These are from the verdict on the gap that it closed.
+	// These are from the verdict on the last gap, if that was disturbed. The aftermath lasts beyond it.
 	guessedWait time.Duration
 	aftermath   aftermath
 }
@@ -102,27 +104,35 @@ func (c *peerClock) longestStretch(now time.Time) time.Duration {
 }
 
 func (c *peerClock) leaveOut(p seenPause) {
-	c.paused += p.to.Sub(p.from)
-	c.longestEnded, c.stretchBegan = c.longestStretch(p.earliestStart()), p.to
+	c.paused += p.length
+	c.longestEnded, c.stretchBegan = c.longestStretch(p.earliestStart), p.ended
+}
+
+// isDisturbed says whether a pause has any bearing on the gap that ends now.
+func (c *peerClock) isDisturbed(now time.Time, lag *lag) bool {
+	return lag.cutsGapAfter(c.last.at) || c.aftermath.lasts(now)
 }
 
 func (c *peerClock) gapUntil(closing reading, lag *lag) gap {
 	return gap{
 		opening:        c.last,
 		closing:        closing,
-		isCut:          c.last.at.Before(lag.caughtUp),
-		mayHaveDrop:    c.last.at.Before(lag.dropsEnded),
+		betweenReads:   closing.at.Sub(c.last.at),
+		isCut:          lag.cutsGapAfter(c.last.at),
+		mayHaveDrop:    lag.mayHaveDroppedAfter(c.last.at),
 		longestStretch: c.longestStretch(closing.at),
 		openingWait:    c.guessedWait,
 		aftermath:      c.aftermath,
 	}
 }
 
-// advance moves the clock on to a heartbeat, or sets it back to the last if the gap is left out.
-func (c *peerClock) advance(to reading, v verdict) {
-	told := c.told
-	if !v.report.isLeftOut {
-		told = told.Add(v.report.length)
+// advance dates a heartbeat by the length that's reported for its gap. So a gap that's left out sets the
+// clock back to the heartbeat before.
+func (c *peerClock) advance(to reading, reported time.Duration) {
+	// The detector would miss a change of number if it ignored this heartbeat.
+	if to.run != c.last.run {
+		reported = max(reported, tick)
 	}
-	*c = peerClock{last: to, told: told, stretchBegan: to.at, guessedWait: v.closingWait, aftermath: v.aftermath}
+	c.last, c.told, c.stretchBegan = to, c.told.Add(reported), to.at
+	c.paused, c.longestEnded, c.guessedWait = 0, 0, 0
 }

@@ -1,4 +1,4 @@
-// This file decides what the detector is told of each gap between a peer's heartbeats. Begin at decide.
+// This file decides what the detector is told of a gap that a pause has disturbed. Begin at decide.
 // It reads no clock, calls no detector and changes nothing, so all that it decides is in its verdict.
 
 package main
@@ -19,6 +19,7 @@ type reading struct {
 // A gap is all that's known of the time between two of a peer's heartbeats.
 type gap struct {
 	opening, closing reading
+	betweenReads     time.Duration // From the reading of one to that of the other, pauses included.
 	isCut            bool          // Whether a pause came in it, or may have held up either heartbeat.
 	mayHaveDrop      bool          // Whether a pause may have dropped a heartbeat between the two.
 	longestStretch   time.Duration // The longest part of it that the daemon listened to without a break.
@@ -29,7 +30,7 @@ type gap struct {
 
 // A report is what the detector is told of a gap: a length, or nothing at all.
 type report struct {
-	length    time.Duration
+	length    time.Duration // A gap that's left out has none.
 	isLeftOut bool
 }
 
@@ -46,20 +47,16 @@ type verdict struct {
 	aftermath   aftermath
 }
 
-// isDisturbed is false for a gap that no pause has any bearing on, which is reported just as it was read.
-func (g *gap) isDisturbed() bool { return g.isCut || g.aftermath.lasts(g.closing.at) }
-
-// decide only looks at the rules if the gap is disturbed.
-func (g *gap) decide(r rules) verdict {
-	v := verdict{report: report{length: g.betweenReads()}, aftermath: g.aftermath}
+// decide is for a gap that a pause has cut, or that's in the aftermath of one. Any other is reported as
+// it was read.
+func (g *gap) decide(r *rules) verdict {
+	v := verdict{report: report{length: g.betweenReads}, aftermath: g.aftermath}
 	if g.isCut {
 		v = g.standIn(r)
 	}
 
-	if g.opening.run != g.closing.run {
-		// The detector would miss a change of number if it ignored this heartbeat.
-		v.report = report{length: max(v.report.length, tick)}
-	} else if g.isDisturbed() {
+	// A change of number is never left out.
+	if g.opening.run == g.closing.run {
 		v.report, v.aftermath = v.aftermath.screen(v.report, g.closing.at, r)
 	}
 	return v
@@ -67,12 +64,12 @@ func (g *gap) decide(r rules) verdict {
 
 // standIn chooses what to report in place of a gap that a pause has cut. Between run numbers, the length
 // that's chosen also decides what kind of gap the detector takes it for.
-func (g *gap) standIn(r rules) verdict {
+func (g *gap) standIn(r *rules) verdict {
 	var e estimate
-	if g.isMeasurable(r.peer) {
-		e = g.measure(r.peer)
+	if g.isMeasurable(&r.peer) {
+		e = g.measure(&r.peer)
 	} else {
-		e = g.guess(r.peer)
+		e = g.guess(&r.peer)
 	}
 
 	v := verdict{closingWait: e.closingWait, aftermath: g.aftermath}
@@ -116,16 +113,14 @@ type estimate struct {
 	closingWait time.Duration
 }
 
-func (g *gap) betweenReads() time.Duration { return g.closing.at.Sub(g.opening.at) }
-
 // longestPossible is the gap's length if the opening heartbeat waited its longest, and the closing one didn't.
-func (g *gap) longestPossible() time.Duration { return g.opening.mostWait + g.betweenReads() }
+func (g *gap) longestPossible() time.Duration { return g.opening.mostWait + g.betweenReads }
 
 // sinceOpening runs from when the opening heartbeat is guessed to have come until the closing one was read.
-func (g *gap) sinceOpening() time.Duration { return g.openingWait + g.betweenReads() }
+func (g *gap) sinceOpening() time.Duration { return g.openingWait + g.betweenReads }
 
 // isMeasurable is true if neither heartbeat can have waited long, and none can have been dropped between them.
-func (g *gap) isMeasurable(peer quietpeer.Suspicion) bool {
+func (g *gap) isMeasurable(peer *quietpeer.Suspicion) bool {
 	usual := peer.UsualSpacing
 	hasRoomForAnother := g.sinceOpening() >= usual+usual/2
 	return max(g.opening.mostWait, g.closing.mostWait) <= usual && !(hasRoomForAnother && g.mayHaveDrop)
@@ -133,9 +128,9 @@ func (g *gap) isMeasurable(peer quietpeer.Suspicion) bool {
 
 // measure takes a heartbeat that waited to have come as near as it could to when it was due. The next gap
 // is measured from then, so wrong guesses cancel out. None can make a longer gap ordinary.
-func (g *gap) measure(peer quietpeer.Suspicion) estimate {
+func (g *gap) measure(peer *quietpeer.Suspicion) estimate {
 	wait := min(max(g.sinceOpening()-peer.UsualSpacing, 0), g.closing.mostWait)
-	shortest := max(g.longestStretch, g.betweenReads()-g.closing.mostWait)
+	shortest := max(g.longestStretch, g.betweenReads-g.closing.mostWait)
 	length := min(g.sinceOpening()-wait, max(peer.LongestSpacing, shortest))
 	return estimate{
 		shortestPossible: shortest,
@@ -147,7 +142,7 @@ func (g *gap) measure(peer quietpeer.Suspicion) estimate {
 }
 
 // guess is for a gap whose true length a pause has hidden.
-func (g *gap) guess(peer quietpeer.Suspicion) estimate {
+func (g *gap) guess(peer *quietpeer.Suspicion) estimate {
 	e := estimate{shortestPossible: g.longestStretch, totalSilence: peer.Silence}
 
 	// This gap may hold any number of spacings, but the next still has to be measured from somewhere.
@@ -159,14 +154,14 @@ func (g *gap) guess(peer quietpeer.Suspicion) estimate {
 	case peer.Score >= evictAt:
 		// A silence that was real enough to evict for has to be learned, or it would do so every time.
 		e.forWindow = report{length: peer.Silence}
-	case peer.Newcomer || g.betweenReads() <= peer.UsualSpacing:
+	case peer.Newcomer || g.betweenReads <= peer.UsualSpacing:
 		// A newcomer's longest spacing is only an allowance, and a short gap comes from reading late.
 		e.forWindow = leftOut
 	default:
 		// The pause may have hidden one of the peer's usual stalls, without which those would be
 		// unlearned. This guess can't make a longer gap ordinary. One as long as the stall allowance
 		// could, and so would widen the spread.
-		e.forWindow = report{length: min(g.betweenReads(), peer.LongestSpacing)}
+		e.forWindow = report{length: min(g.betweenReads, peer.LongestSpacing)}
 	}
 	return e
 }
@@ -181,10 +176,10 @@ type aftermath struct {
 	wasShort    bool // Whether the last gap was short enough to be part of one.
 }
 
-func (a aftermath) lasts(at time.Time) bool { return a.beatsToWait > 0 || at.Before(a.backlogEnds) }
+func (a *aftermath) lasts(at time.Time) bool { return a.beatsToWait > 0 || at.Before(a.backlogEnds) }
 
 // screen returns the report as it should be passed on, and what remains of the aftermath.
-func (a aftermath) screen(proposed report, at time.Time, r rules) (report, aftermath) {
+func (a *aftermath) screen(proposed report, at time.Time, r *rules) (report, aftermath) {
 	isShort := proposed.isUnder(r.backlogPace())
 	isLong := !proposed.isUnder((r.peer.UsualSpacing + r.peer.LongestSpacing) / 2)
 	rest := aftermath{backlogEnds: a.backlogEnds, wasShort: isShort}

@@ -29,10 +29,12 @@ type system struct {
 var realSystem = system{now: time.Now, dropCount: dropCount}
 
 // A seenPause lasted from when the daemon should have run until when it did.
-type seenPause struct{ from, to time.Time }
-
-// earliestStart allows for a pause within a read, which may have begun a whole round before it's dated.
-func (p seenPause) earliestStart() time.Time { return p.from.Add(-roundLength) }
+type seenPause struct {
+	length time.Duration
+	ended  time.Time
+	// A pause within a read may really have begun up to a whole round before it's dated.
+	earliestStart time.Time
+}
 
 // lag is what pauses may have done to the heartbeats that reached the socket.
 type lag struct {
@@ -41,6 +43,11 @@ type lag struct {
 	// After a heartbeat that was read before this, the peer's next may have been dropped.
 	dropsEnded time.Time
 }
+
+// cutsGapAfter says whether a heartbeat that was read at this time may have waited, or a pause has come since.
+func (l *lag) cutsGapAfter(read time.Time) bool { return read.Before(l.caughtUp) }
+
+func (l *lag) mayHaveDroppedAfter(read time.Time) bool { return read.Before(l.dropsEnded) }
 
 // mostWait returns the longest that a heartbeat which is read at this time can have waited.
 func (l *lag) mostWait(read time.Time) time.Duration {
@@ -138,18 +145,19 @@ func (l *listener) checkClock(due time.Time) (wasPaused bool) {
 	if l.now.Sub(due) <= mostLate {
 		return false
 	}
-	l.paused(seenPause{from: due, to: l.now})
+	l.pausedSince(due)
 	return true
 }
 
-func (l *listener) paused(p seenPause) {
-	if !p.from.Before(l.lag.caughtUp) {
-		l.lag.fellBehind = p.earliestStart()
+func (l *listener) pausedSince(due time.Time) {
+	p := seenPause{length: l.now.Sub(due), ended: l.now, earliestStart: due.Add(-roundLength)}
+	if !due.Before(l.lag.caughtUp) {
+		l.lag.fellBehind = p.earliestStart
 	}
-	l.lag.caughtUp, l.isWaking = p.to.Add(roundLength), true
+	l.lag.caughtUp, l.isWaking = p.ended.Add(roundLength), true
 
 	// A machine that's frozen for long may lose heartbeats before they reach its socket.
-	if p.to.Sub(p.from) > l.longestShort {
+	if p.length > l.longestShort {
 		l.lag.dropsEnded = l.lag.caughtUp
 	}
 	l.onPause(p)

@@ -21,20 +21,20 @@ type rules struct {
 }
 
 // isOutage follows Peer.kind_of in peer.stet. It's for a gap within one run.
-func (r rules) isOutage(gap time.Duration) bool {
+func (r *rules) isOutage(gap time.Duration) bool {
 	return gap > r.settings.LongestStall && gap/4 > r.settings.ExpectedSpacing
 }
 
 // shortestStall returns the silence that scores 2 with no allowance. It follows Peer.kind_of, and
 // Rhythm.spread in rhythm.stet.
-func (r rules) shortestStall() time.Duration {
+func (r *rules) shortestStall() time.Duration {
 	margin := max(r.peer.UsualSpacing/2, r.settings.TinyDelay).Truncate(tick)
 	spread := r.peer.LongestSpacing - r.peer.UsualSpacing + margin
 	return r.peer.LongestSpacing + 2*spread
 }
 
 // backlogPace returns the length that a backlog's gaps are all under. It follows Peer.is_backlog.
-func (r rules) backlogPace() time.Duration {
+func (r *rules) backlogPace() time.Duration {
 	if r.peer.Newcomer {
 		return max(r.peer.UsualSpacing, r.settings.ExpectedSpacing) / 2
 	}

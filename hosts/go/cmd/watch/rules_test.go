@@ -36,17 +36,17 @@ func (p *probe) beat(gaps ...time.Duration) {
 	}
 }
 
-func (p *probe) rules() rules {
+func (p *probe) rules() *rules {
 	peer, err := p.detector.Suspicion("ash", p.last)
 	must(p.t, err)
-	return rules{peer: peer, settings: p.detector.Settings()}
+	return &rules{peer: peer, settings: p.detector.Settings()}
 }
 
 // learns says whether these gaps change what the detector knows of the peer.
 func (p *probe) learns(gaps ...time.Duration) bool {
-	before := p.rules()
+	before := p.rules().peer
 	p.beat(gaps...)
-	return p.rules() != before
+	return p.rules().peer != before
 }
 
 func repeated(times int, gaps ...time.Duration) (all []time.Duration) {
