@@ -87,11 +87,11 @@ func (g *gap) standIn(r *rules) verdict {
 		v.report, v.aftermath.beatsToWait = leftOut, r.settings.Window/2
 	case e.shortestPossible >= r.shortestStall():
 		v.report = report{length: e.shortestPossible}
-	case e.forWindow.isUnder(r.shortestStall()):
-		v.report = e.forWindow
+	case e.forWindow.isLeftOut:
+		v.report = leftOut
 	default:
 		// It isn't known to be a stall. The window loses nothing, since it would cut one down anyway.
-		v.report = report{length: r.shortestStall() - tick}
+		v.report = report{length: min(e.forWindow.length, r.shortestStall()-tick)}
 	}
 
 	// The detector only gives a backlog time for the length that it's told, so the rest is made up here.
