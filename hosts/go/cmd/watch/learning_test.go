@@ -13,23 +13,6 @@ import (
 	"quietpeer"
 )
 
-const sec = time.Second
-
-// beats returns each multiple of the spacing that's sent, up to the last.
-func beats(spacing, last time.Duration, isSent func(at time.Duration) bool) (trace []time.Duration) {
-	for at := time.Duration(0); at <= last; at += spacing {
-		if isSent(at) {
-			trace = append(trace, at)
-		}
-	}
-	return trace
-}
-
-// stalling is a 1s peer that leaves out the last five heartbeats of each period.
-func stalling(period, last time.Duration) []time.Duration {
-	return beats(sec, last, func(at time.Duration) bool { return at%period < period-5*sec })
-}
-
 // runBothWays runs a copy of the cluster with run numbers, and one without.
 func (c cluster) runBothWays(t *testing.T, check func(t *testing.T, c *cluster)) {
 	numbered := c
@@ -58,21 +41,17 @@ func TestALongPauseDoesNotGetAStallingLinkEvictedAgain(t *testing.T) {
 // The stall memory is short, so that the link has only its window to go by.
 func TestNoOnePauseGetsALearnedLinkEvicted(t *testing.T) {
 	t.Parallel()
-	for seed := range int64(120) {
-		t.Run(fmt.Sprint("seed ", seed), func(t *testing.T) {
-			random := rand.New(rand.NewSource(seed))
-			under := func(limit time.Duration) time.Duration { return time.Duration(random.Int63n(int64(limit))) }
-			period := oneOf(random, 20*sec, 60*sec, 70*sec, 75*sec, 75*sec)
-			began, length := 5*period+under(period), 160*ms+under(oneOf(random, sec, 10*sec, 100*sec, 400*sec))
-			end := began + length + 4*period
+	forEachSeed(t, 120, func(t *testing.T, random *rand.Rand) {
+		period := oneOf(random, 20*sec, 60*sec, 70*sec, 75*sec, 75*sec)
+		began, length := 5*period+under(random, period), 160*ms+under(random, oneOf(random, sec, 10*sec, 100*sec, 400*sec))
+		end := began + length + 4*period
 
-			cluster{
-				spacing: sec, room: oneOf(random, 1, 20, 1000), isFrozen: random.Intn(4) == 0,
-				trace: stalling(period, end), until: end, stallMemory: 2 * period,
-				pauses: []pause{{began, length, place(random.Intn(int(places)))}},
-			}.runBothWays(t, func(t *testing.T, c *cluster) { c.wantAshEvictedAt(t, period-2500*ms, 2*period-2500*ms) })
-		})
-	}
+		cluster{
+			spacing: sec, room: oneOf(random, 1, 20, 1000), isFrozen: random.Intn(4) == 0,
+			trace: stalling(period, end), until: end, stallMemory: 2 * period,
+			pauses: []pause{{began, length, anyPlace(random)}},
+		}.runBothWays(t, func(t *testing.T, c *cluster) { c.wantAshEvictedAt(t, period-2500*ms, 2*period-2500*ms) })
+	})
 }
 
 // Taking the pause for one of the link's stalls would spare it, but would learn from an outage.
@@ -86,15 +65,6 @@ func TestAnOutageThatAPauseHidesTeachesNothingOfAStallingLink(t *testing.T) {
 	if got, want := after.atTheEnd[0], before.atTheEnd[0]; got != want {
 		t.Errorf("got %+v, want %+v", got, want)
 	}
-}
-
-// pausesEvery returns pauses in reads, which is where an idle daemon spends its time.
-func pausesEvery(period, first, length time.Duration, count int) []pause {
-	pauses := []pause{{first, length, inARead}}
-	for len(pauses) < count {
-		pauses = append(pauses, pause{period - length, length, inARead})
-	}
-	return pauses
 }
 
 // These are ash alone, and ash among others that each pause keeps waiting. With the later first pause,
@@ -152,11 +122,10 @@ func drawTrace(random *rand.Rand, isRough bool) []time.Duration {
 
 // drawPausesBetween returns pauses of under a second, each of which ends by some lead before a heartbeat.
 func drawPausesBetween(random *rand.Rand, trace []time.Duration, lead time.Duration) (pauses []pause) {
-	under := func(limit time.Duration) time.Duration { return time.Duration(random.Int63n(int64(limit))) }
 	var woken time.Duration
 	for i, next := range trace[1:] {
 		for {
-			began, length := max(woken, trace[i])+ms+under(300*ms), under(oneOf(random, 300*ms, sec))
+			began, length := max(woken, trace[i])+ms+under(random, 300*ms), under(random, oneOf(random, 300*ms, sec))
 			if began+length+lead > next {
 				break
 			}
@@ -187,38 +156,23 @@ func (c cluster) wantAshLearnedAsWithNoPause(t *testing.T) {
 
 func TestShortPausesThatMissAPeersHeartbeatsDoNotChangeWhatIsLearned(t *testing.T) {
 	t.Parallel()
-	for seed := range int64(200) {
-		t.Run(fmt.Sprint("seed ", seed), func(t *testing.T) {
-			random := rand.New(rand.NewSource(seed))
-			c := cluster{
-				peers: oneOf(random, 0, 5), spacing: sec, room: 1000, isSent: sentOutside(), stallMemory: time.Minute,
-				runAt: oneOf(random, nil, oneRun, func(_ int, at time.Duration) string { return fmt.Sprintf(" run=%d", at/(40*sec)) }),
-			}
-
-			// Where others' heartbeats were waiting, one that's read just after may have been too. And unless
-			// the socket counts its drops, a long gap may be from one.
-			lead := 2 * ms
-			if c.peers > 0 {
-				lead += roundLength
-			}
-			c.countsDrops = oneOf(random, false, true)
-			c.trace = drawTrace(random, c.peers == 0 || c.countsDrops)
-			c.pauses, c.until = drawPausesBetween(random, c.trace, lead), c.trace[len(c.trace)-1]+sec
-			c.wantAshLearnedAsWithNoPause(t)
-		})
-	}
-}
-
-// heldUp is a 1s peer whose link holds its heartbeats for a time, and then delivers them at a faster pace
-// until it has caught up.
-func heldUp(from, to, pace, last time.Duration) []time.Duration {
-	trace := beats(sec, last, func(time.Duration) bool { return true })
-	for i, sent := range trace {
-		if sent >= from {
-			trace[i] = max(sent, to, trace[i-1]+pace)
+	forEachSeed(t, 200, func(t *testing.T, random *rand.Rand) {
+		c := cluster{
+			peers: oneOf(random, 0, 5), spacing: sec, room: 1000, isSent: sentOutside(), stallMemory: time.Minute,
+			runAt: oneOf(random, nil, oneRun, func(_ int, at time.Duration) string { return fmt.Sprintf(" run=%d", at/(40*sec)) }),
 		}
-	}
-	return trace
+
+		// Where others' heartbeats were waiting, one that's read just after may have been too. And unless
+		// the socket counts its drops, a long gap may be from one.
+		lead := 2 * ms
+		if c.peers > 0 {
+			lead += roundLength
+		}
+		c.countsDrops = oneOf(random, false, true)
+		c.trace = drawTrace(random, c.peers == 0 || c.countsDrops)
+		c.pauses, c.until = drawPausesBetween(random, c.trace, lead), c.trace[len(c.trace)-1]+sec
+		c.wantAshLearnedAsWithNoPause(t)
+	})
 }
 
 func TestAPauseInAnOutageDoesNotGetItsBacklogLearned(t *testing.T) {
@@ -231,38 +185,34 @@ func TestAPauseInAnOutageDoesNotGetItsBacklogLearned(t *testing.T) {
 // A pause may cover any part of the outage or of its backlog. The peer dies soon after it has caught up.
 func TestWhateverThePausesABacklogIsNotLearned(t *testing.T) {
 	t.Parallel()
-	for seed := range int64(150) {
-		t.Run(fmt.Sprint("seed ", seed), func(t *testing.T) {
-			random := rand.New(rand.NewSource(seed))
-			under := func(limit time.Duration) time.Duration { return time.Duration(random.Int63n(int64(limit))) }
-			const from = 20 * sec
-			outage, pace := oneOf(random, 25*sec, 100*sec, 300*sec), oneOf(random, ms, 20*ms, 100*ms, 250*ms)
-			last := (from + outage*3/2).Truncate(sec)
-			c := cluster{
-				spacing: sec, room: oneOf(random, 1, 20, 1000), countsDrops: oneOf(random, false, true),
-				trace: heldUp(from, from+outage, pace, last), until: last + 5*sec, after: 5 * sec,
+	forEachSeed(t, 150, func(t *testing.T, random *rand.Rand) {
+		const from = 20 * sec
+		outage, pace := oneOf(random, 25*sec, 100*sec, 300*sec), oneOf(random, ms, 20*ms, 100*ms, 250*ms)
+		last := (from + outage*3/2).Truncate(sec)
+		c := cluster{
+			spacing: sec, room: oneOf(random, 1, 20, 1000), countsDrops: oneOf(random, false, true),
+			trace: heldUp(from, from+outage, pace, last), until: last + 5*sec, after: 5 * sec,
+		}
+
+		awake := from - 5*sec + under(random, oneOf(random, 6*sec, outage*5/4))
+		for range oneOf(random, 1, 1, 3) {
+			length := 160*ms + oneOf(random, under(random, sec), under(random, outage), outage-under(random, 5*sec), outage+under(random, 5*sec))
+			c.pauses = append(c.pauses, pause{awake, length, anyPlace(random)})
+			awake = sec + under(random, 5*sec)
+		}
+
+		c.runBothWays(t, func(t *testing.T, c *cluster) {
+			got := slices.DeleteFunc(c.evictions[ash], func(at time.Duration) bool { return at < from+outage })
+			if len(got) != 1 || got[0] < last || c.awake(last, got[0]) > 4500*ms {
+				t.Errorf("ash died at %v, and since its outage was evicted at %v", last, got)
 			}
 
-			awake := from - 5*sec + under(oneOf(random, 6*sec, outage*5/4))
-			for range oneOf(random, 1, 1, 3) {
-				length := 160*ms + oneOf(random, under(sec), under(outage), outage-under(5*sec), outage+under(5*sec))
-				c.pauses = append(c.pauses, pause{awake, length, place(random.Intn(int(places)))})
-				awake = sec + under(5*sec)
+			// The first gap of a backlog is learned even with no pause.
+			if s := c.atTheEnd[0]; (s.UsualSpacing - sec).Abs() > 100*ms {
+				t.Errorf("got %+v, want a usual spacing of about 1s", s)
 			}
-
-			c.runBothWays(t, func(t *testing.T, c *cluster) {
-				got := slices.DeleteFunc(c.evictions[ash], func(at time.Duration) bool { return at < from+outage })
-				if len(got) != 1 || got[0] < last || c.awake(last, got[0]) > 4500*ms {
-					t.Errorf("ash died at %v, and since its outage was evicted at %v", last, got)
-				}
-
-				// The first gap of a backlog is learned even with no pause.
-				if s := c.atTheEnd[0]; (s.UsualSpacing - sec).Abs() > 100*ms {
-					t.Errorf("got %+v, want a usual spacing of about 1s", s)
-				}
-			})
 		})
-	}
+	})
 }
 
 // The peer comes back from a 10 minute outage at ten times its old pace, and keeps to that. Once its
@@ -301,21 +251,17 @@ func TestASlowStartAfterAPauseDoesNotGetLateReadsLearned(t *testing.T) {
 // Many heartbeats are read late or dropped, so gaps that can be measured follow those that can't.
 func TestWhateverTheShortPausesAPunctualPeerStaysPunctual(t *testing.T) {
 	t.Parallel()
-	for seed := range int64(40) {
-		t.Run(fmt.Sprint("seed ", seed), func(t *testing.T) {
-			random := rand.New(rand.NewSource(seed))
-			under := func(limit time.Duration) time.Duration { return time.Duration(random.Int63n(int64(limit))) }
-			c := &cluster{
-				peers: 5, spacing: sec, room: oneOf(random, 1, 1000), countsDrops: oneOf(random, false, true),
-				isSent: sentOutside(), runAt: oneOf(random, nil, oneRun), after: 2 * sec,
-			}
-			for awake := 14 * sec; len(c.pauses) < 100; awake = 300*ms + under(2*sec) {
-				c.pauses = append(c.pauses, pause{awake, 160*ms + under(sec), place(random.Intn(int(places)))})
-			}
-			c.run(t)
-			c.wantPunctual(t)
-		})
-	}
+	forEachSeed(t, 40, func(t *testing.T, random *rand.Rand) {
+		c := &cluster{
+			peers: 5, spacing: sec, room: oneOf(random, 1, 1000), countsDrops: oneOf(random, false, true),
+			isSent: sentOutside(), runAt: oneOf(random, nil, oneRun), after: 2 * sec,
+		}
+		for awake := 14 * sec; len(c.pauses) < 100; awake = 300*ms + under(random, 2*sec) {
+			c.pauses = append(c.pauses, pause{awake, 160*ms + under(random, sec), anyPlace(random)})
+		}
+		c.run(t)
+		c.wantPunctual(t)
+	})
 }
 
 // An eviction at this spacing takes over an hour, so the peer is forgotten as soon as it's evicted.

@@ -11,18 +11,9 @@ import (
 	"quietpeer"
 )
 
-func must(t *testing.T, err error) {
-	t.Helper()
-	if err != nil {
-		t.Fatal(err)
-	}
-}
-
 // replay runs on a made-up clock, a second at a time, and returns what was printed.
 func replay(t *testing.T, seconds int, isHeard func(second int) bool) string {
-	detector, err := quietpeer.New(quietpeer.DefaultSettings())
-	must(t, err)
-	defer detector.Close()
+	detector := openDetector(t, quietpeer.DefaultSettings())
 
 	var out strings.Builder
 	members := newMembership(newPeerClocks(detector), &out)
@@ -69,9 +60,7 @@ func TestTraces(t *testing.T) {
 }
 
 func TestJustWhenAPeerIsEvictedAndForgotten(t *testing.T) {
-	detector, err := quietpeer.New(quietpeer.DefaultSettings())
-	must(t, err)
-	defer detector.Close()
+	detector := openDetector(t, quietpeer.DefaultSettings())
 
 	members, last := newMembership(newPeerClocks(detector), io.Discard), time.Now()
 	for range 20 {
@@ -124,9 +113,7 @@ func TestWhichDatagramsHaveARunNumber(t *testing.T) {
 }
 
 func TestEachRestartIsPrinted(t *testing.T) {
-	detector, err := quietpeer.New(quietpeer.DefaultSettings())
-	must(t, err)
-	defer detector.Close()
+	detector := openDetector(t, quietpeer.DefaultSettings())
 
 	var out strings.Builder
 	members, now := newMembership(newPeerClocks(detector), &out), time.Now()
@@ -150,9 +137,7 @@ func (l lines) Write(line []byte) (int, error) {
 func TestOverARealSocket(t *testing.T) {
 	settings := quietpeer.DefaultSettings()
 	settings.ExpectedSpacing = 10 * time.Millisecond
-	detector, err := quietpeer.New(settings)
-	must(t, err)
-	defer detector.Close()
+	detector := openDetector(t, settings)
 
 	socket, err := net.ListenPacket("udp", "127.0.0.1:0")
 	must(t, err)
@@ -202,9 +187,7 @@ func (s *slowOutput) Write(line []byte) (int, error) {
 func TestAPauseEvictsNobodyWhoseHeartbeatIsWaiting(t *testing.T) {
 	settings := quietpeer.DefaultSettings()
 	settings.ExpectedSpacing = 10 * time.Millisecond
-	detector, err := quietpeer.New(settings)
-	must(t, err)
-	defer detector.Close()
+	detector := openDetector(t, settings)
 
 	socket, err := net.ListenPacket("udp", "127.0.0.1:0")
 	must(t, err)

@@ -72,46 +72,42 @@ func TestSlowLinesEvictOnlyTheDead(t *testing.T) {
 // The lines come from joining, from up to half of the peers dying, and from waves of restarts.
 func TestWhateverTheOutputsSpeedJustTheDeadAreEvictedAndAllIsPrintedInOrder(t *testing.T) {
 	t.Parallel()
-	for seed := range int64(40) {
-		t.Run(fmt.Sprint("seed ", seed), func(t *testing.T) {
-			random := rand.New(rand.NewSource(seed))
-			under := func(limit time.Duration) time.Duration { return time.Duration(random.Int63n(int64(limit))) }
-			slowest := oneOf(random, 10*ms, 50*ms, 50*ms, 150*ms)
-			c := &cluster{
-				peers: oneOf(random, 20, 100), spacing: oneOf(random, 200*ms, time.Second), room: 1_000_000,
-				printTime: oneOf(random,
-					inBursts(1, slowest-ms), inBursts(3, slowest-ms),
-					func(time.Duration) time.Duration { return under(slowest) }),
-			}
+	forEachSeed(t, 40, func(t *testing.T, random *rand.Rand) {
+		slowest := oneOf(random, 10*ms, 50*ms, 50*ms, 150*ms)
+		c := &cluster{
+			peers: oneOf(random, 20, 100), spacing: oneOf(random, 200*ms, time.Second), room: 1_000_000,
+			printTime: oneOf(random,
+				inBursts(1, slowest-ms), inBursts(3, slowest-ms),
+				func(time.Duration) time.Duration { return under(random, slowest) }),
+		}
 
-			allLines := time.Duration(c.peers) * slowest
-			settled, waves := allLines+15*c.spacing, time.Duration(random.Intn(4))
-			notice := c.spacing + 5*max(c.spacing/2, 100*ms)
-			c.after = settled + (waves+1)*(allLines+c.spacing) + 2*notice + time.Second
+		allLines := time.Duration(c.peers) * slowest
+		settled, waves := allLines+15*c.spacing, time.Duration(random.Intn(4))
+		notice := c.spacing + 5*max(c.spacing/2, 100*ms)
+		c.after = settled + (waves+1)*(allLines+c.spacing) + 2*notice + time.Second
 
-			deaths := map[int]time.Duration{}
-			for range oneOf(random, 1, c.peers/2) {
-				deaths[random.Intn(c.peers)] = settled + under(c.spacing)
-			}
+		deaths := map[int]time.Duration{}
+		for range oneOf(random, 1, c.peers/2) {
+			deaths[random.Intn(c.peers)] = settled + under(random, c.spacing)
+		}
 
-			var want []string
-			runs := map[int]time.Duration{}
-			c.runAt = func(peer int, at time.Duration) string {
-				run := min(max(at-settled, 0)/c.spacing, waves)
-				if before, isKnown := runs[peer]; !isKnown {
-					want = append(want, fmt.Sprintf("\"%d\" joined\n", peer))
-				} else if run != before {
-					want = append(want, fmt.Sprintf("\"%d\" restarted\n", peer))
-				}
-				runs[peer] = run
-				return fmt.Sprintf(" run=%d", run)
+		var want []string
+		runs := map[int]time.Duration{}
+		c.runAt = func(peer int, at time.Duration) string {
+			run := min(max(at-settled, 0)/c.spacing, waves)
+			if before, isKnown := runs[peer]; !isKnown {
+				want = append(want, fmt.Sprintf("\"%d\" joined\n", peer))
+			} else if run != before {
+				want = append(want, fmt.Sprintf("\"%d\" restarted\n", peer))
 			}
+			runs[peer] = run
+			return fmt.Sprintf(" run=%d", run)
+		}
 
-			c.wantOnlyDeaths(t, deaths, notice)
-			got := slices.DeleteFunc(c.lines, func(line string) bool { return strings.Contains(line, "evicted") })
-			if !slices.Equal(got, want) {
-				t.Errorf("got:\n%swant:\n%s", got, want)
-			}
-		})
-	}
+		c.wantOnlyDeaths(t, deaths, notice)
+		got := slices.DeleteFunc(c.lines, func(line string) bool { return strings.Contains(line, "evicted") })
+		if !slices.Equal(got, want) {
+			t.Errorf("got:\n%swant:\n%s", got, want)
+		}
+	})
 }

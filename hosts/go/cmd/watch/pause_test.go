@@ -76,9 +76,7 @@ func TestWhereverTheDaemonIsPausedOnlyTheDeadAreEvicted(t *testing.T) {
 		go func() {
 			defer group.Done()
 			t.Run(fmt.Sprint("step ", step), func(t *testing.T) {
-				detector, err := quietpeer.New(settings)
-				must(t, err)
-				defer detector.Close()
+				detector := openDetector(t, settings)
 
 				ctx, stop := context.WithTimeout(context.Background(), 30*time.Second)
 				defer stop()

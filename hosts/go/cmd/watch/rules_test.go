@@ -19,11 +19,7 @@ type probe struct {
 
 // newProbe returns a peer that has had these gaps.
 func newProbe(t *testing.T, settings quietpeer.Settings, gaps ...time.Duration) *probe {
-	detector, err := quietpeer.New(settings)
-	must(t, err)
-	t.Cleanup(detector.Close)
-
-	p := &probe{t: t, detector: detector, last: time.Now()}
+	p := &probe{t: t, detector: openDetector(t, settings), last: time.Now()}
 	p.beat(0)
 	p.beat(gaps...)
 	return p
@@ -87,13 +83,13 @@ func TestTheDetectorAgreesOnTheShortestStall(t *testing.T) {
 		"at an odd pace":   repeated(20, sec+tick),
 		"still a newcomer": repeated(3, sec),
 	} {
-		for _, under := range []time.Duration{0, tick} {
-			t.Run(fmt.Sprint(name, ", under by ", under), func(t *testing.T) {
+		for _, shortBy := range []time.Duration{0, tick} {
+			t.Run(fmt.Sprint(name, ", short by ", shortBy), func(t *testing.T) {
 				// After one sure stall, a second shows as an allowance.
 				p := newProbe(t, quietpeer.DefaultSettings(), append(history, 30*sec)...)
-				gap := p.rules().shortestStall() - under
+				gap := p.rules().shortestStall() - shortBy
 				p.beat(gap)
-				if got := p.rules().peer.StallAllowance; (got == gap) != (under == 0) {
+				if got := p.rules().peer.StallAllowance; (got == gap) != (shortBy == 0) {
 					t.Errorf("after a gap of %v, got an allowance of %v", gap, got)
 				}
 			})
@@ -107,13 +103,13 @@ func TestTheDetectorAgreesOnTheBacklogPace(t *testing.T) {
 		"a newcomer":        repeated(3, 600*ms),
 		"a slower newcomer": repeated(5, 3*sec),
 	} {
-		for _, under := range []time.Duration{0, tick} {
-			t.Run(fmt.Sprint(name, ", under by ", under), func(t *testing.T) {
+		for _, shortBy := range []time.Duration{0, tick} {
+			t.Run(fmt.Sprint(name, ", short by ", shortBy), func(t *testing.T) {
 				// The first gap of a backlog is learned, so it's the second that shows the rule. If the pace is
 				// an odd number of ticks, the detector rounds its half down, and watch doesn't.
 				p := newProbe(t, quietpeer.DefaultSettings(), append(history, time.Minute, ms)...)
-				gap := p.rules().backlogPace().Truncate(tick) - under
-				if isLearned := p.learns(gap); isLearned != (under == 0) {
+				gap := p.rules().backlogPace().Truncate(tick) - shortBy
+				if isLearned := p.learns(gap); isLearned != (shortBy == 0) {
 					t.Errorf("a gap of %v was learned: %v", gap, isLearned)
 				}
 			})

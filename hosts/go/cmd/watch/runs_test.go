@@ -9,22 +9,6 @@ import (
 	"time"
 )
 
-func oneRun(int, time.Duration) string { return " run=1" }
-
-// A hole is a time in which no heartbeat is sent, so a 1s peer's gap is a second longer.
-type hole struct{ from, length time.Duration }
-
-func sentOutside(holes ...hole) func(int, time.Duration) bool {
-	return func(_ int, at time.Duration) bool {
-		for _, h := range holes {
-			if h.from <= at && at < h.from+h.length {
-				return false
-			}
-		}
-		return true
-	}
-}
-
 func (c *cluster) wantNoAllowanceOver(t *testing.T, most time.Duration) {
 	t.Helper()
 	for _, s := range c.atTheEnd {
@@ -131,9 +115,6 @@ func TestAnOutageThatBeginsDuringAPauseIsNotLearned(t *testing.T) {
 	c.wantPunctual(t)
 }
 
-// Each stall ends at a multiple of five minutes. After the first two, the allowance covers them.
-func everyFiveMinutes(_ int, at time.Duration) bool { return at%(5*time.Minute) < 295*time.Second }
-
 func TestAnAllowanceOutlastsPausesInEveryStall(t *testing.T) {
 	t.Parallel()
 	c := &cluster{
@@ -174,40 +155,35 @@ func TestPausesDoNotWidenTheSpreadOfAPeerWithAnAllowance(t *testing.T) {
 
 func TestWhateverThePausesNoAllowanceIsOverTheSecondLongestRealStall(t *testing.T) {
 	t.Parallel()
-	for seed := range int64(200) {
-		t.Run(fmt.Sprint("seed ", seed), func(t *testing.T) {
-			random := rand.New(rand.NewSource(seed))
-			under := func(limit time.Duration) time.Duration { return time.Duration(random.Int63n(int64(limit))) }
+	forEachSeed(t, 200, func(t *testing.T, random *rand.Rand) {
+		// A gap of over 30s is an outage.
+		var holes []hole
+		var end, longest, second time.Duration
+		for end = 15 * time.Second; len(holes) < 6; {
+			length := time.Duration(oneOf(random, 1, 3, 5, 19, 29, 30, 45)) * time.Second
+			holes = append(holes, hole{end, length})
+			end += length + time.Duration(oneOf(random, 1, 2, 20))*time.Second
+			if gap := length + time.Second; gap <= 30*time.Second {
+				longest, second = max(longest, gap), max(second, min(longest, gap))
+			}
+		}
 
-			// A gap of over 30s is an outage.
-			var holes []hole
-			var end, longest, second time.Duration
-			for end = 15 * time.Second; len(holes) < 6; {
-				length := time.Duration(oneOf(random, 1, 3, 5, 19, 29, 30, 45)) * time.Second
-				holes = append(holes, hole{end, length})
-				end += length + time.Duration(oneOf(random, 1, 2, 20))*time.Second
-				if gap := length + time.Second; gap <= 30*time.Second {
-					longest, second = max(longest, gap), max(second, min(longest, gap))
-				}
-			}
+		c := &cluster{
+			peers: 4, spacing: time.Second, room: oneOf(random, 1, 1000), after: time.Second,
+			isSent: sentOutside(holes...), runAt: oneRun,
+		}
+		for total := time.Duration(0); total < end; {
+			awake := ms + under(random, oneOf(random, time.Second, 5*time.Second, 30*time.Second))
+			length := 160*ms + under(random, oneOf(random, 100*ms, 3*time.Second, 30*time.Second))
+			c.pauses = append(c.pauses, pause{awake, length, anyPlace(random)})
+			total += awake + length
+		}
 
-			c := &cluster{
-				peers: 4, spacing: time.Second, room: oneOf(random, 1, 1000), after: time.Second,
-				isSent: sentOutside(holes...), runAt: oneRun,
-			}
-			for total := time.Duration(0); total < end; {
-				awake := ms + under(oneOf(random, time.Second, 5*time.Second, 30*time.Second))
-				length := 160*ms + under(oneOf(random, 100*ms, 3*time.Second, 30*time.Second))
-				c.pauses = append(c.pauses, pause{awake, length, place(random.Intn(int(places)))})
-				total += awake + length
-			}
-
-			counted := *c
-			counted.countsDrops = true
-			for _, c := range []*cluster{c, &counted} {
-				c.run(t)
-				c.wantNoAllowanceOver(t, second+ms)
-			}
-		})
-	}
+		counted := *c
+		counted.countsDrops = true
+		for _, c := range []*cluster{c, &counted} {
+			c.run(t)
+			c.wantNoAllowanceOver(t, second+ms)
+		}
+	})
 }

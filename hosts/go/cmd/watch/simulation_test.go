@@ -15,26 +15,6 @@ import (
 	"quietpeer"
 )
 
-const ms = time.Millisecond
-
-// A place is where a pause finds the daemon. One in its own code comes between two readings of the
-// clock.
-type place int
-
-const (
-	inARead place = iota
-	beforeTheClock
-	afterTheClock
-	places
-	atWork // No pause is planned here, since printTime and setupTime say how long that takes.
-)
-
-// A pause begins when the daemon is next at its place, once it has been awake for long enough.
-type pause struct {
-	awake, length time.Duration
-	place         place
-}
-
 // ash is the number of the peer that follows a cluster's trace. It's the first in order of name.
 const ash = -1
 
@@ -76,9 +56,7 @@ func (c *cluster) run(t *testing.T) {
 	settings := quietpeer.DefaultSettings()
 	settings.ExpectedSpacing = c.spacing
 	settings.StallMemory = cmp.Or(c.stallMemory, settings.StallMemory)
-	detector, err := quietpeer.New(settings)
-	must(t, err)
-	defer detector.Close()
+	detector := openDetector(t, settings)
 
 	ctx, stop := context.WithCancel(context.Background())
 	defer stop()
@@ -87,8 +65,9 @@ func (c *cluster) run(t *testing.T) {
 	dropCount := func(net.PacketConn) (uint32, bool) { return c.dropped, c.countsDrops }
 	must(t, serve(ctx, detector, c, c, system{now: c.now, dropCount: dropCount}))
 
-	c.atTheEnd, err = detector.Suspicions(c.start)
+	atTheEnd, err := detector.Suspicions(c.start)
 	must(t, err)
+	c.atTheEnd = atTheEnd
 }
 
 func (c *cluster) nextBeat() (peer int, at time.Duration) {
@@ -225,54 +204,48 @@ func (c *cluster) wantOnlyDeaths(t *testing.T, deaths map[int]time.Duration, not
 	}
 }
 
-func oneOf[T any](random *rand.Rand, choices ...T) T { return choices[random.Intn(len(choices))] }
-
 func TestWhateverThePausesJustTheDeadAreEvictedAndInTime(t *testing.T) {
 	t.Parallel()
-	for seed := range int64(200) {
-		t.Run(fmt.Sprint("seed ", seed), func(t *testing.T) {
-			random := rand.New(rand.NewSource(seed))
-			under := func(limit time.Duration) time.Duration { return time.Duration(random.Int63n(int64(limit))) }
-			c := &cluster{peers: 12, spacing: oneOf(random, 100*ms, time.Second, 3*time.Second), room: oneOf(random, 1, 4, 12, 1000)}
+	forEachSeed(t, 200, func(t *testing.T, random *rand.Rand) {
+		c := &cluster{peers: 12, spacing: oneOf(random, 100*ms, time.Second, 3*time.Second), room: oneOf(random, 1, 4, 12, 1000)}
 
-			// The pauses begin while the peers are newcomers, or after they've settled.
-			margin := max(c.spacing/2, 100*ms)
-			awake, notice := 14*c.spacing+under(c.spacing), c.spacing+5*margin
-			if random.Intn(4) == 0 {
-				awake, notice = c.spacing+under(9*c.spacing), 7*c.spacing+5*margin
-			}
+		// The pauses begin while the peers are newcomers, or after they've settled.
+		margin := max(c.spacing/2, 100*ms)
+		awake, notice := 14*c.spacing+under(random, c.spacing), c.spacing+5*margin
+		if random.Intn(4) == 0 {
+			awake, notice = c.spacing+under(random, 9*c.spacing), 7*c.spacing+5*margin
+		}
 
-			// A peer can only be told from a dead one if the socket has room for it, or else the daemon
-			// stays awake for a whole spacing.
-			leastAwake := ms
-			if c.room < c.peers {
-				leastAwake += c.spacing
-			}
+		// A peer can only be told from a dead one if the socket has room for it, or else the daemon
+		// stays awake for a whole spacing.
+		leastAwake := ms
+		if c.room < c.peers {
+			leastAwake += c.spacing
+		}
 
-			// Peers die just before a pause, as it begins, during it or just after it.
-			first, end, deaths := awake, time.Duration(0), map[int]time.Duration{}
-			for range oneOf(random, 1, 2, 5, 40) {
-				length := 160*ms + under(oneOf(random, 100*ms, c.spacing, 10*c.spacing, 2000*c.spacing))
-				c.pauses = append(c.pauses, pause{awake, length, place(random.Intn(int(places)))})
-				began := end + awake
-				end, awake = began+length, leastAwake+under(oneOf(random, 10*ms, c.spacing, 5*c.spacing))
-				if len(deaths) < 6 && random.Intn(len(c.pauses)) < 2 {
-					death := oneOf(random, began-under(3*c.spacing), began, began+under(length), end+under(c.spacing))
-					deaths[random.Intn(c.peers)] = max(death, first-3*c.spacing, c.spacing)
-				}
+		// Peers die just before a pause, as it begins, during it or just after it.
+		first, end, deaths := awake, time.Duration(0), map[int]time.Duration{}
+		for range oneOf(random, 1, 2, 5, 40) {
+			length := 160*ms + under(random, oneOf(random, 100*ms, c.spacing, 10*c.spacing, 2000*c.spacing))
+			c.pauses = append(c.pauses, pause{awake, length, anyPlace(random)})
+			began := end + awake
+			end, awake = began+length, leastAwake+under(random, oneOf(random, 10*ms, c.spacing, 5*c.spacing))
+			if len(deaths) < 6 && random.Intn(len(c.pauses)) < 2 {
+				death := oneOf(random, began-under(random, 3*c.spacing), began, began+under(random, length), end+under(random, c.spacing))
+				deaths[random.Intn(c.peers)] = max(death, first-3*c.spacing, c.spacing)
 			}
+		}
 
-			c.after = 2*notice + time.Second
-			numbered := *c
-			numbered.runAt = oneRun
-			counted := oneOf(random, *c, numbered)
-			counted.countsDrops = true
-			for _, c := range []*cluster{c, &numbered, &counted} {
-				c.wantOnlyDeaths(t, deaths, notice)
-				c.wantNoAllowanceOver(t, 0)
-			}
-		})
-	}
+		c.after = 2*notice + time.Second
+		numbered := *c
+		numbered.runAt = oneRun
+		counted := oneOf(random, *c, numbered)
+		counted.countsDrops = true
+		for _, c := range []*cluster{c, &numbered, &counted} {
+			c.wantOnlyDeaths(t, deaths, notice)
+			c.wantNoAllowanceOver(t, 0)
+		}
+	})
 }
 
 func TestPausesThatKeepComingDoNotPutOffAnEviction(t *testing.T) {
