@@ -13,29 +13,12 @@ import (
 	"quietpeer"
 )
 
-// runBothWays runs a copy of the cluster with run numbers, and one without.
-func (c cluster) runBothWays(t *testing.T, check func(t *testing.T, c *cluster)) {
-	numbered := c
-	numbered.runAt = oneRun
-	t.Run("no numbers", func(t *testing.T) { c.run(t); check(t, &c) })
-	t.Run("numbers", func(t *testing.T) { numbered.run(t); check(t, &numbered) })
-}
-
-// wantAshEvictedAt lets each eviction be up to half a second later.
-func (c *cluster) wantAshEvictedAt(t *testing.T, want ...time.Duration) {
-	t.Helper()
-	isNear := func(got, want time.Duration) bool { return want <= got && got <= want+500*ms }
-	if got := c.evictions[ash]; !slices.EqualFunc(got, want, isNear) {
-		t.Errorf("ash was evicted at %v, want %v", got, want)
-	}
-}
-
 func TestALongPauseDoesNotGetAStallingLinkEvictedAgain(t *testing.T) {
 	t.Parallel()
 	cluster{
 		spacing: sec, room: 1000, trace: stalling(time.Minute, 80*time.Minute), until: 80 * time.Minute,
 		pauses: []pause{{70*time.Minute + 50*sec, 75 * sec, inARead}},
-	}.runBothWays(t, func(t *testing.T, c *cluster) { c.wantAshEvictedAt(t, 57500*ms, 117500*ms) })
+	}.runBothWays(t, func(t *testing.T, o outcome) { o.wantAshEvictedAt(t, 57500*ms, 117500*ms) })
 }
 
 // The stall memory is short, so that the link has only its window to go by.
@@ -50,7 +33,7 @@ func TestNoOnePauseGetsALearnedLinkEvicted(t *testing.T) {
 			spacing: sec, room: oneOf(random, 1, 20, 1000), isFrozen: random.Intn(4) == 0,
 			trace: stalling(period, end), until: end, stallMemory: 2 * period,
 			pauses: []pause{{began, length, anyPlace(random)}},
-		}.runBothWays(t, func(t *testing.T, c *cluster) { c.wantAshEvictedAt(t, period-2500*ms, 2*period-2500*ms) })
+		}.runBothWays(t, func(t *testing.T, o outcome) { o.wantAshEvictedAt(t, period-2500*ms, 2*period-2500*ms) })
 	})
 }
 
@@ -60,9 +43,7 @@ func TestAnOutageThatAPauseHidesTeachesNothingOfAStallingLink(t *testing.T) {
 	before := cluster{spacing: sec, room: 1000, trace: trace, runAt: oneRun, until: 245500 * ms}
 	after := before
 	after.pauses, after.until = []pause{{245500 * ms, 44 * sec, inARead}}, 290500*ms
-	before.run(t)
-	after.run(t)
-	if got, want := after.atTheEnd[0], before.atTheEnd[0]; got != want {
+	if got, want := after.run(t).atTheEnd[0], before.run(t).atTheEnd[0]; got != want {
 		t.Errorf("got %+v, want %+v", got, want)
 	}
 }
@@ -74,17 +55,17 @@ func TestShortPausesLetOldStallsBeForgotten(t *testing.T) {
 	for _, peers := range []int{0, 10} {
 		for _, first := range []time.Duration{81400 * ms, 81900 * ms} {
 			cluster{
-				peers: peers, spacing: sec, room: 1000, isSent: sentOutside(), until: 350 * sec,
+				peers: peers, spacing: sec, room: 1000, until: 350 * sec,
 				trace:  beats(sec, 339*sec, func(at time.Duration) bool { return at >= 80*sec || at%(20*sec) < 15*sec }),
 				pauses: pausesEvery(sec, first, 200*ms, 253),
-			}.runBothWays(t, func(t *testing.T, c *cluster) {
+			}.runBothWays(t, func(t *testing.T, o outcome) {
 				last := 342500 * ms
-				if c.runAt != nil {
+				if o.cluster.runAt != nil {
 					last = 347500 * ms
 				}
-				c.wantAshEvictedAt(t, 17500*ms, 37500*ms, last)
+				o.wantAshEvictedAt(t, 17500*ms, 37500*ms, last)
 
-				_, printed, _ := strings.Cut(c.lines[len(c.lines)-1], "usual spacing ")
+				_, printed, _ := strings.Cut(o.lastLine(), "usual spacing ")
 				if usual, err := time.ParseDuration(strings.TrimSpace(printed)); err != nil || (usual-sec).Abs() > 10*ms {
 					t.Errorf("got a usual spacing of %s", printed)
 				}
@@ -96,15 +77,14 @@ func TestShortPausesLetOldStallsBeForgotten(t *testing.T) {
 func TestShortPausesLetAnOutageBeForgotten(t *testing.T) {
 	t.Parallel()
 	const last = 3*time.Hour - 30*sec
-	c := &cluster{
+	c := cluster{
 		spacing: 30 * sec, room: 1000, until: last + 5*time.Minute,
 		trace: beats(30*sec, last, func(at time.Duration) bool {
 			return at != 10*time.Minute && (at <= 15*time.Minute || at >= 25*time.Minute)
 		}),
 		pauses: pausesEvery(30*sec, 25*time.Minute+10*sec, 200*ms, 305),
 	}
-	c.run(t)
-	c.wantAshEvictedAt(t, 15*time.Minute+105*sec, last+105*sec)
+	c.run(t).wantAshEvictedAt(t, 15*time.Minute+105*sec, last+105*sec)
 }
 
 // drawTrace returns a jittery 1s link's heartbeats. A rough one has losses, stalls, outages and rushes too.
@@ -140,15 +120,13 @@ func (c cluster) wantAshLearnedAsWithNoPause(t *testing.T) {
 	t.Helper()
 	plain := c
 	plain.pauses = nil
-	plain.run(t)
-	c.run(t)
+	want, got := plain.run(t).atTheEnd[0], c.run(t).atTheEnd[0]
 
 	// Each reading of the made-up clock takes a microsecond.
 	isNear := func(a, b time.Duration) bool { return (a - b).Abs() < 100*time.Microsecond }
 	spacings := func(s quietpeer.Suspicion) []time.Duration {
 		return []time.Duration{s.UsualSpacing, s.LongestSpacing, s.StallAllowance}
 	}
-	got, want := c.atTheEnd[0], plain.atTheEnd[0]
 	if !slices.EqualFunc(spacings(got), spacings(want), isNear) || got.Newcomer != want.Newcomer || got.Restarts != want.Restarts {
 		t.Errorf("got %+v, want %+v", got, want)
 	}
@@ -158,7 +136,7 @@ func TestShortPausesThatMissAPeersHeartbeatsDoNotChangeWhatIsLearned(t *testing.
 	t.Parallel()
 	forEachSeed(t, 200, func(t *testing.T, random *rand.Rand) {
 		c := cluster{
-			peers: oneOf(random, 0, 5), spacing: sec, room: 1000, isSent: sentOutside(), stallMemory: time.Minute,
+			peers: oneOf(random, 0, 5), spacing: sec, room: 1000, stallMemory: time.Minute,
 			runAt: oneOf(random, nil, oneRun, func(_ int, at time.Duration) string { return fmt.Sprintf(" run=%d", at/(40*sec)) }),
 		}
 
@@ -179,7 +157,7 @@ func TestAPauseInAnOutageDoesNotGetItsBacklogLearned(t *testing.T) {
 	cluster{
 		spacing: sec, room: 1000, trace: heldUp(20*sec, 320*sec, 100*ms, 600*sec), until: 600 * sec,
 		pauses: []pause{{19500 * ms, 300 * sec, inARead}},
-	}.runBothWays(t, func(t *testing.T, c *cluster) { c.wantAshEvictedAt(t) })
+	}.runBothWays(t, func(t *testing.T, o outcome) { o.wantAshEvictedAt(t) })
 }
 
 // A pause may cover any part of the outage or of its backlog. The peer dies soon after it has caught up.
@@ -201,14 +179,14 @@ func TestWhateverThePausesABacklogIsNotLearned(t *testing.T) {
 			awake = sec + under(random, 5*sec)
 		}
 
-		c.runBothWays(t, func(t *testing.T, c *cluster) {
-			got := slices.DeleteFunc(c.evictions[ash], func(at time.Duration) bool { return at < from+outage })
-			if len(got) != 1 || got[0] < last || c.awake(last, got[0]) > 4500*ms {
+		c.runBothWays(t, func(t *testing.T, o outcome) {
+			got := slices.DeleteFunc(o.evictions[ash], func(at time.Duration) bool { return at < from+outage })
+			if len(got) != 1 || got[0] < last || o.awake(last, got[0]) > 4500*ms {
 				t.Errorf("ash died at %v, and since its outage was evicted at %v", last, got)
 			}
 
 			// The first gap of a backlog is learned even with no pause.
-			if s := c.atTheEnd[0]; (s.UsualSpacing - sec).Abs() > 100*ms {
+			if s := o.atTheEnd[0]; (s.UsualSpacing - sec).Abs() > 100*ms {
 				t.Errorf("got %+v, want a usual spacing of about 1s", s)
 			}
 		})
@@ -225,8 +203,8 @@ func TestWhateverThePauseABacklogHasFiveMinutes(t *testing.T) {
 		for since, isLearned := range map[time.Duration]bool{295 * sec: false, 330 * sec: true} {
 			cluster{
 				spacing: sec, room: 1000, trace: trace, until: back + since, pauses: []pause{{19500 * ms, length, inARead}},
-			}.runBothWays(t, func(t *testing.T, c *cluster) {
-				if usual := c.atTheEnd[0].UsualSpacing; isLearned && usual > 101*ms || !isLearned && usual < 900*ms {
+			}.runBothWays(t, func(t *testing.T, o outcome) {
+				if usual := o.atTheEnd[0].UsualSpacing; isLearned && usual > 101*ms || !isLearned && usual < 900*ms {
 					t.Errorf("with a pause of %v, got a usual spacing of %v after %v", length, usual, since)
 				}
 			})
@@ -236,12 +214,12 @@ func TestWhateverThePauseABacklogHasFiveMinutes(t *testing.T) {
 
 // With thousands of peers, recording a pause takes a while. That's no sign that the socket is empty.
 func TestASlowStartAfterAPauseDoesNotGetLateReadsLearned(t *testing.T) {
-	c := &cluster{
-		peers: 20, spacing: sec, room: 1000, isSent: sentOutside(), setupTime: 2 * ms, after: 3 * sec,
+	c := cluster{
+		peers: 20, spacing: sec, room: 1000, setupTime: 2 * ms, after: 3 * sec,
 		pauses: pausesEvery(3*sec, 14*sec, 400*ms, 5),
 	}
-	c.run(t)
-	for _, s := range c.atTheEnd {
+	o := c.run(t)
+	for _, s := range o.atTheEnd {
 		if s.LongestSpacing > sec+3*ms {
 			t.Fatalf("got %+v, want a longest spacing of 1s", s)
 		}
@@ -252,15 +230,14 @@ func TestASlowStartAfterAPauseDoesNotGetLateReadsLearned(t *testing.T) {
 func TestWhateverTheShortPausesAPunctualPeerStaysPunctual(t *testing.T) {
 	t.Parallel()
 	forEachSeed(t, 40, func(t *testing.T, random *rand.Rand) {
-		c := &cluster{
+		c := cluster{
 			peers: 5, spacing: sec, room: oneOf(random, 1, 1000), countsDrops: oneOf(random, false, true),
-			isSent: sentOutside(), runAt: oneOf(random, nil, oneRun), after: 2 * sec,
+			runAt: oneOf(random, nil, oneRun), after: 2 * sec,
 		}
 		for awake := 14 * sec; len(c.pauses) < 100; awake = 300*ms + under(random, 2*sec) {
 			c.pauses = append(c.pauses, pause{awake, 160*ms + under(random, sec), anyPlace(random)})
 		}
-		c.run(t)
-		c.wantPunctual(t)
+		c.run(t).wantPunctual(t)
 	})
 }
 
@@ -268,7 +245,7 @@ func TestWhateverTheShortPausesAPunctualPeerStaysPunctual(t *testing.T) {
 func TestTheHourForAnEvictedPeerRunsFromItsLastHeartbeat(t *testing.T) {
 	t.Parallel()
 	const spacing, last, back = 20 * time.Minute, 5 * time.Hour, 6*time.Hour + 11*time.Minute
-	c := &cluster{
+	c := cluster{
 		spacing: spacing, room: 1000, until: back + sec,
 		trace: append(beats(spacing, last, func(time.Duration) bool { return true }), back),
 		runAt: func(_ int, at time.Duration) string {
@@ -278,10 +255,10 @@ func TestTheHourForAnEvictedPeerRunsFromItsLastHeartbeat(t *testing.T) {
 			return " run=2"
 		},
 	}
-	c.run(t)
-	c.wantAshEvictedAt(t, 6*time.Hour+10*time.Minute)
-	if !slices.EqualFunc(c.lines, []string{"joined", "evicted", "joined"}, strings.Contains) {
-		t.Errorf("got %q, want ash to join, be evicted and join again", c.lines)
+	o := c.run(t)
+	o.wantAshEvictedAt(t, 6*time.Hour+10*time.Minute)
+	if !slices.EqualFunc(o.lines, []string{"joined", "evicted", "joined"}, strings.Contains) {
+		t.Errorf("got %q, want ash to join, be evicted and join again", o.lines)
 	}
 }
 
@@ -291,9 +268,9 @@ func TestShortPausesLeaveALossyPeersUsualSpacingAlone(t *testing.T) {
 		cluster{
 			spacing: sec, room: 1000, until: 390 * sec, pauses: pauses,
 			trace: beats(sec, 369*sec, func(at time.Duration) bool { return at%(5*sec) != 2*sec }),
-		}.runBothWays(t, func(t *testing.T, c *cluster) {
-			c.wantAshEvictedAt(t, 377900*ms)
-			if got := c.lines[len(c.lines)-1]; !strings.HasSuffix(got, "usual spacing 1.248s\n") {
+		}.runBothWays(t, func(t *testing.T, o outcome) {
+			o.wantAshEvictedAt(t, 377900*ms)
+			if got := o.lastLine(); !strings.HasSuffix(got, "usual spacing 1.248s\n") {
 				t.Errorf("with %d pauses, got %q, want a usual spacing of 1.248s", len(pauses), got)
 			}
 		})

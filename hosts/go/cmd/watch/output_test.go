@@ -29,32 +29,22 @@ func inBursts(lines int, wait time.Duration) func(time.Duration) time.Duration {
 	}
 }
 
-func (c *cluster) wantRestarts(t *testing.T, want int) {
-	t.Helper()
-	got := 0
-	for _, restarts := range c.restarts {
-		got += restarts
-	}
-	if got != want {
-		t.Errorf("%d restarts were printed, want %d", got, want)
-	}
-}
-
 // With long names, 4 KB is 70 lines, and at 100 KB a second it takes 40ms.
 func TestASlowPipeEvictsNobodyFromALargeCluster(t *testing.T) {
 	t.Parallel()
-	c := &cluster{
+	c := cluster{
 		peers: 10_000, spacing: time.Second, room: 256, maxRoom: 10_000, after: 30 * time.Second,
 		runAt: nineInTenRestartAt15s, printTime: inBursts(70, 40*ms),
 	}
-	c.wantOnlyDeaths(t, nil, 0)
-	c.wantRestarts(t, 9000)
+	o := c.run(t)
+	o.wantOnlyDeaths(t, 0)
+	o.wantRestarts(t, 9000)
 }
 
 func TestSlowLinesEvictOnlyTheDead(t *testing.T) {
 	for _, each := range []time.Duration{5 * ms, 25 * ms, 45 * ms, 60 * ms} {
 		t.Run(each.String(), func(t *testing.T) {
-			c := &cluster{
+			c := cluster{
 				peers: 200, spacing: time.Second, room: 100_000, after: time.Minute, runAt: nineInTenRestartAt15s,
 				printTime: func(at time.Duration) time.Duration {
 					if at < 14*time.Second {
@@ -63,8 +53,10 @@ func TestSlowLinesEvictOnlyTheDead(t *testing.T) {
 					return each
 				},
 			}
-			c.wantOnlyDeaths(t, map[int]time.Duration{100: 15 * time.Second}, 3500*ms)
-			c.wantRestarts(t, 180)
+			c.deaths = map[int]time.Duration{100: 15 * time.Second}
+			o := c.run(t)
+			o.wantOnlyDeaths(t, 3500*ms)
+			o.wantRestarts(t, 180)
 		})
 	}
 }
@@ -74,7 +66,7 @@ func TestWhateverTheOutputsSpeedJustTheDeadAreEvictedAndAllIsPrintedInOrder(t *t
 	t.Parallel()
 	forEachSeed(t, 40, func(t *testing.T, random *rand.Rand) {
 		slowest := oneOf(random, 10*ms, 50*ms, 50*ms, 150*ms)
-		c := &cluster{
+		c := cluster{
 			peers: oneOf(random, 20, 100), spacing: oneOf(random, 200*ms, time.Second), room: 1_000_000,
 			printTime: oneOf(random,
 				inBursts(1, slowest-ms), inBursts(3, slowest-ms),
@@ -86,9 +78,9 @@ func TestWhateverTheOutputsSpeedJustTheDeadAreEvictedAndAllIsPrintedInOrder(t *t
 		notice := c.spacing + 5*max(c.spacing/2, 100*ms)
 		c.after = settled + (waves+1)*(allLines+c.spacing) + 2*notice + time.Second
 
-		deaths := map[int]time.Duration{}
+		c.deaths = map[int]time.Duration{}
 		for range oneOf(random, 1, c.peers/2) {
-			deaths[random.Intn(c.peers)] = settled + under(random, c.spacing)
+			c.deaths[random.Intn(c.peers)] = settled + under(random, c.spacing)
 		}
 
 		var want []string
@@ -104,8 +96,9 @@ func TestWhateverTheOutputsSpeedJustTheDeadAreEvictedAndAllIsPrintedInOrder(t *t
 			return fmt.Sprintf(" run=%d", run)
 		}
 
-		c.wantOnlyDeaths(t, deaths, notice)
-		got := slices.DeleteFunc(c.lines, func(line string) bool { return strings.Contains(line, "evicted") })
+		o := c.run(t)
+		o.wantOnlyDeaths(t, notice)
+		got := slices.DeleteFunc(o.lines, func(line string) bool { return strings.Contains(line, "evicted") })
 		if !slices.Equal(got, want) {
 			t.Errorf("got:\n%swant:\n%s", got, want)
 		}
