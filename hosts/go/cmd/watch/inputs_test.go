@@ -53,7 +53,7 @@ func sentOutside(holes ...hole) func(int, time.Duration) bool {
 }
 
 // Each stall ends at a multiple of five minutes. After the first two, the allowance covers them.
-func everyFiveMinutes(_ int, at time.Duration) bool { return at%(5*time.Minute) < 295*time.Second }
+func everyFiveMinutes(_ int, at time.Duration) bool { return at%(5*time.Minute) < 295*sec }
 
 // beats returns each multiple of the spacing that's sent, up to the last.
 func beats(spacing, last time.Duration, isSent func(at time.Duration) bool) (trace []time.Duration) {

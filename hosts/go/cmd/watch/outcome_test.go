@@ -77,7 +77,7 @@ func (o outcome) wantNoAllowanceOver(t *testing.T, most time.Duration) {
 func (o outcome) wantPunctual(t *testing.T) {
 	t.Helper()
 	for _, s := range o.atTheEnd {
-		if (s.UsualSpacing-time.Second).Abs() > ms || (s.LongestSpacing-time.Second).Abs() > ms {
+		if (s.UsualSpacing-sec).Abs() > ms || (s.LongestSpacing-sec).Abs() > ms {
 			t.Fatalf("got %+v, want both spacings to be 1s", s)
 		}
 	}

@@ -12,7 +12,7 @@ import (
 )
 
 func nineInTenRestartAt15s(peer int, at time.Duration) string {
-	if peer%10 != 0 && at >= 15*time.Second {
+	if peer%10 != 0 && at >= 15*sec {
 		return " run=2"
 	}
 	return " run=1"
@@ -33,7 +33,7 @@ func inBursts(lines int, wait time.Duration) func(time.Duration) time.Duration {
 func TestASlowPipeEvictsNobodyFromALargeCluster(t *testing.T) {
 	t.Parallel()
 	c := cluster{
-		peers: 10_000, spacing: time.Second, room: 256, maxRoom: 10_000, after: 30 * time.Second,
+		peers: 10_000, spacing: sec, room: 256, maxRoom: 10_000, after: 30 * sec,
 		runAt: nineInTenRestartAt15s, printTime: inBursts(70, 40*ms),
 	}
 	o := c.run(t)
@@ -45,15 +45,15 @@ func TestSlowLinesEvictOnlyTheDead(t *testing.T) {
 	for _, each := range []time.Duration{5 * ms, 25 * ms, 45 * ms, 60 * ms} {
 		t.Run(each.String(), func(t *testing.T) {
 			c := cluster{
-				peers: 200, spacing: time.Second, room: 100_000, after: time.Minute, runAt: nineInTenRestartAt15s,
+				peers: 200, spacing: sec, room: 100_000, after: time.Minute, runAt: nineInTenRestartAt15s,
 				printTime: func(at time.Duration) time.Duration {
-					if at < 14*time.Second {
+					if at < 14*sec {
 						return 0
 					}
 					return each
 				},
 			}
-			c.deaths = map[int]time.Duration{100: 15 * time.Second}
+			c.deaths = map[int]time.Duration{100: 15 * sec}
 			o := c.run(t)
 			o.wantOnlyDeaths(t, 3500*ms)
 			o.wantRestarts(t, 180)
@@ -67,7 +67,7 @@ func TestWhateverTheOutputsSpeedJustTheDeadAreEvictedAndAllIsPrintedInOrder(t *t
 	forEachSeed(t, 40, func(t *testing.T, random *rand.Rand) {
 		slowest := oneOf(random, 10*ms, 50*ms, 50*ms, 150*ms)
 		c := cluster{
-			peers: oneOf(random, 20, 100), spacing: oneOf(random, 200*ms, time.Second), room: 1_000_000,
+			peers: oneOf(random, 20, 100), spacing: oneOf(random, 200*ms, sec), room: 1_000_000,
 			printTime: oneOf(random,
 				inBursts(1, slowest-ms), inBursts(3, slowest-ms),
 				func(time.Duration) time.Duration { return under(random, slowest) }),
@@ -76,7 +76,7 @@ func TestWhateverTheOutputsSpeedJustTheDeadAreEvictedAndAllIsPrintedInOrder(t *t
 		allLines := time.Duration(c.peers) * slowest
 		settled, waves := allLines+15*c.spacing, time.Duration(random.Intn(4))
 		notice := c.spacing + 5*max(c.spacing/2, 100*ms)
-		c.after = settled + (waves+1)*(allLines+c.spacing) + 2*notice + time.Second
+		c.after = settled + (waves+1)*(allLines+c.spacing) + 2*notice + sec
 
 		c.deaths = map[int]time.Duration{}
 		for range oneOf(random, 1, c.peers/2) {

@@ -56,7 +56,7 @@ func startWatch(t *testing.T, flags ...string) *daemon {
 	must(t, err)
 	must(t, command.Start())
 	t.Cleanup(func() {
-		defer time.AfterFunc(10*time.Second, func() { command.Process.Kill() }).Stop()
+		defer time.AfterFunc(10*sec, func() { command.Process.Kill() }).Stop()
 		command.Process.Signal(os.Interrupt)
 		must(t, command.Wait())
 	})
@@ -72,7 +72,7 @@ func startWatch(t *testing.T, flags ...string) *daemon {
 
 	for range 1000 {
 		d.beat(t, "probe")
-		time.Sleep(20 * time.Millisecond)
+		time.Sleep(20 * ms)
 		if len(d.printed(`"probe" joined`)) > 0 {
 			return d
 		}
@@ -104,11 +104,11 @@ func TestTheSpacingFlagIsObeyed(t *testing.T) {
 	sent := time.Now()
 	quick.beat(t, "ash")
 	plain.beat(t, "ash")
-	time.Sleep(5 * time.Second)
+	time.Sleep(5 * sec)
 
 	if got := quick.printed(`"ash" evicted`); len(got) != 1 {
 		t.Errorf("with the flag, got %v, want one eviction", got)
-	} else if took := got[0].at.Sub(sent); took < 1200*time.Millisecond || took > 2*time.Second {
+	} else if took := got[0].at.Sub(sent); took < 1200*ms || took > 2*sec {
 		t.Errorf("with the flag, ash was evicted after %v, want 1.2s to 2s", took)
 	}
 	if got := plain.printed(`"ash"`); len(got) != 1 || got[0].text != `"ash" joined` {
@@ -121,7 +121,7 @@ func TestAPeerThatCrashesIsEvictedAndThenRestarts(t *testing.T) {
 	d := startWatch(t)
 	start := time.Now()
 	for second := range 15 {
-		time.Sleep(time.Until(start.Add(time.Duration(second) * time.Second)))
+		time.Sleep(time.Until(start.Add(time.Duration(second) * sec)))
 		d.beat(t, "ash run=1")
 	}
 	last := time.Now()
@@ -129,7 +129,7 @@ func TestAPeerThatCrashesIsEvictedAndThenRestarts(t *testing.T) {
 	for _, datagram := range []string{"ash run=2", "ash run=x", "ash run=18446744073709551616"} {
 		d.beat(t, datagram)
 	}
-	time.Sleep(time.Second)
+	time.Sleep(sec)
 
 	got := d.printed(`"ash`)
 	want := []string{
@@ -139,7 +139,7 @@ func TestAPeerThatCrashesIsEvictedAndThenRestarts(t *testing.T) {
 	if !slices.EqualFunc(got, want, func(line printedLine, text string) bool { return strings.HasPrefix(line.text, text) }) {
 		t.Fatalf("got %v, want %q", got, want)
 	}
-	if took := got[1].at.Sub(last); took < 3400*ms || took > 4*time.Second {
+	if took := got[1].at.Sub(last); took < 3400*ms || took > 4*sec {
 		t.Errorf("ash was evicted after %v, want about 3.5s", took)
 	}
 }
@@ -152,7 +152,7 @@ func TestTheStallFlagsAreObeyed(t *testing.T) {
 		t.Run(flag, func(t *testing.T) {
 			t.Parallel()
 			d := startWatch(t, "-spacing", "5ms", flag)
-			for _, stall := range []time.Duration{3 * time.Second, 3 * time.Second, 1500 * ms, 200 * ms} {
+			for _, stall := range []time.Duration{3 * sec, 3 * sec, 1500 * ms, 200 * ms} {
 				for range 200 {
 					d.beat(t, "ash run=1")
 					time.Sleep(5 * ms)
@@ -170,15 +170,15 @@ func TestTheStallFlagsAreObeyed(t *testing.T) {
 // A thousand peers beat once a second, one in each millisecond, which soon fills a socket.
 func TestAStopEvictsOnlyTheDeadFromALargeCluster(t *testing.T) {
 	t.Parallel()
-	for _, pause := range []time.Duration{3 * time.Second, 10 * time.Second} {
+	for _, pause := range []time.Duration{3 * sec, 10 * sec} {
 		t.Run(pause.String(), func(t *testing.T) {
 			t.Parallel()
-			const dead, stopAt = "peer-500", 14 * time.Second
+			const dead, stopAt = "peer-500", 14 * sec
 			d := startWatch(t)
 			start := time.Now()
 			var resumed time.Time
-			for beat := range int((stopAt + pause + 6*time.Second).Milliseconds()) {
-				due := time.Duration(beat) * time.Millisecond
+			for beat := range int((stopAt + pause + 6*sec).Milliseconds()) {
+				due := time.Duration(beat) * ms
 				time.Sleep(time.Until(start.Add(due)))
 				switch due {
 				case stopAt:
@@ -201,7 +201,7 @@ func TestAStopEvictsOnlyTheDeadFromALargeCluster(t *testing.T) {
 			if len(evictions) != 1 || !strings.Contains(evictions[0].text, dead) {
 				t.Fatalf("got %d evictions, want %s alone: %v", len(evictions), dead, evictions[:min(len(evictions), 2)])
 			}
-			if took := evictions[0].at.Sub(resumed); took > 4*time.Second {
+			if took := evictions[0].at.Sub(resumed); took > 4*sec {
 				t.Errorf("%s was evicted %v after the pause, want 4s at most", dead, took)
 			}
 		})

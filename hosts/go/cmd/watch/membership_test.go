@@ -1,9 +1,10 @@
+// Who joins, is evicted, returns, restarts and is forgotten, when the daemon is never paused.
+
 package main
 
 import (
-	"context"
 	"io"
-	"net"
+	"slices"
 	"strings"
 	"testing"
 	"time"
@@ -19,7 +20,7 @@ func replay(t *testing.T, seconds int, isHeard func(second int) bool) string {
 	members := newMembership(newPeerClocks(detector), &out)
 	start := time.Now()
 	for second := range seconds {
-		now := start.Add(time.Duration(second) * time.Second)
+		now := start.Add(time.Duration(second) * sec)
 		must(t, members.review(now))
 		if isHeard(second) {
 			must(t, members.heard("ash", now, &lag{}))
@@ -64,7 +65,7 @@ func TestJustWhenAPeerIsEvictedAndForgotten(t *testing.T) {
 
 	members, last := newMembership(newPeerClocks(detector), io.Discard), time.Now()
 	for range 20 {
-		last = last.Add(time.Second)
+		last = last.Add(sec)
 		must(t, members.heard("ash", last, &lag{}))
 	}
 
@@ -72,9 +73,9 @@ func TestJustWhenAPeerIsEvictedAndForgotten(t *testing.T) {
 		silence           time.Duration
 		isMember, isKnown bool
 	}{
-		{3499 * time.Millisecond, true, true},
-		{3500 * time.Millisecond, false, true},
-		{time.Hour - time.Millisecond, false, true},
+		{3499 * ms, true, true},
+		{3500 * ms, false, true},
+		{time.Hour - ms, false, true},
 		{time.Hour, false, false},
 	} {
 		must(t, members.review(last.Add(step.silence)))
@@ -118,7 +119,7 @@ func TestEachRestartIsPrinted(t *testing.T) {
 	var out strings.Builder
 	members, now := newMembership(newPeerClocks(detector), &out), time.Now()
 	for _, datagram := range []string{"ash run=1", "ash run=1", "ash", "ash run=2", "ash run=0", "ash run=2"} {
-		now = now.Add(time.Second)
+		now = now.Add(sec)
 		must(t, members.heard(datagram, now, &lag{}))
 	}
 	if want := joined + restarted + restarted; out.String() != want {
@@ -126,87 +127,23 @@ func TestEachRestartIsPrinted(t *testing.T) {
 	}
 }
 
-// lines passes on each line that the daemon prints.
-type lines chan string
-
-func (l lines) Write(line []byte) (int, error) {
-	l <- string(line)
-	return len(line), nil
-}
-
-func TestOverARealSocket(t *testing.T) {
-	settings := quietpeer.DefaultSettings()
-	settings.ExpectedSpacing = 10 * time.Millisecond
-	detector := openDetector(t, settings)
-
-	socket, err := net.ListenPacket("udp", "127.0.0.1:0")
-	must(t, err)
-	defer socket.Close()
-	sender, err := net.Dial("udp", socket.LocalAddr().String())
-	must(t, err)
-	defer sender.Close()
-
-	ctx, stop := context.WithTimeout(context.Background(), 30*time.Second)
-	defer stop()
-	printed, ended := make(lines, 10), make(chan error, 1)
-	go func() { ended <- serve(ctx, detector, socket, printed, realSystem) }()
-
-	await := func(prefix string) {
-		select {
-		case line := <-printed:
-			if !strings.HasPrefix(line, prefix) {
-				t.Fatalf("got %q, want %q", line, prefix)
+// An eviction at this spacing takes over an hour, so the peer is forgotten as soon as it's evicted.
+func TestTheHourForAnEvictedPeerRunsFromItsLastHeartbeat(t *testing.T) {
+	t.Parallel()
+	const spacing, last, back = 20 * time.Minute, 5 * time.Hour, 6*time.Hour + 11*time.Minute
+	c := cluster{
+		spacing: spacing, room: 1000, until: back + sec,
+		trace: append(beats(spacing, last, func(time.Duration) bool { return true }), back),
+		runAt: func(_ int, at time.Duration) string {
+			if at < back {
+				return " run=1"
 			}
-		case err := <-ended:
-			t.Fatalf("the daemon ended with %v before it printed %q", err, prefix)
-		}
+			return " run=2"
+		},
 	}
-	for _, greeting := range []string{joined, back} {
-		_, err := sender.Write([]byte("ash\n"))
-		must(t, err)
-		await(greeting)
-		await(`"ash" evicted`)
-	}
-
-	stop()
-	must(t, <-ended)
-}
-
-// slowOutput freezes the daemon at each line that it prints, as a full pipe would.
-type slowOutput struct {
-	strings.Builder
-	meanwhile func()
-}
-
-func (s *slowOutput) Write(line []byte) (int, error) {
-	s.meanwhile()
-	time.Sleep(time.Second)
-	return s.Builder.Write(line)
-}
-
-func TestAPauseEvictsNobodyWhoseHeartbeatIsWaiting(t *testing.T) {
-	settings := quietpeer.DefaultSettings()
-	settings.ExpectedSpacing = 10 * time.Millisecond
-	detector := openDetector(t, settings)
-
-	socket, err := net.ListenPacket("udp", "127.0.0.1:0")
-	must(t, err)
-	defer socket.Close()
-	sender, err := net.Dial("udp", socket.LocalAddr().String())
-	must(t, err)
-	defer sender.Close()
-	beat := func() {
-		_, err := sender.Write([]byte("ash"))
-		must(t, err)
-	}
-
-	// The daemon stops after the review that follows its pause.
-	ctx, stop := context.WithTimeout(context.Background(), 30*time.Second)
-	defer stop()
-	out := &slowOutput{meanwhile: func() { beat(); time.AfterFunc(time.Second+roundLength/2, stop) }}
-	beat()
-	must(t, serve(ctx, detector, socket, out, realSystem))
-	if out.String() != joined {
-		t.Errorf("got:\n%swant:\n%s", out, joined)
+	o := c.run(t)
+	o.wantAshEvictedAt(t, 6*time.Hour+10*time.Minute)
+	if !slices.EqualFunc(o.lines, []string{"joined", "evicted", "joined"}, strings.Contains) {
+		t.Errorf("got %q, want ash to join, be evicted and join again", o.lines)
 	}
 }
