@@ -6,9 +6,9 @@ stet build quietpeer.stet --lib c -o hosts/go/lib
 cd hosts/go
 go vet ./...
 
-# These long simulations have one goroutine each, so the race detector would only slow them down.
-simulations='TestWhateverThe|TestNoOnePause|TestASlowPipe|TestPausesInStep'
-go test -count=1 -run "$simulations" ./...
+# All of watch's tests in made-up time. The tag leaves out the two files that wait on the real clock.
+go test -count=1 -tags simulated ./cmd/watch
 
+# Every test under the race detector, except those that call longSimulation, which -short skips.
 # Most of the parallel tests just sleep, so they needn't wait for a processor each.
-go test -race -count=1 -parallel 16 -skip "$simulations" ./...
+go test -race -short -count=1 -parallel 16 ./...

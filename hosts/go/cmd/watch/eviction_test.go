@@ -9,7 +9,7 @@ import (
 )
 
 func TestWhateverThePausesJustTheDeadAreEvictedAndInTime(t *testing.T) {
-	t.Parallel()
+	longSimulation(t)
 	forEachSeed(t, 200, func(t *testing.T, random *rand.Rand) {
 		c := cluster{peers: 12, spacing: oneOf(random, 100*ms, sec, 3*sec), room: oneOf(random, 1, 4, 12, 1000)}
 
@@ -77,7 +77,7 @@ func TestSeveralPausesInOneSilenceAreAllLeftOut(t *testing.T) {
 
 // These pauses keep step with the heartbeats, so a full socket would always drop the same peers'.
 func TestPausesInStepWithALargeClusterEvictOnlyTheDead(t *testing.T) {
-	t.Parallel()
+	longSimulation(t)
 	for _, each := range []pause{{500 * ms, 500 * ms, inARead}, {300 * ms, 2700 * ms, inARead}, {860 * ms, 140 * ms, inARead}} {
 		for _, peers := range []int{1000, 3000} {
 			c := cluster{peers: peers, spacing: sec, room: 256, maxRoom: 10_000, after: 4 * sec}

@@ -23,6 +23,15 @@ func must(t *testing.T, err error) {
 	}
 }
 
+// longSimulation begins a test that has one goroutine, and that the race detector would only make slow.
+// test/hosts.sh passes -short along with -race, and runs such a test in its other pass.
+func longSimulation(t *testing.T) {
+	if testing.Short() {
+		t.Skip("it's a long simulation")
+	}
+	t.Parallel()
+}
+
 // openDetector returns a detector that's closed when the test ends.
 func openDetector(t *testing.T, settings quietpeer.Settings) *quietpeer.Detector {
 	t.Helper()

@@ -86,7 +86,7 @@ func TestAPauseInAnOutageDoesNotGetItsBacklogLearned(t *testing.T) {
 
 // A pause may cover any part of the outage or of its backlog. The peer dies soon after it has caught up.
 func TestWhateverThePausesABacklogIsNotLearned(t *testing.T) {
-	t.Parallel()
+	longSimulation(t)
 	forEachSeed(t, 150, func(t *testing.T, random *rand.Rand) {
 		const from = 20 * sec
 		outage, pace := oneOf(random, 25*sec, 100*sec, 300*sec), oneOf(random, ms, 20*ms, 100*ms, 250*ms)
@@ -120,7 +120,7 @@ func TestWhateverThePausesABacklogIsNotLearned(t *testing.T) {
 // The peer comes back from a 10 minute outage at ten times its old pace, and keeps to that. Once its
 // five minutes are up, learning the new pace takes up to two windows of heartbeats.
 func TestWhateverThePauseABacklogHasFiveMinutes(t *testing.T) {
-	t.Parallel()
+	longSimulation(t)
 	const back = 620 * sec
 	trace := beats(100*ms, back+330*sec, func(at time.Duration) bool { return at >= back || at < 20*sec && at%sec == 0 })
 	for _, length := range []time.Duration{2 * sec, 450 * sec, 600 * sec} {

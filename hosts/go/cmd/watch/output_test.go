@@ -31,7 +31,7 @@ func inBursts(lines int, wait time.Duration) func(time.Duration) time.Duration {
 
 // With long names, 4 KB is 70 lines, and at 100 KB a second it takes 40ms.
 func TestASlowPipeEvictsNobodyFromALargeCluster(t *testing.T) {
-	t.Parallel()
+	longSimulation(t)
 	c := cluster{
 		peers: 10_000, spacing: sec, room: 256, maxRoom: 10_000, after: 30 * sec,
 		runAt: nineInTenRestartAt15s, printTime: inBursts(70, 40*ms),
@@ -63,7 +63,7 @@ func TestSlowLinesEvictOnlyTheDead(t *testing.T) {
 
 // The lines come from joining, from up to half of the peers dying, and from waves of restarts.
 func TestWhateverTheOutputsSpeedJustTheDeadAreEvictedAndAllIsPrintedInOrder(t *testing.T) {
-	t.Parallel()
+	longSimulation(t)
 	forEachSeed(t, 40, func(t *testing.T, random *rand.Rand) {
 		slowest := oneOf(random, 10*ms, 50*ms, 50*ms, 150*ms)
 		c := cluster{

@@ -1,4 +1,4 @@
-//go:build unix
+//go:build unix && !simulated
 
 // These tests run the whole program, in a process of its own and in real time.
 

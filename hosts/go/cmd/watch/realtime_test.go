@@ -1,3 +1,5 @@
+//go:build !simulated
+
 // These tests run serve on the real clock, with a real socket or a made-up one.
 
 package main

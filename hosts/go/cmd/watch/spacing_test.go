@@ -35,7 +35,7 @@ func TestPausesDoNotMakeAPunctualPeerLookErratic(t *testing.T) {
 
 // Many heartbeats are read late or dropped, so gaps that can be measured follow those that can't.
 func TestWhateverTheShortPausesAPunctualPeerStaysPunctual(t *testing.T) {
-	t.Parallel()
+	longSimulation(t)
 	forEachSeed(t, 40, func(t *testing.T, random *rand.Rand) {
 		c := cluster{
 			peers: 5, spacing: sec, room: oneOf(random, 1, 1000), countsDrops: oneOf(random, false, true),

@@ -45,7 +45,7 @@ func TestALongPauseDoesNotGetAStallingLinkEvictedAgain(t *testing.T) {
 
 // The stall memory is short, so that the link has only its window to go by.
 func TestNoOnePauseGetsALearnedLinkEvicted(t *testing.T) {
-	t.Parallel()
+	longSimulation(t)
 	forEachSeed(t, 120, func(t *testing.T, random *rand.Rand) {
 		period := oneOf(random, 20*sec, 60*sec, 70*sec, 75*sec, 75*sec)
 		began, length := 5*period+under(random, period), 160*ms+under(random, oneOf(random, sec, 10*sec, 100*sec, 400*sec))
@@ -142,7 +142,7 @@ func TestPausesThatEvictALivePeerAreNoStall(t *testing.T) {
 }
 
 func TestWhateverThePausesNoAllowanceIsOverTheSecondLongestRealStall(t *testing.T) {
-	t.Parallel()
+	longSimulation(t)
 	forEachSeed(t, 200, func(t *testing.T, random *rand.Rand) {
 		// A gap of over 30s is an outage.
 		var holes []hole
