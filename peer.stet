@@ -1,11 +1,15 @@
-// One peer's history: a sliding window of the gaps between its heartbeats.
+// All that's known of one peer: a sliding window of the gaps between its heartbeats, its run number
+// and restarts, its latest stalls, and any score that's held from an earlier tiny delay.
+//
+// This file has the code that runs. The terms that its claims use are in peer_spec.stet, and its
+// lemmas are in proofs/peer.stet.
 //
 // hosts/go/cmd/watch/rules.go restates what's an outage, a stall and a backlog, and its tests fail
 // if the two come to differ.
 
 must not panic
 
-part proofs/peer
+part peer_spec, proofs/peer
 
 import ./rhythm { Gap, Rhythm, TinyDelay, point }
 import ./stalls { Stall, Stalls }
@@ -27,18 +31,6 @@ pub data Tuning {
 }
 
 pub type GapKind = restart | outage | stall | ordinary
-
-// A score that a silence reached under an earlier tiny delay, and so mustn't fall from.
-pub data Hold {
-  score: Int where it > 0,
-  // That delay. At an earlier time, no more is held than it gives.
-  tiny_delay: TinyDelay,
-}
-
-// Whether it holds at least as much as the other at every time, so that the other needn't be kept.
-pub fn Hold.covers(self, other: Hold) -> Bool {
-  @score >= other.score and @tiny_delay <= other.tiny_delay
-}
 
 pub type Peer {
   pub readonly last_heard: Moment,
@@ -76,78 +68,6 @@ pub type Peer {
     @stalls.ever.count(gap => gap >= length) <= @arrived.count(gap => gap >= length)
   }
 
-// The rules of a Peer that depend on the settings, which its Detector holds.
-pub spec fn Peer.follows(self, tuning: Tuning) -> Bool {
-  @gaps.size <= tuning.window
-    and @rhythm == rhythm_of(@gaps, tuning)
-    and @is_never_cut_too_short(tuning)
-    and has_no_outage(@stalls.kept, tuning)
-    and (@has_given_a_number
-      or keeps_up(@arrived, @gaps, @backlog_ends - @last_heard, tuning.window))
-    and if is_plain(@arrived, tuning.expected_spacing) {
-      @gaps == @arrived.last_items(tuning.window)
-    }
-}
-
-pub spec fn has_no_outage(kept: [Stall], tuning: Tuning) -> Bool {
-  opaque
-
-  every stall in kept {
-    stall.length <= max(tuning.longest_stall, tuning.expected_spacing * 4)
-  }
-}
-
-// Gaps like these hold nothing that could be taken for an outage or a backlog.
-pub spec fn is_plain(gaps: [Gap], expected_spacing: Duration) -> Bool {
-  opaque
-
-  every gap in gaps {
-    expected_spacing / 2 <= gap <= expected_spacing * 4 and every other in gaps { gap < other * 2 }
-  }
-}
-
-// No gap is remembered as shorter than both the expected spacing and all those that came.
-pub spec fn Peer.is_never_cut_too_short(self, tuning: Tuning) -> Bool {
-  every shortest: Gap {
-    if shortest <= tuning.expected_spacing and every gap in @arrived { gap >= shortest } {
-      every gap in @gaps { gap >= shortest }
-    }
-  }
-}
-
-// In a spell with no gap over `normal`, the window can fall five minutes behind, counting the time
-// that's left for a backlog. After that it takes in a gap at least once in each `2 * normal`.
-pub spec fn keeps_up(arrived: [Gap], gaps: [Gap], backlog_left: Duration, window: Int) -> Bool {
-  opaque
-
-  0s <= backlog_left <= 5m and every normal: Gap {
-    gaps_since_over(gaps, normal) >= window
-      or time_since_over(arrived, normal) + backlog_left.micros()
-        <= 5m.micros() + 2 * normal.micros() * gaps_since_over(gaps, normal)
-  }
-}
-
-// How many gaps have come since the last one that was over `normal`.
-pub spec fn gaps_since_over(gaps: [Gap], normal: Gap) -> Int {
-  claim 0 <= result <= gaps.size
-  claim if result == gaps.size {
-    every gap in gaps { gap <= normal }
-  }
-
-  last = gaps.last() else return 0
-  if last > normal { 0 } else { gaps_since_over(gaps[..gaps.size - 1], normal) + 1 }
-}
-
-// How long those gaps lasted, in microseconds.
-pub spec fn time_since_over(gaps: [Gap], normal: Gap) -> Int {
-  last = gaps.last() else return 0
-  if last > normal {
-    0
-  } else {
-    time_since_over(gaps[..gaps.size - 1], normal) + last.micros()
-  }
-}
-
 // Returns a peer that has sent just one heartbeat.
 pub fn Peer.new(first_heard: Moment, tuning: Tuning, run: u64? = none) -> Peer {
   claim result.last_heard == first_heard and result.follows(tuning)
@@ -171,23 +91,6 @@ pub fn Peer.is_newcomer(self) -> Bool {
   claim result == (@gaps.size < 10)
 
   @gaps.size < gaps_to_settle
-}
-
-// Returns the kind of a gap that ends with a heartbeat which has this run number.
-pub fn Peer.kind_of(self, gap: Gap, run: u64?, tuning: Tuning) -> GapKind {
-  spec is_one_run = run is not none and run == @run
-  spec is_too_long =
-    gap > tuning.longest_stall and gap.micros() > 4 * tuning.expected_spacing.micros()
-
-  claim (result is :restart) == (@run is some(before) and run is some(after) and before != after)
-  claim (result is :outage) == (is_one_run and is_too_long)
-  claim (result is :stall)
-    == (is_one_run and not is_too_long and @rhythm.score(gap, tuning.tiny_delay) >= 2000)
-
-  if @run is none or run is none { return :ordinary }
-  if run != @run { return :restart }
-  if gap > max(tuning.longest_stall, tuning.expected_spacing * 4) { return :outage }
-  if @rhythm.score(gap, tuning.tiny_delay) >= 2 * point { :stall } else { :ordinary }
 }
 
 // A heartbeat that's no later than the last one is a duplicate, or was overtaken, and is ignored.
@@ -249,55 +152,21 @@ pub fn Peer.hear(edit self, at: Moment, tuning: Tuning, run: u64? = none) {
   @has_given_a_number = proof_only(@has_given_a_number or run is not none)
 }
 
-// What each kind of gap does to a peer.
-pub spec fn is_next_peer(before: Peer, after: Peer, gap: Gap, run: u64?, tuning: Tuning) -> Bool {
-  kind = before.kind_of(gap, run, tuning)
-  latest = if kind is :stall {
-    (before.stalls.kept + [Stall { length: gap, ended: after.last_heard }]).last_items(16)
-  } else {
-    before.stalls.kept
-  }
+// Returns the kind of a gap that ends with a heartbeat which has this run number.
+pub fn Peer.kind_of(self, gap: Gap, run: u64?, tuning: Tuning) -> GapKind {
+  spec is_one_run = run is not none and run == @run
+  spec is_too_long =
+    gap > tuning.longest_stall and gap.micros() > 4 * tuning.expected_spacing.micros()
 
-  after.run == run
-    and after.holds.is_empty()
-    and after.has_given_a_number == (before.has_given_a_number or run is not none)
-    and after.restarts == before.restarts + Int(kind is :restart)
-    and (kind is :stall or after.stalls.allowance() <= before.stalls.allowance())
-    and after.stalls.kept
-      == latest.filter(stall => after.last_heard - stall.ended <= tuning.stall_memory)
-    and after.stalls.ever
-      == if kind is :stall { before.stalls.ever + [gap] } else { before.stalls.ever }
-    and if kind is :restart | :outage {
-      after.arrived == before.arrived and after.gaps == before.gaps
-    } else {
-      after.arrived == before.arrived + [gap] and is_next_window(before, after.gaps, gap, tuning)
-    }
-}
+  claim (result is :restart) == (@run is some(before) and run is some(after) and before != after)
+  claim (result is :outage) == (is_one_run and is_too_long)
+  claim (result is :stall)
+    == (is_one_run and not is_too_long and @rhythm.score(gap, tuning.tiny_delay) >= 2000)
 
-// A gap is cut down, and slides into the window. Only a short one can be left out.
-pub spec fn is_next_window(before: Peer, after: [Gap], gap: Gap, tuning: Tuning) -> Bool {
-  remembered = before.rhythm.cut_down(gap, tuning.tiny_delay)
-  is_short = gap == 0s
-    or gap < before.rhythm.usual / 2
-    or (before.gaps.size < 10 and gap < tuning.expected_spacing / 2)
-
-  after == (before.gaps + [remembered]).last_items(tuning.window)
-    or (is_short and after == before.gaps)
-}
-
-// A gap makes the next death take at most 5 times as long to notice, or 3.4 times if it's a settled
-// peer's outage. The 3 microseconds come from halving an odd spacing. This leaves out the stall
-// allowance.
-pub spec fn is_a_bounded_step(
-  before: Peer,
-  after: Rhythm,
-  gap: Gap,
-  tiny_delay: TinyDelay,
-) -> Bool {
-  was = before.rhythm.time_to_notice(tiny_delay, 0s)
-  now = after.time_to_notice(tiny_delay, 0s)
-  now <= 5 * was + 3
-    and if before.gaps.size >= 10 and gap >= before.rhythm.longest { 10 * now <= 34 * was }
+  if @run is none or run is none { return :ordinary }
+  if run != @run { return :restart }
+  if gap > max(tuning.longest_stall, tuning.expected_spacing * 4) { return :outage }
+  if @rhythm.score(gap, tuning.tiny_delay) >= 2 * point { :stall } else { :ordinary }
 }
 
 // When a link recovers, it may deliver all that it held in a rush. Those gaps would flush the
@@ -310,59 +179,6 @@ fn Peer.is_backlog(self, gap: Gap, at: Moment, tuning: Tuning) -> Bool {
   // A newcomer's usual spacing may have come from nothing but the start of this same backlog.
   pace = if @is_newcomer() { max(@rhythm.usual, tuning.expected_spacing) } else { @rhythm.usual }
   at <= @backlog_ends and max(gap, previous) < pace / 2
-}
-
-// A caller's threads may read the clock out of turn, so `now` may be before the last heartbeat.
-pub fn Peer.silence(self, now: Moment) -> Gap { max(now - @last_heard, 0s) }
-
-pub fn Peer.score(self, now: Moment, tuning: Tuning) -> Int {
-  max(@score_under(tuning.tiny_delay, now), @held_score(now))
-}
-
-pub fn Peer.score_under(self, tiny_delay: TinyDelay, now: Moment) -> Int {
-  @rhythm.score(@silence(now), tiny_delay, @stalls.allowance())
-}
-
-pub fn Peer.held_score(self, now: Moment) -> Int {
-  claim result >= 0 and every hold in @holds { result >= @held_by(hold, now) }
-  claim result == 0 or any hold in @holds { result == @held_by(hold, now) }
-
-  var most = 0
-  for hold in @holds { most = max(most, @held_by(hold, now)) }
-
-  most
-}
-
-pub fn Peer.held_by(self, hold: Hold, now: Moment) -> Int {
-  min(hold.score, @score_under(hold.tiny_delay, now))
-}
-
-// Keeps what the silence has scored up to `now`, under a tiny delay that's about to be replaced.
-pub fn Peer.hold_score(edit self, tiny_delay: TinyDelay, now: Moment) {
-  claim is_held_peer(old self, self, tiny_delay, now)
-
-  score = @score_under(tiny_delay, now)
-  if score == 0 { return }
-
-  new = Hold { score, tiny_delay }
-  if @holds.any(hold => hold.covers(new)) { return }
-  @holds.retain(hold => not new.covers(hold))
-  @holds.push(new)
-}
-
-// Only the holds change. They take in all that was scored up to `now`, and nothing that wasn't.
-pub spec fn is_held_peer(before: Peer, after: Peer, tiny_delay: TinyDelay, now: Moment) -> Bool {
-  reached = before.score_under(tiny_delay, now)
-
-  identical(after, Peer { ..before, holds: after.holds })
-    and if reached == 0 {
-      after.holds == before.holds
-    } else {
-      new = Hold { score: reached, tiny_delay }
-      (every kept in after.holds { kept == new or before.holds.has(kept) })
-        and (any kept in after.holds { kept.covers(new) })
-        and every hold in before.holds { after.holds.has(hold) or new.covers(hold) }
-    }
 }
 
 // A few even gaps don't show that a peer is punctual. So a newcomer is treated as one that's known
@@ -390,4 +206,54 @@ fn rhythm_of(gaps: [Gap], tuning: Tuning) -> Rhythm {
   }
 
   Rhythm { usual: seen.usual, longest: max(seen.longest, max(seen.usual, expected) * 2) }
+}
+
+// A caller's threads may read the clock out of turn, so `now` may be before the last heartbeat.
+pub fn Peer.silence(self, now: Moment) -> Gap { max(now - @last_heard, 0s) }
+
+pub fn Peer.score(self, now: Moment, tuning: Tuning) -> Int {
+  max(@score_under(tuning.tiny_delay, now), @held_score(now))
+}
+
+pub fn Peer.score_under(self, tiny_delay: TinyDelay, now: Moment) -> Int {
+  @rhythm.score(@silence(now), tiny_delay, @stalls.allowance())
+}
+
+// A score that a silence reached under an earlier tiny delay, and so mustn't fall from.
+pub data Hold {
+  score: Int where it > 0,
+  // That delay. At an earlier time, no more is held than it gives.
+  tiny_delay: TinyDelay,
+}
+
+// Whether it holds at least as much as the other at every time, so that the other needn't be kept.
+pub fn Hold.covers(self, other: Hold) -> Bool {
+  @score >= other.score and @tiny_delay <= other.tiny_delay
+}
+
+// Keeps what the silence has scored up to `now`, under a tiny delay that's about to be replaced.
+pub fn Peer.hold_score(edit self, tiny_delay: TinyDelay, now: Moment) {
+  claim is_held_peer(old self, self, tiny_delay, now)
+
+  score = @score_under(tiny_delay, now)
+  if score == 0 { return }
+
+  new = Hold { score, tiny_delay }
+  if @holds.any(hold => hold.covers(new)) { return }
+  @holds.retain(hold => not new.covers(hold))
+  @holds.push(new)
+}
+
+pub fn Peer.held_score(self, now: Moment) -> Int {
+  claim result >= 0 and every hold in @holds { result >= @held_by(hold, now) }
+  claim result == 0 or any hold in @holds { result == @held_by(hold, now) }
+
+  var most = 0
+  for hold in @holds { most = max(most, @held_by(hold, now)) }
+
+  most
+}
+
+pub fn Peer.held_by(self, hold: Hold, now: Moment) -> Int {
+  min(hold.score, @score_under(hold.tiny_delay, now))
 }
