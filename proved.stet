@@ -1,8 +1,51 @@
-// The rules in NOTES.md that compare calls, or that speak of the harm to avoid.
+// The claims that compare calls, or that speak of the harm to avoid, in order of subject. A claim
+// about one call is on its function.
+
+part proofs/proved
 
 import ./peer { Hold, Peer, Tuning, gaps_since_over, is_held_peer, is_plain, time_since_over }
 import ./quietpeer { BadSetting, Detector, Suspicion }
 import ./rhythm { Gap, Rhythm, TinyDelay }
+
+// --- What is reported ---
+
+pub proof fn the_spacings_are_those_that_arrived(detector: Detector, name: [u8], now: Moment) {
+  spec arrived = detector.gaps_from(name)
+  spec recent = arrived.last_items(detector.settings().window)
+
+  require arrived.size >= 2 and is_plain(arrived, detector.settings().expected_spacing)
+
+  claim detector.suspicion(name, now) is some(found)
+    and recent.max() is some(top)
+    and found.usual_spacing.micros()
+      == (recent.sum(gap => gap.micros()) - top.micros()) / (recent.size - 1)
+    and found.is_newcomer == (arrived.size < 10)
+    and recent.count(gap => gap > found.longest_spacing) <= 1
+    and (found.is_newcomer or recent.count(gap => gap >= found.longest_spacing) >= 2)
+}
+
+// Nothing is held in a detector whose tiny delay has never been changed.
+pub proof fn a_score_is_the_formulas_unless_it_is_held(
+  detector: Detector,
+  name: [u8],
+  now: Moment,
+) {
+  claim if not detector.has_been_changed() {
+    detector.held_score(name, now) == 0 and not detector.is_held(name, now)
+  }
+
+  claim if detector.suspicion(name, now) is some(found) {
+    rhythm = Rhythm { usual: found.usual_spacing, longest: found.longest_spacing }
+    found.score
+      == if detector.is_held(name, now) {
+        detector.held_score(name, now)
+      } else {
+        rhythm.score(found.silence, detector.settings().tiny_delay, found.stall_allowance)
+      }
+  }
+}
+
+// --- A score never falls while the silence lasts ---
 
 pub proof fn a_score_never_falls(detector: Detector, name: [u8], earlier: Moment, later: Moment) {
   require earlier <= later
@@ -13,6 +56,34 @@ pub proof fn a_score_never_falls(detector: Detector, name: [u8], earlier: Moment
 
   if detector.peer_named(name) is some(known) { a_held_score_never_falls(known, earlier, later) }
 }
+
+// What was scored up to `now` is held, and no later change lowers what's held.
+pub fn a_change_never_lowers_a_score(
+  edit detector: Detector,
+  tiny_delay: Duration,
+  now: Moment,
+  name: [u8],
+  earlier: Moment,
+  later: Moment,
+) fails BadSetting {
+  proved require earlier <= later
+
+  claim detector.held_score(name, later) >= (old detector).held_score(name, earlier)
+  claim if succeeds and earlier <= now and (old detector).suspicion(name, earlier) is some(first) {
+    detector.held_score(name, later) >= first.score
+      and detector.suspicion(name, later) is some(second)
+      and second.score >= first.score
+  }
+
+  detector.set_tiny_delay(tiny_delay, now)
+  proof if (old detector).peer_named(name) is some(before)
+      and detector.peer_named(name) is some(after) {
+    holding_adds_just_the_score(before, after, (old detector).settings().tiny_delay, now, earlier)
+    a_held_score_never_falls(after, earlier, later)
+  }
+}
+
+// --- The same silence counts for more from a punctual peer ---
 
 pub proof fn silence_counts_for_more_from_the_punctual(
   punctual: Rhythm,
@@ -38,22 +109,7 @@ pub proof fn silence_counts_for_more_from_the_punctual(
   prove spread <= erratic.spread(tiny_delay)
 }
 
-pub proof fn the_spacings_are_those_that_arrived(detector: Detector, name: [u8], now: Moment) {
-  spec arrived = detector.gaps_from(name)
-  spec recent = arrived.last_items(detector.settings().window)
-
-  require arrived.size >= 2 and is_plain(arrived, detector.settings().expected_spacing)
-
-  claim detector.suspicion(name, now) is some(found)
-    and recent.max() is some(top)
-    and found.usual_spacing.micros()
-      == (recent.sum(gap => gap.micros()) - top.micros()) / (recent.size - 1)
-    and found.is_newcomer == (arrived.size < 10)
-    and recent.count(gap => gap > found.longest_spacing) <= 1
-    and (found.is_newcomer or recent.count(gap => gap >= found.longest_spacing) >= 2)
-}
-
-// Rule 2, from two peers' heartbeats to their scores. One peer's recent gaps are all from
+// The same, from two peers' heartbeats to their scores. One peer's recent gaps are all from
 // `shortest` to `longest`. The other's are no slower on average, but two of them are beyond that
 // range by its width, and by `extra` more.
 pub proof fn silence_counts_for_less_from_a_jittery_peer(
@@ -147,6 +203,8 @@ pub proof fn silence_never_counts_for_more_from_a_lossy_peer(
   }
 }
 
+// --- A tiny delay condemns nobody, and a death is noticed ---
+
 pub proof fn a_tiny_delay_condemns_nobody(detector: Detector, name: [u8], now: Moment) {
   claim if detector.suspicion(name, now) is some(found)
       and found.silence
@@ -167,16 +225,22 @@ pub proof fn a_death_is_noticed(detector: Detector, name: [u8], now: Moment) {
   scores_5_after_time_to_notice(detector, name, now)
 }
 
-// This holds for as long as the outage is in the window, and not just on the heartbeat that ends
-// it.
-pub proof fn one_outage_is_never_ordinary(known: Peer, normal: Gap) {
-  require not known.is_newcomer()
-  require known.gaps.count(gap => gap > normal) <= 1
+// This is what `time_to_notice` means.
+pub proof fn scores_5_after_time_to_notice(detector: Detector, name: [u8], now: Moment) {
+  claim if detector.suspicion(name, now) is some(found) {
+    (found.score >= 5000)
+      == (found.silence.micros() >= detector.time_to_notice(name)
+        or detector.held_score(name, now) >= 5000)
+  }
 
-  claim known.rhythm.longest <= normal
+  if detector.peer_named(name) is some(known) {
+    the_formula_gives_5_in_time(known, detector.settings().tiny_delay, now)
+  }
 }
 
-// Rules 4 and 5, from the heartbeats to the score. The limit doesn't depend on whether there was an
+// --- An outage doesn't leave the detector slow to notice the next ---
+
+// This goes from the heartbeats to the score. The limit doesn't depend on whether there was an
 // outage, nor on its length, nor on when it came.
 pub proof fn a_death_is_noticed_in_time_despite_an_outage(
   detector: Detector,
@@ -207,22 +271,8 @@ pub proof fn a_death_is_noticed_in_time_despite_an_outage(
   }
 }
 
-// Rule 4 in the long run. Nothing that came before a spell of steady heartbeats can outlast it.
-pub proof fn the_past_is_soon_forgotten(detector: Detector, name: [u8], now: Moment, normal: Gap) {
-  require not detector.has_had_a_number_from(name)
-  require time_since_over(detector.gaps_from(name), normal)
-    > 5m.micros() + 2 * detector.settings().window * normal.micros()
-
-  claim detector.suspicion(name, now) is some(found)
-    and not found.is_newcomer
-    and found.longest_spacing <= normal
-
-  prove gaps_since_over(detector.window_of(name), normal) >= detector.settings().window
-  prove detector.window_of(name).count(gap => gap > normal) == 0
-}
-
-// Rule 4 as a comparison of before and after. It holds for any history, even one whose window
-// already has a long gap, which the outage then makes ordinary.
+// This compares before and after. It holds for any history, even one whose window already has a
+// long gap, which the outage then makes ordinary.
 pub fn an_outage_delays_the_next_notice_by_a_bounded_step(
   edit detector: Detector,
   name: [u8],
@@ -243,29 +293,21 @@ pub fn an_outage_delays_the_next_notice_by_a_bounded_step(
   detector.heartbeat(name, at)
 }
 
-// This is what `time_to_notice` means.
-pub proof fn scores_5_after_time_to_notice(detector: Detector, name: [u8], now: Moment) {
-  claim if detector.suspicion(name, now) is some(found) {
-    (found.score >= 5000)
-      == (found.silence.micros() >= detector.time_to_notice(name)
-        or detector.held_score(name, now) >= 5000)
-  }
-
-  if detector.peer_named(name) is some(known) {
-    the_formula_gives_5_in_time(known, detector.settings().tiny_delay, now)
-  }
-}
-
-// So each rule above that speaks of an allowance says just the same without it, for such a peer.
-pub proof fn a_peer_without_numbers_has_no_allowance(detector: Detector, name: [u8], now: Moment) {
+// Nothing that came before a spell of steady heartbeats can outlast it.
+pub proof fn the_past_is_soon_forgotten(detector: Detector, name: [u8], now: Moment, normal: Gap) {
   require not detector.has_had_a_number_from(name)
+  require time_since_over(detector.gaps_from(name), normal)
+    > 5m.micros() + 2 * detector.settings().window * normal.micros()
 
-  claim if detector.suspicion(name, now) is some(found) {
-    found.stall_allowance == 0s and found.restarts == 0
-  }
+  claim detector.suspicion(name, now) is some(found)
+    and not found.is_newcomer
+    and found.longest_spacing <= normal
+
+  prove gaps_since_over(detector.window_of(name), normal) >= detector.settings().window
+  prove detector.window_of(name).count(gap => gap > normal) == 0
 }
 
-// Rule 8. It holds after any history, and so for any number of them.
+// This holds after any history, and so for any number of them.
 pub fn a_restart_or_an_outage_is_never_learned(
   edit detector: Detector,
   name: [u8],
@@ -288,7 +330,9 @@ pub fn a_restart_or_an_outage_is_never_learned(
   detector.heartbeat_with_run(name, at, run)
 }
 
-// Rule 9. Whatever is taken for a stall, an allowance also needs two gaps that really were as long.
+// --- The stall allowance ---
+
+// Whatever is taken for a stall, an allowance also needs two gaps that really were as long.
 pub proof fn an_allowance_takes_two_real_stalls(detector: Detector, name: [u8], now: Moment) {
   spec settings = detector.settings()
 
@@ -299,7 +343,18 @@ pub proof fn an_allowance_takes_two_real_stalls(detector: Detector, name: [u8], 
   }
 }
 
-// Rules 11 and 12.
+// So for such a peer, each claim that speaks of an allowance says just the same without it.
+pub proof fn a_peer_without_numbers_has_no_allowance(detector: Detector, name: [u8], now: Moment) {
+  require not detector.has_had_a_number_from(name)
+
+  claim if detector.suspicion(name, now) is some(found) {
+    found.stall_allowance == 0s and found.restarts == 0
+  }
+}
+
+// --- Changing the tiny delay ---
+
+// A change that's refused changes nothing at all.
 pub fn a_change_loses_no_history(edit detector: Detector, tiny_delay: Duration, now: Moment)
     fails BadSetting {
   claim if fails { identical(detector, old detector) }
@@ -312,33 +367,6 @@ pub fn a_change_loses_no_history(edit detector: Detector, tiny_delay: Duration, 
   }
 
   detector.set_tiny_delay(tiny_delay, now)
-}
-
-// Rule 1 across changes. What was scored up to `now` is held, and no later change lowers what's
-// held.
-pub fn a_change_never_lowers_a_score(
-  edit detector: Detector,
-  tiny_delay: Duration,
-  now: Moment,
-  name: [u8],
-  earlier: Moment,
-  later: Moment,
-) fails BadSetting {
-  proved require earlier <= later
-
-  claim detector.held_score(name, later) >= (old detector).held_score(name, earlier)
-  claim if succeeds and earlier <= now and (old detector).suspicion(name, earlier) is some(first) {
-    detector.held_score(name, later) >= first.score
-      and detector.suspicion(name, later) is some(second)
-      and second.score >= first.score
-  }
-
-  detector.set_tiny_delay(tiny_delay, now)
-  proof if (old detector).peer_named(name) is some(before)
-      and detector.peer_named(name) is some(after) {
-    holding_adds_just_the_score(before, after, (old detector).settings().tiny_delay, now, earlier)
-    a_held_score_never_falls(after, earlier, later)
-  }
 }
 
 // A value that has been replaced has no say over any time after the change. So however the changes'
@@ -360,75 +388,4 @@ pub fn a_replaced_value_counts_only_until_the_change(
     holding_adds_just_the_score(before, after, (old detector).settings().tiny_delay, now, at)
     a_held_score_never_falls(before, min(at, now), at)
   }
-}
-
-// Rule 13, and what a score is after a change.
-pub proof fn a_score_is_the_formulas_unless_it_is_held(
-  detector: Detector,
-  name: [u8],
-  now: Moment,
-) {
-  claim if not detector.has_been_changed() {
-    detector.held_score(name, now) == 0 and not detector.is_held(name, now)
-  }
-
-  claim if detector.suspicion(name, now) is some(found) {
-    rhythm = Rhythm { usual: found.usual_spacing, longest: found.longest_spacing }
-    found.score
-      == if detector.is_held(name, now) {
-        detector.held_score(name, now)
-      } else {
-        rhythm.score(found.silence, detector.settings().tiny_delay, found.stall_allowance)
-      }
-  }
-}
-
-proof fn holding_adds_just_the_score(
-  before: Peer,
-  after: Peer,
-  tiny_delay: TinyDelay,
-  now: Moment,
-  at: Moment,
-) {
-  require is_held_peer(before, after, tiny_delay, now)
-
-  claim after.held_score(at)
-    == max(before.held_score(at), before.score_under(tiny_delay, min(at, now)))
-
-  less_delay_never_scores_less(before, tiny_delay, tiny_delay, min(at, now), max(at, now))
-  prove every hold: Hold { after.held_by(hold, at) == before.held_by(hold, at) }
-  prove every more: Hold, less: Hold {
-    if more.covers(less) { before.held_by(more, at) >= before.held_by(less, at) }
-  } by {
-    if more.covers(less) {
-      less_delay_never_scores_less(before, more.tiny_delay, less.tiny_delay, at, at)
-    }
-  }
-}
-
-proof fn a_held_score_never_falls(known: Peer, earlier: Moment, later: Moment) {
-  require earlier <= later
-
-  claim known.held_score(earlier) <= known.held_score(later)
-}
-
-proof fn less_delay_never_scores_less(
-  known: Peer,
-  less: TinyDelay,
-  more: TinyDelay,
-  earlier: Moment,
-  later: Moment,
-) {
-  require less <= more, earlier <= later
-
-  claim known.score_under(less, later) >= known.score_under(more, earlier)
-
-  prove known.rhythm.spread(less) <= known.rhythm.spread(more)
-}
-
-proof fn the_formula_gives_5_in_time(known: Peer, tiny_delay: TinyDelay, now: Moment) {
-  spec time_to_notice = known.rhythm.time_to_notice(tiny_delay, known.stalls.allowance())
-
-  claim (known.score_under(tiny_delay, now) >= 5000)
-    == (known.silence(now).micros() >= time_to_notice)
 }
