@@ -1,11 +1,72 @@
-// The claims that compare calls, or that speak of the harm to avoid, in order of subject. A claim
-// about one call is on its function.
+// The claims that compare calls, or that speak of the harm to avoid, in order of subject. Most
+// claims about one call are on its function.
 
 part proofs/proved
 
-import ./peer { Hold, Peer, Tuning, gaps_since_over, is_held_peer, is_plain, time_since_over }
+import ./peer {
+  Hold, Peer, gaps_since_over, is_a_bounded_step, is_held_peer, is_next_window, is_plain,
+  time_since_over,
+}
 import ./quietpeer { BadSetting, Detector, Suspicion }
 import ./rhythm { Gap, Rhythm, TinyDelay }
+
+// --- A heartbeat with no run number ---
+
+pub fn a_heartbeat_ends_just_its_own_peers_silence(
+  edit detector: Detector,
+  name: [u8],
+  at: Moment,
+) {
+  claim detector.peer_named(name) is some(known)
+    and known.last_heard == max(at, (old detector).peer_named(name)?.last_heard else at)
+  claim if (old detector).peer_named(name) is some(before) and at <= before.last_heard {
+    identical(detector.peer_named(name), (old detector).peer_named(name))
+  }
+
+  claim detector.has_had_a_number_from(name) == (old detector).has_had_a_number_from(name)
+  claim every other: List<u8> {
+    other == name or identical(detector.peer_named(other), (old detector).peer_named(other))
+  }
+
+  detector.heartbeat(name, at)
+}
+
+pub fn a_heartbeats_gap_goes_to_the_window(edit detector: Detector, name: [u8], at: Moment) {
+  // This ties what's claimed of a peer's past gaps to the times that the caller gave.
+  claim detector.gaps_from(name) == match (old detector).peer_named(name) {
+    some(before) if at > before.last_heard => before.arrived + [at - before.last_heard]
+    else => (old detector).gaps_from(name)
+  }
+
+  claim if (old detector).peer_named(name) is some(before) and at > before.last_heard {
+    detector.peer_named(name) is some(known)
+      and is_next_window(before, known.gaps, at - before.last_heard, detector.tuning_in_use())
+  }
+
+  detector.heartbeat(name, at)
+}
+
+// However late it is, it makes no gap ordinary that's longer than all those before it. Nor does it
+// make the next death take much longer to notice.
+pub fn one_heartbeat_teaches_little(edit detector: Detector, name: [u8], at: Moment) {
+  claim if (old detector).peer_named(name) is some(before) and not before.is_newcomer() {
+    detector.peer_named(name) is some(known)
+      and any gap in before.gaps { gap >= known.rhythm.longest }
+  }
+
+  claim if (old detector).peer_named(name) is some(before) {
+    detector.peer_named(name) is some(known)
+      and known.stalls.allowance() <= before.stalls.allowance()
+      and is_a_bounded_step(
+        before,
+        known.rhythm,
+        max(at - before.last_heard, 0s),
+        detector.settings().tiny_delay,
+      )
+  }
+
+  detector.heartbeat(name, at)
+}
 
 // --- What is reported ---
 

@@ -8,7 +8,7 @@ pub module
 // A panic would take the caller's daemon down with it.
 must not panic
 
-import ./peer { Peer, Tuning, is_a_bounded_step, is_held_peer, is_next_peer, is_next_window }
+import ./peer { Peer, Tuning, is_held_peer, is_next_peer }
 import ./rhythm { Gap }
 
 export const min_window = peer.gaps_to_settle
@@ -124,50 +124,8 @@ export fn Detector.set_tiny_delay(edit self, tiny_delay: Duration, now: Moment) 
   @was_changed = proof_only(true)
 }
 
-// Records that a peer's heartbeat arrived. Its first one makes it known.
-export fn Detector.heartbeat(edit self, name: [u8], at: Moment) {
-  claim @peers.get(name) is some(known)
-    and known.last_heard == max(at, (old @peers).get(name)?.last_heard else at)
-  claim if (old @peers).get(name) is some(before) and at <= before.last_heard {
-    identical(@peers.get(name), (old @peers).get(name))
-  }
-
-  // This ties what's claimed of a peer's past gaps to the times that the caller gave.
-  claim @gaps_from(name) == match (old @peers).get(name) {
-    some(before) if at > before.last_heard => before.arrived + [at - before.last_heard]
-    else => (old self).gaps_from(name)
-  }
-
-  claim if (old @peers).get(name) is some(before) and at > before.last_heard {
-    @peers.get(name) is some(known)
-      and is_next_window(before, known.gaps, at - before.last_heard, @tuning)
-  }
-
-  claim if (old @peers).get(name) is some(before) and not before.is_newcomer() {
-    @peers.get(name) is some(known) and any gap in before.gaps { gap >= known.rhythm.longest }
-  }
-
-  claim if (old @peers).get(name) is some(before) {
-    @peers.get(name) is some(known)
-      and known.stalls.allowance() <= before.stalls.allowance()
-      and is_a_bounded_step(
-        before,
-        known.rhythm,
-        max(at - before.last_heard, 0s),
-        @tuning.tiny_delay,
-      )
-  }
-
-  claim @has_had_a_number_from(name) == (old self).has_had_a_number_from(name)
-  claim every other: List<u8> {
-    other == name or identical(@peers.get(other), (old @peers).get(other))
-  }
-
-  @heartbeat_with_run(name, at, none)
-}
-
-// The same, for a heartbeat that may carry a run number. A peer picks one afresh whenever it
-// starts.
+// Records that a peer's heartbeat arrived, with its run number if it has one. A peer picks that
+// afresh whenever it starts. Its first heartbeat makes it known.
 export fn Detector.heartbeat_with_run(edit self, name: [u8], at: Moment, run: u64?) {
   claim @peers.get(name) is some(known) and match (old @peers).get(name) {
     none => identical(known, Peer.new(at, @tuning, run))
@@ -185,6 +143,13 @@ export fn Detector.heartbeat_with_run(edit self, name: [u8], at: Moment, run: u6
   } else {
     @peers[name] = Peer.new(at, @tuning, run)
   }
+}
+
+// The same, for a heartbeat with no run number. It's for callers in Stet or C. Go never calls it,
+// and passes none to `heartbeat_with_run`, so the claims on it in proved.stet hold for Go's calls
+// too.
+export fn Detector.heartbeat(edit self, name: [u8], at: Moment) {
+  @heartbeat_with_run(name, at, none)
 }
 
 // Returns none if the peer isn't known.
@@ -251,6 +216,8 @@ pub spec fn Detector.settings(self) -> Settings {
     stall_memory: @tuning.stall_memory,
   }
 }
+
+internal spec fn Detector.tuning_in_use(self) -> Tuning { @tuning }
 
 // Every gap between a peer's heartbeats since it became known, as the caller gave them, but for
 // restarts and outages.
