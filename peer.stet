@@ -93,7 +93,8 @@ pub fn Peer.is_newcomer(self) -> Bool {
   @gaps.size < gaps_to_settle
 }
 
-// A heartbeat that's no later than the last one is a duplicate, or was overtaken, and is ignored.
+// Learns from a heartbeat. One that's no later than the last is a duplicate, or was overtaken, and
+// is ignored.
 pub fn Peer.hear(edit self, at: Moment, tuning: Tuning, run: u64? = none) {
   proved require @follows(tuning)
 

@@ -1,7 +1,8 @@
 // Learns the rhythm of each peer's heartbeats, and says how suspicious its silence is.
 //
-// The library reads no clock. Its caller passes each time in, and may count from any origin, as
-// long as all of a Detector's times come from one clock that doesn't jump.
+// The library reads no clock. Its caller passes each time in, and may count from any origin. All of
+// one peer's times have to come from one clock that doesn't jump, but each peer may have its own.
+// Only `reports` and `set_tiny_delay` apply one time to all peers.
 
 pub module
 
@@ -17,7 +18,8 @@ pub data Settings {
   // How often peers are meant to send a heartbeat. It matters for newcomers, and in telling an
   // outage.
   expected_spacing: Duration = 1s,
-  // A peer that's late by no more than this never scores more than one point.
+  // A peer that's late by no more than this never scores more than one point, unless a higher
+  // score is being held.
   tiny_delay: Duration = 100ms,
   // How many gaps between heartbeats are kept for each peer.
   window: Int = 150,
@@ -40,7 +42,8 @@ pub data Suspicion {
   score: Int,
   // The time since the peer's last heartbeat.
   silence: Duration,
-  // The mean time between its heartbeats.
+  // The mean of the gaps in its window, without the longest. Until it has two, it's the expected
+  // spacing.
   usual_spacing: Duration,
   // The longest time between its heartbeats that counts as ordinary.
   longest_spacing: Duration,
@@ -97,7 +100,8 @@ export fn Detector.new(settings: Settings) -> Detector fails BadSetting {
 // again.
 //
 // A score never falls while the silence lasts, so what each peer had reached by `now` is held until
-// it's heard from. Give a time no earlier than any that was asked about since the last change.
+// it's heard from or the new value gives more. Give a time no earlier than any that was asked about
+// since the last change.
 export fn Detector.set_tiny_delay(edit self, tiny_delay: Duration, now: Moment) fails BadSetting {
   claim succeeds == (tiny_delay >= 1ms)
   claim if fails { identical(self, old self) }

@@ -13,7 +13,7 @@ pub type TinyDelay = Duration where it >= 1ms
 pub const point = 1000
 
 pub data Rhythm {
-  // The mean gap.
+  // The mean gap, without the longest.
   usual: Gap,
   // The longest gap that's ordinary for this peer.
   longest: Gap,
@@ -82,7 +82,7 @@ pub spec fn Rhythm.time_to_notice(self, tiny_delay: TinyDelay, allowance: Gap) -
   max(@longest, allowance).micros() + 5 * (@longest.micros() - @usual.micros() + margin)
 }
 
-// Returns a gap as it should be remembered. An outage is cut down to the silence that scores two
+// Returns a gap as it should be remembered. A long one is cut down to the silence that scores two
 // points, so its length teaches nothing. If long gaps keep coming, the limit rises with the rhythm,
 // and so a peer that really has slowed down is learned in a few steps.
 pub fn Rhythm.cut_down(self, gap: Gap, tiny_delay: TinyDelay) -> Gap {

@@ -3,6 +3,9 @@
 //
 // Pass times as time.Now returned them. Those carry a monotonic reading, so a jump in the wall
 // clock can't look like an outage. Methods such as UTC and Round strip that reading.
+//
+// Each peer may have a clock of its own, such as one that leaves out the caller's pauses. Only
+// Suspicions and SetTinyDelay apply one time to all peers.
 package quietpeer
 
 // #cgo LDFLAGS: ${SRCDIR}/lib/libquietpeer.a
@@ -40,8 +43,8 @@ type Settings struct {
 	// ExpectedSpacing is how often peers are meant to send a heartbeat. It matters for newcomers, and
 	// in telling an outage.
 	ExpectedSpacing time.Duration
-	// TinyDelay is a lateness that never scores more than 1. It's at least a millisecond.
-	// SetTinyDelay changes it on a Detector that's in use.
+	// TinyDelay is a lateness that never scores more than 1, unless a higher score is being held. It's
+	// at least a millisecond. SetTinyDelay changes it on a Detector that's in use.
 	TinyDelay time.Duration
 	// Window is how many gaps between heartbeats are kept for each peer. It's at least 10.
 	Window int
@@ -68,10 +71,12 @@ func DefaultSettings() Settings {
 type Suspicion struct {
 	Peer string
 	// Score is 0 until Silence passes both LongestSpacing and StallAllowance, and then rises steadily.
+	// After SetTinyDelay, it may be held level for a time.
 	Score float64
 	// Silence is the time since the peer's last heartbeat.
 	Silence time.Duration
-	// UsualSpacing is the mean time between its heartbeats.
+	// UsualSpacing is the mean of the gaps in its window, without the longest. Until it has two, it's
+	// ExpectedSpacing.
 	UsualSpacing time.Duration
 	// LongestSpacing is the longest time between its heartbeats that counts as ordinary.
 	LongestSpacing time.Duration
@@ -257,7 +262,8 @@ func (d *Detector) Forget(peer string) error {
 	return nil
 }
 
-// Close frees the Detector's memory. Its other methods then return ErrClosed.
+// Close frees the Detector's memory. Settings still reads back, and Close may be called again, but
+// every other method then returns ErrClosed.
 func (d *Detector) Close() {
 	d.mutex.Lock()
 	defer d.mutex.Unlock()

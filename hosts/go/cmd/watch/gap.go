@@ -184,7 +184,6 @@ func (a *aftermath) screen(proposed report, at time.Time, r *rules) (report, aft
 	isLong := !proposed.isUnder((r.peer.UsualSpacing + r.peer.LongestSpacing) / 2)
 	rest := aftermath{backlogEnds: a.backlogEnds, wasShort: isShort}
 
-	// A backlog is a run of short gaps, and a lone one is just jitter.
 	isBacklog := a.wasShort && isShort && at.Before(a.backlogEnds)
 	isWaiting := a.beatsToWait > 0 && !r.peer.Newcomer && !isLong
 	if isBacklog || isWaiting {

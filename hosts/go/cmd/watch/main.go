@@ -9,7 +9,7 @@
 //   - listener.go reads it, and notices when the daemon itself has been paused.
 //   - membership.go keeps the list of members, and decides whom to evict.
 //   - clocks.go gives it to the detector, on a clock that leaves those pauses out.
-//   - gap.go decides how far that clock moves on, by the detector's rules in rules.go.
+//   - gap.go decides how far that clock moves on after a pause, by the detector's rules in rules.go.
 package main
 
 import (

@@ -1,4 +1,4 @@
-// These tests slow the daemon's output down, in made-up time.
+// However slow the daemon's output is, it evicts only the dead, and prints every line in order.
 
 package main
 

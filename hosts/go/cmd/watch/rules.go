@@ -1,5 +1,5 @@
 // To choose a length for a gap that a pause has hidden, watch has to know what the detector will make
-// of it. The library doesn't say, so this file restates those of its rules, and no other file does.
+// of it. The library doesn't say, so this file restates those of its rules that gap.go needs.
 // rules_test.go tries each one against a real detector, on both sides of its limit, so a change to
 // either copy fails there.
 
@@ -33,7 +33,8 @@ func (r *rules) shortestStall() time.Duration {
 	return r.peer.LongestSpacing + 2*spread
 }
 
-// backlogPace returns the length that a backlog's gaps are all under. It follows Peer.is_backlog.
+// backlogPace follows Peer.is_backlog. A backlog is a run of gaps under this length, and a lone one is
+// just jitter.
 func (r *rules) backlogPace() time.Duration {
 	if r.peer.Newcomer {
 		return max(r.peer.UsualSpacing, r.settings.ExpectedSpacing) / 2
