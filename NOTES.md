@@ -22,7 +22,7 @@
      when the pause ended. Pauses that keep coming don't put that off for ever.
    - **A peer that kept its rhythm isn't.** But where repeated pauses make it look just like a dead one,
      it's evicted. It may also be if one pause runs from one of its stalls to the next, and a full socket
-     drops all of its heartbeats in between. README.md leads to the other limits.
+     drops all of its heartbeats in between. docs/watch.md has the other limits.
    - **A pause isn't learned.** It's never taken for a stall or an outage, never hides a restart, and
      never makes the spread wider on account of a stall allowance. Short pauses in which no heartbeat is
      dropped or read late don't change what's learned at all. But a heartbeat that a short pause keeps

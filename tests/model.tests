@@ -1,5 +1,5 @@
-// Compares the detector with a slow, plain model, which is written from README.md and NOTES.md and
-// shares no code with it. The model counts in microseconds.
+// Compares the detector with a slow, plain model, which is written from docs/scores.md and NOTES.md
+// and shares no code with it. The model counts in microseconds.
 
 import quietpeer { Detector, Settings, Suspicion }
 import random

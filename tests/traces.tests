@@ -97,7 +97,7 @@ test "by default, any stall that comes at least every 75s is learned within six"
   expect cycles_with_an_alarm(cycle, 12).all(number => number <= 6)
 }
 
-// This is README's advice.
+// This is the advice in docs/scores.md.
 test "a window of twice the heartbeats from stall to stall learns either kind" (seed: Int) {
   var rng = random.new(seed)
   period = 5 + rng.below(150)
