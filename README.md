@@ -176,3 +176,17 @@ These are the main ones. [docs/scores.md](docs/scores.md) explains the score and
   until then, unless you `Forget` the peer.
 - Without run numbers, two long gaps within the window are taken for a habit, which makes a death slower
   to notice. A stall that comes less often than once in 75 gaps is never learned.
+- With run numbers, a link that keeps stalling is spared, but its death is slow to notice. If a 1s peer
+  stalls for 30s each minute, that takes 176s.
+- Even with run numbers, a stalling link can be condemned again. If its stalls come often, it may be at
+  the first that comes late. If it also loses single heartbeats now and then, it may be at every stall.
+- If the daemon starts during a rush of held-up heartbeats, it may take that for the peer's pace, and
+  condemn the peer when it slows down.
+- Long gaps that come while `TinyDelay` is raised leave a death slow to notice after it's lowered.
+- A peer that's much faster than `ExpectedSpacing` stays a newcomer for longer, and its death is slow to
+  notice meanwhile.
+- Heartbeats that come in batches skew the usual spacing.
+- One late heartbeat from an old run counts as two more restarts.
+- `watch` forgets an evicted peer an hour after its last heartbeat, and not an hour after its eviction.
+- After `go mod vendor`, your build fails until you copy the headers into the vendored package, with
+  `cp DIR/hosts/go/lib/*.h vendor/quietpeer/lib/`.

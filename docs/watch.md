@@ -5,7 +5,11 @@ datagram, so it isn't for an open network. [README.md](../README.md#try-the-samp
 
 A datagram holds a peer's name, and may end in a [run number](scores.md#run-numbers), as in `ash run=7`.
 `watch` prints a line when a peer joins, is evicted, is back or has restarted. It evicts at a score of 5,
-and remembers an evicted peer for an hour.
+and goes on remembering an evicted peer until that has been silent for an hour.
+
+That hour runs from the peer's last heartbeat, and not from its eviction. With `-spacing 20m`, an eviction
+takes 70 minutes, so the peer is forgotten at once. If it comes back with a new run number, it's printed
+as `joined`, and not as `restarted`.
 
 | Flag | What it sets |
 |-|-|
