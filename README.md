@@ -176,10 +176,10 @@ These are the main ones. [docs/scores.md](docs/scores.md) explains the score and
   until then, unless you `Forget` the peer.
 - Without run numbers, two long gaps within the window are taken for a habit, which makes a death slower
   to notice. A stall that comes less often than once in 75 gaps is never learned.
-- With run numbers, a link that keeps stalling is spared, but its death is slow to notice. If a 1s peer
+- With run numbers, a link that keeps stalling is learned, but its death is slow to notice. If a 1s peer
   stalls for 30s each minute, that takes 176s.
-- Even with run numbers, a stalling link can be condemned again. If its stalls come often, it may be at
-  the first that comes late. If it also loses single heartbeats now and then, it may be at every stall.
+- Even with run numbers, a stalling link can be condemned again. That happens if its stalls come often
+  and then one comes late, or if it loses many single heartbeats between rare stalls.
 - If the daemon starts during a rush of held-up heartbeats, it may take that for the peer's pace, and
   condemn the peer when it slows down.
 - Long gaps that come while `TinyDelay` is raised leave a death slow to notice after it's lowered.

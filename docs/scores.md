@@ -55,7 +55,7 @@ good score to evict at**. With the default settings:
 - **A newcomer that's much faster than expected** looks like a backlog at first, so it stays a newcomer
   for longer. With an `ExpectedSpacing` of 60s, a 1s peer still is one after 55 gaps. Its usual spacing is
   given as 60s, and its death takes 9m30s to score 5. That's the price of giving the slowest peer's spacing.
-  With run numbers, so is an allowance of up to four times that spacing, even for a fast peer.
+  With run numbers, two gaps of 4 minutes also count as stalls then, and give it an allowance as long.
 
 ## Run numbers
 
@@ -112,7 +112,7 @@ What's said above of outages and stalls differs in these ways, and the rest stil
 - A greater allowance counts as more erratic, as well as what's in the window.
 
 Code from before run numbers compiles as it is, unless it lists the fields of `Settings` or `Suspicion`
-by position. If it doesn't start from `DefaultSettings`, the two new settings are zero.
+by position. If it doesn't start from `DefaultSettings`, `LongestStall` and `StallMemory` are zero.
 
 ## Changing the tiny delay
 
