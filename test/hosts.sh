@@ -10,5 +10,6 @@ go vet ./...
 go test -count=1 -tags simulated ./cmd/watch
 
 # Every test under the race detector, except those that call longSimulation, which -short skips.
-# Most of the parallel tests just sleep, so they needn't wait for a processor each.
-go test -race -short -count=1 -parallel 16 ./...
+# Most of the parallel tests just sleep, so they needn't wait for a processor each. They need
+# a thread each too, or busy simulations would make them wake late, and send at half their pace.
+go test -race -short -count=1 -parallel 16 -cpu 16 ./...

@@ -129,7 +129,7 @@ func TestEachRestartIsPrinted(t *testing.T) {
 
 // An eviction at this spacing takes over an hour, so the peer is forgotten as soon as it's evicted.
 func TestTheHourForAnEvictedPeerRunsFromItsLastHeartbeat(t *testing.T) {
-	t.Parallel()
+	longSimulation(t)
 	const spacing, last, back = 20 * time.Minute, 5 * time.Hour, 6*time.Hour + 11*time.Minute
 	c := cluster{
 		spacing: spacing, room: 1000, until: back + sec,
